@@ -1,0 +1,6 @@
+# steady
+
+A live terminal tree of chosen processes, for Linux.
+
+    stet build
+    tmp/main PID...

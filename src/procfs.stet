@@ -1,0 +1,75 @@
+// Samples the machine's processes through /proc.
+import io
+import unix { Machine, Process }
+import ./sample { Pid, ProcessId, Reading, Sample }
+
+// The unit of the times in /proc. It's part of Linux's interface, whatever rate the kernel runs at.
+const tick = 10ms
+
+type Finding = running(Reading) | exited | unreadable
+
+// Returns the bytes in a page, which is the unit of the memory sizes in /proc.
+pub fn page_size() -> Int? {
+  :ok(memory) = Machine.memory() else return none
+  memory.page
+}
+
+// Reads every process, since /proc tells who a process's parent is, but not who its children are.
+pub fn take_sample(page_bytes: Int) -> Sample {
+  var found = Sample { time: Process.read_clock(:since_boot) / 1000 * 1us }
+  for name in io.list_names("/proc") {
+    number = name.parse_digits(10) else continue
+    pid = Pid.of(number) else continue
+    match read_process(pid, page_bytes) {
+      :running(reading) => found.running[pid] = reading
+      :exited => {}
+      :unreadable => found.unreadable.add(pid)
+    }
+  }
+
+  found
+}
+
+fn read_process(pid: Pid, page_bytes: Int) -> Finding {
+  // If a process is reaped while its file is open, the read fails with an error that has no name
+  // here. A second try then finds that the file is missing.
+  for _ in 0..2 {
+    stat = io.read("/proc/{pid}/stat") catch e {
+      if e.reason is :missing { return :exited }
+      continue
+    }
+
+    return parse_stat(pid, stat, page_bytes) else :unreadable
+  }
+
+  :unreadable
+}
+
+// Parses /proc/PID/stat. The fields are numbered as in proc_pid_stat(5).
+fn parse_stat(pid: Pid, stat: [u8], page_bytes: Int) -> Finding? {
+  // A process picks its own name, which may hold any byte, including spaces and parentheses.
+  (head, some(tail)) = stat.cut_last(')') else return none
+  name = try head.cut('(').1
+  fields = tail.words().list()
+
+  // A process whose first thread has ended shows as a zombie while its other threads run on.
+  state = try fields.first()
+  threads = try number_in(fields, 20)
+  if state == "X" or (state == "Z" and threads <= 1) { return :exited }
+
+  cpu_time = tick * (try number_in(fields, 14)) + tick * (try number_in(fields, 15))
+  resident_pages = try number_in(fields, 24)
+  :running(Reading {
+    id: ProcessId { pid, started: tick * (try number_in(fields, 22)) },
+    parent: Pid.of(try number_in(fields, 4)),
+    name: name.utf8_lossy(),
+    cpu_time,
+    resident_bytes: try Size.of(try resident_pages.checked_mul(page_bytes)),
+  })
+}
+
+// `fields` are those after the name, which is the second.
+fn number_in(fields: [[u8]], field_number: Int) -> Size? {
+  field = try fields.get(field_number - 3)
+  Size.of(try field.parse_digits(10))
+}

@@ -1,0 +1,71 @@
+import system { FakeDisk }
+import unix { FakeProcess }
+import ./helpers { stat_line }
+
+with Fs, Disk = FakeDisk.new(), Process = FakeProcess.new()
+
+fn name_in(stat: [u8]) -> Text? {
+  some(:running(reading)) = parse_stat(7, stat, 4096) else return none
+  reading.name
+}
+
+test "a real line gives the parent, the start, the process's own time and its memory" {
+  line = "2188 (cat) R 2184 2180 1528 0 -1 4194304 100 0 0 0 31 12 500 600 20 0 1 0 5917 3133440 "
+    + "411 18446744073709551615 94381361848320 94381361868201 0 0 0 0 0 0 0 0 0 0 17 0 0 0 0 0 0\n"
+  expected = Reading {
+    id: ProcessId { pid: 2188, started: 59170ms },
+    parent: 2184,
+    name: "cat",
+    cpu_time: 430ms,
+    resident_bytes: 411 * 16384,
+  }
+
+  expect parse_stat(2188, line, 16384) == :running(expected)
+}
+
+test "a name can't pass for other fields" {
+  name = each("Web Content", "(sd-pam)", "a) Z 1 (b", "two\nlines", "")
+  expect name_in(stat_line(7, name)) == name
+}
+
+test "a name that was cut in the middle of a character is still shown" {
+  var line = stat_line(7, "caf?")
+  line[6] = 0xc3
+  expect name_in(line) == "caf\u{fffd}"
+}
+
+test "a zombie has exited, unless its other threads are running" {
+  expect parse_stat(7, stat_line(7, "a", state: each("Z", "X")), 4096) == :exited
+  expect name_in(stat_line(7, "a", state: "Z", threads: 2)) == "a"
+}
+
+test "a number out of range is refused" {
+  expect parse_stat(7, stat_line(7, "a", pages: each(-1, 1 << 55)), 4096) is none
+  expect parse_stat(7, stat_line(7, "a", ticks: each(-1, Int.max_value())), 4096) is none
+}
+
+test "a line that ends before its memory field is refused" {
+  line = stat_line(7, "a")
+  end = line.find_bytes(" 256 ") else panic("the line has that field")
+  for size in 0..=end { expect parse_stat(7, line[..size], 4096) is none }
+}
+
+test "a sample tells running, exited and unreadable processes apart" {
+  Fs.files["/proc/1/stat"] = stat_line(1, "init", parent: 0)
+  Fs.files["/proc/2/stat"] = stat_line(2, "zombie", state: "Z")
+  Fs.folders["/proc/3"] = true  // It exited after it was listed.
+  Fs.files["/proc/4/stat"] = stat_line(4, "private")
+  Fs.denied.push("/proc/4/stat")
+  Fs.files["/proc/5/stat"] = concat(["nonsense"])
+  Fs.files["/proc/self/stat"] = stat_line(1, "init")
+
+  found = take_sample(4096)
+  expect found.running.keys() == [1] and found.running[1].parent is none
+  expect found.unreadable.keys() == [4, 5]
+}
+
+test "one failed read doesn't make a process unreadable" {
+  Fs.files["/proc/1/stat"] = stat_line(1, "init")
+  Fs.read.answer_next(:failed(:other))
+  expect take_sample(4096).running.has(1)
+}
