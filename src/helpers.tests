@@ -1,4 +1,37 @@
 // Made-up processes, for the tests of every module.
+import ./sample { Pid, ProcessId, Reading, Sample }
+
+// A process as a test describes it. `cpu` is its percent of a processor in the coming second.
+pub data Job { pid: Pid, name: Text, parent: Pid = 1, cpu: Size = 0, mib: Size = 1 }
+
+// A machine whose clock moves on a second with each sample.
+pub type World { latest: Sample = Sample { time: 1h } }
+
+pub fn World.new() -> World { World {} }
+
+// Returns a sample in which just these jobs are running. A job is the same process as in the last
+// sample if it has the same number and name.
+pub fn World.next(edit self, jobs: [Job]) -> Sample {
+  var next = Sample { time: @latest.time + 1s }
+  for job in jobs {
+    var id = ProcessId { pid: job.pid, started: @latest.time }, cpu_time = 10ms * job.cpu
+    if @latest.running.get(job.pid) is some(earlier) and earlier.name == job.name {
+      id = earlier.id
+      cpu_time += earlier.cpu_time
+    }
+
+    next.running[job.pid] = Reading {
+      id,
+      parent: job.parent,
+      name: job.name,
+      cpu_time,
+      resident_bytes: job.mib << 20,
+    }
+  }
+
+  @latest = next
+  next
+}
 
 // Returns a process's line in /proc/PID/stat. Its times are in hundredths of a second.
 pub fn stat_line(

@@ -4,10 +4,13 @@
 import cli
 import io
 import screen_io { ScreenIo }
+import tasks
 import terminal
 import extra/term_ui as ui
+import ./app { App }
 import ./procfs
-import ./sample { Pid, Reading, Sample }
+import ./sample { Pid, Sample }
+import ./tree { Tree }
 import ./view
 
 // Shows what these processes and their descendants cost, in a tree whose rows stay put.
@@ -17,26 +20,53 @@ type Pids = List<Pid> where it.size > 0
 
 Options is cli.Cli { pids as "PID" }
 
+const warm_up = 500ms
+const sample_interval = 1s
+
 // How long the program has to finish after a signal such as SIGTERM.
 const time_to_stop = 5s
 
 type Failure { message: LogLine }
 
-fn find_chosen(first: Sample, pid: Pid) -> Reading {
-  if first.unreadable.has(pid) { fail Failure { message: "can't read process {pid}" } }
-  first.running.get(pid) else fail Failure { message: "process {pid} isn't running" }
+// Processor use is the difference between two samples, so the first screen waits for a second one.
+fn start(pids: [Pid], page_bytes: Int) -> Tree {
+  var watched = Tree.new(pids, take_sample(page_bytes)) catch tree.ChoiceError(problem) {
+    fail Failure {
+      message: match problem {
+        :not_running(pid) => "process {pid} isn't running"
+        :unreadable(pid) => "can't read process {pid}"
+      },
+    }
+  }
+
+  _ = tasks.sleep(warm_up)
+  watched.update(take_sample(page_bytes))
+  watched
+}
+
+fn take_sample(page_bytes: Int) -> Sample {
+  procfs.take_sample(page_bytes) catch e { fail Failure { message: "can't sample: {e}" } }
+}
+
+fn sample_when_due(edit app: App, page_bytes: Int) {
+  // Each sample has a timer of its own. On a steady beat, the one after a late one would come too
+  // soon, and a brief spike could then show in several.
+  if ui.after("sample {app.samples_tried}", sample_interval) {
+    latest = procfs.take_sample(page_bytes) catch e { return app.miss_sample("{e}") }
+    app.add_sample(latest)
+  }
 }
 
 fn run(pids: [Pid]) -> ui.Ending {
   page_bytes = procfs.page_size() else fail Failure { message: "can't find the size of a page" }
-  first = procfs.take_sample(page_bytes) catch e { fail Failure { message: "can't sample: {e}" } }
-  chosen = pids.map(pid => find_chosen(first, pid))
+  var app = App.new(start(pids, page_bytes))
 
   // The mouse is left to the terminal, so that a process number can be copied.
   options = ui.Options { uses_mouse: false }
   (ending, received) = terminal.full_screen(time_to_stop, screen => with ScreenIo = screen.io() {
     ui.run_without_undo(options, (edit provider) => with ui.View = edit provider {
-      view.show(chosen)
+      sample_when_due(edit app, page_bytes)
+      view.show(app)
     })
   }) catch e {
     fail Failure { message: "can't use the terminal: {e}" }

@@ -2,6 +2,7 @@
 // takes no time.
 import sockets { FakeSignals }
 import system { FakeDisk, FakeEnv, FakeLog, FakeStdin, FakeStdout }
+import tasks
 import unix { FakeMachine, FakeProcess, FakeTerminal }
 import ./helpers { stat_line }
 
@@ -29,6 +30,23 @@ test "it shows the chosen process, q quits, and the terminal is put back" {
   Stdin.after(2s, "q")
   expect main() == 0 and Terminal.mode is :normal
   expect Stdout.out.contains("editor") and not Stdout.out.contains("init")
+}
+
+// Runs main for ten seconds, and makes this change after three.
+fn run_with_change(change: concurrent fn()) {
+  run_as_written()
+  Stdin.after(10s, "q")
+  (exit_code, _) = tasks.all(main, () => {
+    _ = tasks.sleep(3s)
+    change()
+  })
+
+  expect exit_code == 0
+}
+
+test "it keeps sampling, and finds a new child" {
+  run_with_change(() => Fs.write_file("/proc/11/stat", stat_line(11, "compiler", parent: 10)))
+  expect Stdout.out.contains("compiler")
 }
 
 test "Ctrl-C isn't a success" {

@@ -24,3 +24,39 @@ pub data Sample {
   // The processes that were listed but couldn't be read, and so may or may not be running.
   unreadable: Set<Pid> = Set(),
 }
+
+// Returns this very process's reading, and never that of another with its number.
+pub fn Sample.find(self, id: ProcessId) -> read Reading? {
+  claim if result is some(reading) { reading.id == id }
+
+  reading = try @running.get(id.pid)
+  if reading.id == id { reading } else { none }
+}
+
+// Processes are read one after another, so a parent's number may have been reused since its child
+// was read. Whoever has it then is younger than the child.
+pub fn Sample.parent_of(self, child: Reading) -> ProcessId? {
+  parent = try @running.get(try child.parent)
+  if parent.id.started <= child.id.started { parent.id } else { none }
+}
+
+// Returns the descendants of these processes that aren't among them. Siblings are oldest first.
+pub fn Sample.descendants(self, ancestors: [ProcessId]) -> List<ProcessId> {
+  var children = Map<ProcessId, List<ProcessId>>()
+  for _, reading in @running {
+    if @parent_of(reading) is some(parent) { children.get_or_insert(parent, []).push(reading.id) }
+  }
+
+  var seen = Set.of(ancestors), pending = copy ancestors, found = List<ProcessId>()
+  while pending.pop() is some(parent) {
+    siblings = children.get(parent) else continue
+    for child in siblings.sorted_by(id => (id.started, id.pid)) {
+      if seen.has(child) { continue }
+      seen.add(child)
+      pending.push(child)
+      found.push(child)
+    }
+  }
+
+  found
+}

@@ -1,0 +1,103 @@
+// The watched processes, and how each sample changes them.
+import ./sample { Pid, ProcessId, Reading, Sample }
+import ./usage { Usage, cpu_share, in_mebibytes }
+
+pub data Entry {
+  reading: Reading,
+  read_at: Duration,
+  usage: Usage,
+  // The nearest ancestor that's in the tree. Linux gives an orphan a new parent, but it's still
+  // part of the cost of whatever started it, so it stays in that branch.
+  parent: ProcessId?,
+  depth: Size = 0,
+}
+
+pub fn Entry.id(self) -> ProcessId { @reading.id }
+
+pub type Tree {
+  // From the top of the screen down. An entry's descendants are the deeper ones that follow it.
+  pub readonly entries: List<Entry> = [],
+  sampled_at: Duration,
+}
+
+pub type ChoiceError = not_running(Pid) | unreadable(Pid)
+
+pub fn Tree.new(chosen: [Pid], first: Sample) -> Tree {
+  var roots = Set<ProcessId>()
+  for pid in chosen {
+    if first.unreadable.has(pid) { fail ChoiceError.unreadable(pid) }
+    reading = first.running.get(pid) else fail ChoiceError.not_running(pid)
+    roots.add(reading.id)
+  }
+
+  var tree = Tree { sampled_at: first.time }
+  tree.admit(roots.keys() + first.descendants(roots.keys()), first)
+  tree
+}
+
+pub fn Tree.update(edit self, latest: Sample) {
+  for edit entry in @entries { entry.refresh(latest) }
+  @remove_where(entry => latest.find(entry.id()) is none)
+  @admit(latest.descendants(@entries.map(entry => entry.id())), latest)
+  @sampled_at = latest.time
+}
+
+fn Entry.refresh(edit self, latest: Sample) {
+  reading = latest.find(@id()) else return
+  @usage = usage_of(reading, reading.cpu_time - @reading.cpu_time, latest.time - @read_at)
+  @reading = reading
+  @read_at = latest.time
+}
+
+fn usage_of(reading: Reading, used: Duration, elapsed: Duration) -> Usage {
+  Usage { cpu: cpu_share(used, elapsed), memory: in_mebibytes(reading.resident_bytes) }
+}
+
+// The children of an entry that's removed take its place.
+fn Tree.remove_where(edit self, is_gone: fn(Entry) -> Bool) {
+  var parents_of_gone = Map<ProcessId, ProcessId?>()
+  for edit entry in @entries {
+    if entry.parent is some(parent) and parents_of_gone.has(parent) {
+      entry.parent = parents_of_gone[parent]
+    }
+
+    if is_gone(entry) { parents_of_gone[entry.id()] = entry.parent }
+  }
+
+  @entries.retain(entry => not parents_of_gone.has(entry.id()))
+}
+
+// Adds each newcomer below its siblings, where it pushes none of them down.
+fn Tree.admit(edit self, newcomers: [ProcessId], latest: Sample) {
+  watched = Set.of(@entries.map(entry => entry.id()) + newcomers)
+  for id in newcomers {
+    reading = latest.find(id) else panic("a newcomer comes from this sample")
+    parent = latest.parent_of(reading)
+
+    // One that started since the last sample has used all of its time since then. For an older
+    // one, the average over its life is all that's known.
+    elapsed = latest.time - min(@sampled_at, id.started)
+    @entries.push(Entry {
+      reading,
+      read_at: latest.time,
+      usage: usage_of(reading, reading.cpu_time, elapsed),
+      parent: if parent is some(known) and watched.has(known) { known } else { none },
+    })
+  }
+
+  @arrange()
+}
+
+// Puts each entry below its parent, and sets its depth. It doesn't recurse, since a chain of
+// processes can be as long as the machine allows.
+fn Tree.arrange(edit self) {
+  var families = @entries.group_by(entry => entry.parent)
+  var pending = families.swap_remove(none) else []
+  pending.reverse()
+  @entries.clear()
+  while pending.pop() is some(entry) {
+    children = families.swap_remove(entry.id()) else []
+    for child in reverse children { pending.push(Entry { ..child, depth: entry.depth + 1 }) }
+    @entries.push(if entry.parent is none { Entry { ..entry, depth: 0 } } else { entry })
+  }
+}

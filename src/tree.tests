@@ -1,0 +1,68 @@
+import ./helpers { Job, World }
+
+const editor = Job { pid: 10, name: "editor" }
+const make = Job { pid: 20, name: "make", parent: 10 }
+const cc = Job { pid: 30, name: "cc", parent: 20 }
+const tests = Job { pid: 40, name: "tests", parent: 10 }
+const stranger = Job { pid: 50, name: "stranger" }
+
+// Returns the names in order, with a dot for each level of depth.
+fn Tree.outline(self) -> Text {
+  @entries.map(entry => ".".repeat(entry.depth) + entry.reading.name).join(" ")
+}
+
+fn Tree.usage(self, name: Str) -> Usage? {
+  @entries.first_where(entry => entry.reading.name == name)?.usage
+}
+
+test "the tree has the chosen processes and their descendants, and no others" {
+  var world = World.new()
+  first = world.next([cc, editor, make, stranger, tests])
+  expect Tree.new([10], first).outline() == "editor .make ..cc .tests"
+  expect Tree.new([50, 20], first).outline() == "stranger make .cc"
+  expect Tree.new([10, 11], first) fails ChoiceError.not_running(11)
+}
+
+test "a process that's chosen twice, or below another, is shown once" {
+  var world = World.new()
+  tree = Tree.new([30, 10, 10], world.next([editor, make, cc]))
+  expect tree.outline() == "editor .make ..cc"
+}
+
+test "a newcomer goes below its siblings, whatever its number" {
+  var world = World.new()
+  var tree = Tree.new([10], world.next([editor, tests]))
+  tree.update(world.next([editor, make, cc, tests]))
+  expect tree.outline() == "editor .tests .make ..cc"
+}
+
+test "processor use is measured over the last interval, for a newcomer too" {
+  var world = World.new()
+  var tree = Tree.new([10], world.next([Job { ..editor, cpu: 90 }]))
+  tree.update(world.next([Job { ..editor, cpu: 25, mib: 300 }, Job { ..make, cpu: 180 }]))
+  expect tree.usage("editor") == Usage { cpu: 250, memory: 3000 }
+  expect tree.usage("make") == Usage { cpu: 1800, memory: 10 }
+}
+
+test "an orphan stays in its branch, and its own children are found" {
+  var world = World.new()
+  var tree = Tree.new([10], world.next([editor, make, cc, tests]))
+  jobs = [editor, Job { ..cc, parent: 1 }, Job { pid: 31, name: "as", parent: 30 }, tests]
+  for _ in 0..10 { tree.update(world.next(jobs)) }
+  expect tree.outline() == "editor .cc ..as .tests"
+}
+
+test "a stranger that gets a chosen number isn't watched, and nor are its children" {
+  var world = World.new()
+  var tree = Tree.new([10], world.next([editor]))
+  for _ in 0..10 { tree.update(world.next([Job { ..stranger, pid: 10 }, make])) }
+  expect tree.outline() == ""
+}
+
+test "a process isn't the child of a younger one that has its parent's number" {
+  var world = World.new()
+  old_child = Job { ..stranger, parent: 20 }
+  var tree = Tree.new([10], world.next([editor, old_child]))
+  tree.update(world.next([editor, make, old_child]))
+  expect tree.outline() == "editor .make"
+}
