@@ -49,6 +49,16 @@ test "it keeps sampling, and finds a new child" {
   expect Stdout.out.contains("compiler")
 }
 
+test "it says when the last process has exited, and waits for q" {
+  run_with_change(() => Fs.write_file("/proc/10/stat", stat_line(10, "editor", state: "Z")))
+  expect Stdout.out.contains("(exited)") and Stdout.out.contains("Every watched process has exited")
+}
+
+test "a sample that fails is reported, and isn't taken for an exit" {
+  run_with_change(() => Fs.list.answer_next(:failed(:too_many)))
+  expect Stdout.out.contains("These readings are old") and not Stdout.out.contains("exited")
+}
+
 test "Ctrl-C isn't a success" {
   run_as_written()
   Stdin.after(1s, "\x03")

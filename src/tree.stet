@@ -2,7 +2,18 @@
 import ./sample { Pid, ProcessId, Reading, Sample }
 import ./usage { Usage, cpu_share, in_mebibytes }
 
+const linger_time = 5s
+
+pub type Status =
+  | running
+  // Something has its number, but couldn't be read.
+  | unreadable
+  // It has the time of the first sample that the process was missing from.
+  | exited(Duration)
+
 pub data Entry {
+  status: Status = :running,
+  // These three are from the last sample in which the process was running.
   reading: Reading,
   read_at: Duration,
   usage: Usage,
@@ -37,16 +48,32 @@ pub fn Tree.new(chosen: [Pid], first: Sample) -> Tree {
 
 pub fn Tree.update(edit self, latest: Sample) {
   for edit entry in @entries { entry.refresh(latest) }
-  @remove_where(entry => latest.find(entry.id()) is none)
+  @remove_where(entry => entry.has_lingered(latest.time))
   @admit(latest.descendants(@entries.map(entry => entry.id())), latest)
   @sampled_at = latest.time
 }
 
 fn Entry.refresh(edit self, latest: Sample) {
-  reading = latest.find(@id()) else return
+  // An entry is about one process for good, whoever else gets its number.
+  claim @id() == (old self).id()
+
+  // A process that isn't in the sample keeps its last readings.
+  claim if latest.find(@id()) is none { @usage == old @usage and @status is not :running }
+
+  reading = latest.find(@id()) else {
+    if @status is :exited(_) { return }
+    @status = if latest.unreadable.has(@id().pid) { :unreadable } else { :exited(latest.time) }
+    return
+  }
+
+  @status = :running
   @usage = usage_of(reading, reading.cpu_time - @reading.cpu_time, latest.time - @read_at)
   @reading = reading
   @read_at = latest.time
+}
+
+fn Entry.has_lingered(self, now: Duration) -> Bool {
+  @status is :exited(noticed) and now - noticed >= linger_time
 }
 
 fn usage_of(reading: Reading, used: Duration, elapsed: Duration) -> Usage {

@@ -66,3 +66,39 @@ test "a process isn't the child of a younger one that has its parent's number" {
   tree.update(world.next([editor, make, old_child]))
   expect tree.outline() == "editor .make"
 }
+
+test "a departed process keeps its place and its last readings for five seconds" {
+  var world = World.new()
+  var tree = Tree.new([10], world.next([editor, make, tests]))
+  tree.update(world.next([editor, Job { ..make, cpu: 70, mib: 8 }, tests]))
+  for _ in 0..5 {
+    tree.update(world.next([editor, tests]))
+    expect tree.outline() == "editor .make .tests" and tree.entries[1].status is :exited(_)
+    expect tree.usage("make") == Usage { cpu: 700, memory: 80 }
+  }
+
+  tree.update(world.next([editor, tests]))
+  expect tree.outline() == "editor .tests"
+}
+
+test "a reused number gets a row of its own, beside the one that lingers" {
+  var world = World.new()
+  var tree = Tree.new([10], world.next([editor, Job { ..make, cpu: 99, mib: 8 }]))
+  tree.update(world.next([editor, Job { pid: 20, name: "git", parent: 10, cpu: 3 }, cc]))
+  expect tree.outline() == "editor .make .git ..cc"
+  expect tree.usage("make") == Usage { cpu: 990, memory: 80 }
+  expect tree.usage("git") == Usage { cpu: 30, memory: 10 }
+}
+
+test "a process that can't be read isn't taken to have exited" {
+  var world = World.new()
+  var tree = Tree.new([10], world.next([editor]))
+  busy = Job { ..editor, cpu: 40 }
+  for _ in 0..10 {
+    tree.update(Sample { time: world.next([busy]).time, unreadable: Set.of([busy.pid]) })
+  }
+
+  expect tree.outline() == "editor" and tree.entries[0].status is :unreadable
+  tree.update(world.next([busy]))
+  expect tree.entries[0].status is :running and tree.usage("editor")?.cpu == 400
+}

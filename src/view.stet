@@ -2,6 +2,7 @@
 import extra/term_ui as ui
 import extra/tui { Style }
 import ./app { App }
+import ./tree { Status }
 import ./usage { format_tenths }
 
 pub fn show(app: App) {
@@ -9,8 +10,11 @@ pub fn show(app: App) {
   for entry in app.tree.entries {
     numbers =
       columns("{entry.id().pid}", format_tenths(entry.usage.cpu), format_tenths(entry.usage.memory))
-    ui.label(numbers + "  ".repeat(entry.depth) + entry.reading.name)
+    name = "  ".repeat(entry.depth) + entry.reading.name + status_note(entry.status)
+    ui.label(numbers + name, style: Style { dim: entry.status is not :running })
   }
+
+  if app.tree.entries.is_empty() { ui.label("Every watched process has exited.") }
 
   ui.spacer()
   if app.sample_error is some(reason) {
@@ -23,4 +27,10 @@ pub fn show(app: App) {
 
 fn columns(pid: Str, cpu: Str, memory: Str) -> Text {
   "{pid.pad_start(7)} {cpu.pad_start(8)} {memory.pad_start(10)}  "
+}
+
+table status_note(status: Status) -> Str {
+  :running    => ""
+  :unreadable => " (unreadable)"
+  :exited(_)  => " (exited)"
 }
