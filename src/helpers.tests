@@ -4,6 +4,12 @@ import ./sample { Pid, ProcessId, Reading, Sample }
 // A process as a test describes it. `cpu` is its percent of a processor in the coming second.
 pub data Job { pid: Pid, name: Text, parent: Pid = 1, cpu: Size = 0, mib: Size = 1 }
 
+pub const editor = Job { pid: 10, name: "editor" }
+pub const make = Job { pid: 20, name: "make", parent: 10 }
+pub const cc = Job { pid: 30, name: "cc", parent: 20 }
+pub const tests = Job { pid: 40, name: "tests", parent: 10 }
+pub const stranger = Job { pid: 50, name: "stranger" }
+
 // A machine whose clock moves on a second with each sample.
 pub type World { latest: Sample = Sample { time: 1h } }
 

@@ -66,7 +66,7 @@ fn run(pids: [Pid]) -> ui.Ending {
   (ending, received) = terminal.full_screen(time_to_stop, screen => with ScreenIo = screen.io() {
     ui.run_without_undo(options, (edit provider) => with ui.View = edit provider {
       sample_when_due(edit app, page_bytes)
-      view.show(app)
+      view.show(edit app)
     })
   }) catch e {
     fail Failure { message: "can't use the terminal: {e}" }

@@ -4,6 +4,7 @@ import sockets { FakeSignals }
 import system { FakeDisk, FakeEnv, FakeLog, FakeStdin, FakeStdout }
 import tasks
 import unix { FakeMachine, FakeProcess, FakeTerminal }
+import extra/tui
 import ./helpers { stat_line }
 
 with Env = FakeEnv { vars: Map(), arguments: ["10"] },
@@ -32,31 +33,50 @@ test "it shows the chosen process, q quits, and the terminal is put back" {
   expect Stdout.out.contains("editor") and not Stdout.out.contains("init")
 }
 
-// Runs main for ten seconds, and makes this change after three.
-fn run_with_change(change: concurrent fn()) {
+fn screen_shows(text: Str) -> Bool {
+  var pane = tui.Pane.new(80, 24, 0)
+  _ = pane.push(Stdout.out)
+  pane.frame(0).text().contains(text)
+}
+
+// Runs `scene` beside main, which it finds halfway between two samples.
+fn while_running(scene: concurrent fn()) {
   run_as_written()
-  Stdin.after(10s, "q")
   (exit_code, _) = tasks.all(main, () => {
     _ = tasks.sleep(3s)
-    change()
+    scene()
+    Stdin.after(0s, "q")
   })
 
   expect exit_code == 0
 }
 
 test "it keeps sampling, and finds a new child" {
-  run_with_change(() => Fs.write_file("/proc/11/stat", stat_line(11, "compiler", parent: 10)))
-  expect Stdout.out.contains("compiler")
+  while_running(() => {
+    Fs.write_file("/proc/11/stat", stat_line(11, "compiler", parent: 10, ticks: 7))
+    _ = tasks.sleep(1s)
+    expect screen_shows("compiler")
+  })
 }
 
 test "it says when the last process has exited, and waits for q" {
-  run_with_change(() => Fs.write_file("/proc/10/stat", stat_line(10, "editor", state: "Z")))
-  expect Stdout.out.contains("(exited)") and Stdout.out.contains("Every watched process has exited")
+  while_running(() => {
+    Fs.write_file("/proc/10/stat", stat_line(10, "editor", state: "Z"))
+    _ = tasks.sleep(5s)
+    expect screen_shows("editor (exited)")
+    _ = tasks.sleep(1s)
+    expect screen_shows("Every watched process has exited")
+  })
 }
 
 test "a sample that fails is reported, and isn't taken for an exit" {
-  run_with_change(() => Fs.list.answer_next(:failed(:too_many)))
-  expect Stdout.out.contains("These readings are old") and not Stdout.out.contains("exited")
+  while_running(() => {
+    Fs.list.answer_next(:failed(:too_many))
+    _ = tasks.sleep(1s)
+    expect screen_shows("These readings are old") and not screen_shows("exited")
+    _ = tasks.sleep(1s)
+    expect screen_shows("editor") and not screen_shows("These readings are old")
+  })
 }
 
 test "Ctrl-C isn't a success" {

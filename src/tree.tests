@@ -1,10 +1,4 @@
-import ./helpers { Job, World }
-
-const editor = Job { pid: 10, name: "editor" }
-const make = Job { pid: 20, name: "make", parent: 10 }
-const cc = Job { pid: 30, name: "cc", parent: 20 }
-const tests = Job { pid: 40, name: "tests", parent: 10 }
-const stranger = Job { pid: 50, name: "stranger" }
+import ./helpers { Job, World, cc, editor, make, stranger, tests }
 
 // Returns the names in order, with a dot for each level of depth.
 fn Tree.outline(self) -> Text {

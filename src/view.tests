@@ -1,0 +1,100 @@
+// A Session runs the view with no terminal.
+import ./helpers { Job, World, cc, editor, make, tests }
+import ./tree { Tree }
+
+const up = "\x1b[A"
+const down = "\x1b[B"
+const home = "\x1b[H"
+const end = "\x1b[F"
+const page_up = "\x1b[5~"
+const page_down = "\x1b[6~"
+
+// The program on a screen of 80 by 10, as it watches the editor.
+type Desk { world: World, app: App, session: ui.Session }
+
+fn Desk.new(jobs: [Job]) -> Desk {
+  var world = World.new()
+  app = App.new(Tree.new([editor.pid], world.next(jobs)))
+  Desk { world, app, session: ui.Session.new((80, 10)) }
+}
+
+fn Desk.frame(edit self) -> tui.Frame {
+  @session.render((edit provider) => with ui.View = edit provider { show(edit @app) })
+}
+
+fn Desk.press(edit self, keys: Str) {
+  @session.send_keys(keys)
+  _ = @frame()
+}
+
+fn Desk.wait(edit self, seconds: Int, jobs: [Job]) {
+  for _ in 0..seconds { @app.add_sample(@world.next(jobs)) }
+}
+
+fn Desk.lines(edit self) -> List<Text> { @frame().text().lines().map(line => copy line.trim_end()) }
+
+fn Desk.shows(edit self, text: Str) -> Bool { @frame().text().contains(text) }
+
+// Returns the number of the highlighted process.
+fn Desk.highlighted(edit self) -> Int? {
+  text = ui.highlighted_text(@frame())
+  (try text.words().first()).to_int()
+}
+
+fn workers(count: Int) -> List<Job> {
+  List.filled_by(count, i => Job { pid: 100 + i, name: "worker", parent: editor.pid })
+}
+
+test "the screen shows the tree, with the first row selected" {
+  var desk = Desk.new([editor, make, cc])
+  desk.wait(1, [Job { ..editor, cpu: 12, mib: 1500 }, make])
+  expect desk.lines()[..4] == [
+    "    PID    CPU %    MEM MiB  PROCESS",
+    "     10     12.0    1,500.0  editor",
+    "     20      0.0        1.0    make",
+    "     30      0.0        1.0      cc (exited)",
+  ]
+  expect desk.highlighted() == 10
+}
+
+test "the keys move the selection, which stops at the ends and stays in view" {
+  var desk = Desk.new([editor] + workers(30))
+  steps = [(up, 10), (down, 100), ("jjk", 101), (page_down, 108), (end, 129), (down, 129)]
+  for (keys, pid) in steps {
+    desk.press(keys)
+    expect desk.highlighted() == pid
+  }
+
+  desk.press(page_up)
+  expect desk.highlighted() == 122
+  desk.press(home)
+  expect desk.highlighted() == 10
+}
+
+test "the selected row keeps its line when rows appear above it" {
+  var desk = Desk.new([editor, make] + workers(30))
+  desk.press(page_down.repeat(2) + up.repeat(3))
+  before = desk.lines()
+  desk.wait(1, [editor, make, cc] + workers(30))
+  expect desk.lines() == before
+}
+
+test "the selection never passes to a newcomer with the same number" {
+  var desk = Desk.new([editor, make])
+  desk.press(down)
+  jobs = [editor, Job { ..make, name: "git" }]
+  desk.wait(5, jobs)
+  expect ui.highlighted_text(desk.frame()).contains("make (exited)")
+  desk.wait(1, jobs)
+  expect desk.shows("git") and desk.highlighted() is none
+  expect desk.shows("The selected process has exited")
+}
+
+test "once the selected row has gone, the arrows go to its neighbors" {
+  var desk = Desk.new([editor, make, tests])
+  desk.press(down)
+  desk.wait(6, [editor, tests])
+  (key, pid) = each((up, 10), (down, 40))
+  desk.press(key)
+  expect desk.highlighted() == pid
+}
