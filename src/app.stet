@@ -1,5 +1,6 @@
 // The state of the interface, and what the user can do to it. This module knows nothing about the
 // terminal.
+import ./rows { Row, visible_rows }
 import ./sample { ProcessId, Sample }
 import ./tree { Tree }
 import ./viewport { Viewport }
@@ -21,12 +22,20 @@ pub fn App.new(take tree: Tree) -> App {
   app
 }
 
+pub fn App.rows(self) -> List<Row> { visible_rows(@tree.entries) }
+
 // Returns the row to highlight.
 pub fn App.selected_row(self) -> Size? {
-  claim if result is some(row) { @tree.entries[row].id() == @selected }
+  claim if result is some(row) { @tree.entries[@rows()[row].start].id() == @selected }
 
-  @tree.entries.find_where(entry => entry.id() == @selected)
+  @row_of(try @selected)
 }
+
+fn App.row_of(self, id: ProcessId) -> Size? {
+  @rows().find_where(row => @tree.entries[row.start].id() == id)
+}
+
+fn App.selected_entry(self) -> Size? { @tree.entries.find_where(entry => entry.id() == @selected) }
 
 pub fn App.add_sample(edit self, latest: Sample) {
   claim @selected == old @selected
@@ -49,9 +58,10 @@ fn App.follow_selection(edit self) {
 
 // Selects this row, or the nearest one that there is.
 pub fn App.select_row(edit self, wanted: Int) {
-  if @tree.entries.is_empty() { return }
-  row = wanted.clamp(0, @tree.entries.size - 1)
-  @selected = @tree.entries[row].id()
+  shown = @rows()
+  if shown.is_empty() { return }
+  row = wanted.clamp(0, shown.size - 1)
+  @selected = @tree.entries[shown[row].start].id()
   @viewport.cursor = row
 }
 
@@ -62,4 +72,23 @@ pub fn App.move_selection(edit self, distance: Int) {
   @select_row(@viewport.cursor + distance - if is_one_ahead { 1 } else { 0 })
 }
 
-pub fn App.fit_to_height(edit self, height: Size) { @viewport.fit(@tree.entries.size, height) }
+pub fn App.fit_to_height(edit self, height: Size) { @viewport.fit(@rows().size, height) }
+
+pub fn App.toggle_fold(edit self) {
+  at = @selected_entry() else return
+  @tree.set_folded(at, not @tree.entries[at].is_folded)
+}
+
+pub fn App.unfold(edit self) {
+  if @selected_entry() is some(at) { @tree.set_folded(at, false) }
+}
+
+// Folds the selected branch, or selects its parent if there's nothing to fold.
+pub fn App.fold_or_go_up(edit self) {
+  at = @selected_entry() else return
+  if @tree.has_children(at) and not @tree.entries[at].is_folded {
+    @tree.set_folded(at, true)
+  } else if @tree.entries[at].parent is some(parent) {
+    @select_row(@row_of(parent) else panic("the selected row's ancestors are all unfolded"))
+  }
+}

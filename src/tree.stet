@@ -21,6 +21,7 @@ pub data Entry {
   // part of the cost of whatever started it, so it stays in that branch.
   parent: ProcessId?,
   depth: Size = 0,
+  is_folded: Bool = false,
 }
 
 pub fn Entry.id(self) -> ProcessId { @reading.id }
@@ -51,6 +52,15 @@ pub fn Tree.update(edit self, latest: Sample) {
   @remove_where(entry => entry.has_lingered(latest.time))
   @admit(latest.descendants(@entries.map(entry => entry.id())), latest)
   @sampled_at = latest.time
+}
+
+pub fn Tree.has_children(self, at: Size) -> Bool {
+  @entries.get(at + 1) is some(next) and next.depth > @entries[at].depth
+}
+
+// A branch stays folded while it's empty, as a build's is between two jobs.
+pub fn Tree.set_folded(edit self, at: Size, is_folded: Bool) {
+  @entries[at].is_folded = is_folded and @has_children(at)
 }
 
 fn Entry.refresh(edit self, latest: Sample) {

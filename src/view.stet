@@ -2,13 +2,17 @@
 import extra/term_ui as ui
 import extra/tui { Style }
 import ./app { App }
+import ./rows { Row, total_usage }
 import ./tree { Entry, Status }
 import ./usage { format_tenths }
+
+// Rows deeper than this show their depth as a number, which leaves room for their names.
+const max_indent = 12
 
 // This runs again after every key or timer, so the state changes only inside a handler, apart from
 // scrolling, which gives the same result however often it's done.
 pub fn show(edit app: App) {
-  ui.label(columns("PID", "CPU %", "MEM MiB") + "PROCESS", style: Style { bold: true })
+  ui.label(columns("PID", "CPU %", "MEM MiB") + "  PROCESS", style: Style { bold: true })
   ui.with_size((_, height) => {
     move_keys(edit app, height)
     app.fit_to_height(height)
@@ -16,6 +20,9 @@ pub fn show(edit app: App) {
   })
 
   status_line(app)
+  if ui.is_pressed(:char(' '), help: "fold") { app.toggle_fold() }
+  if ui.is_pressed(:left) or ui.is_pressed(:char('h')) { app.fold_or_go_up() }
+  if ui.is_pressed(:right) or ui.is_pressed(:char('l')) { app.unfold() }
   if ui.is_pressed(:char('q'), help: "quit") { ui.quit() }
   ui.key_help()
 }
@@ -30,18 +37,43 @@ fn move_keys(edit app: App, page_height: Size) {
 }
 
 fn process_list(app: App, height: Size) {
-  entries = app.tree.entries
+  shown = app.rows()
   selected = app.selected_row()
-  for row in app.viewport.top..min(app.viewport.top + height, entries.size) {
-    process_line(entries[row], row == selected)
+  for at in app.viewport.top..min(app.viewport.top + height, shown.size) {
+    process_line(app, shown[at], at == selected)
   }
 }
 
-fn process_line(entry: Entry, is_selected: Bool) {
+fn process_line(app: App, row: Row, is_selected: Bool) {
+  entries = app.tree.entries[row.start..row.end]
+  head = entries[0]
   numbers =
-    columns("{entry.id().pid}", format_tenths(entry.usage.cpu), format_tenths(entry.usage.memory))
-  name = "  ".repeat(entry.depth) + entry.reading.name + status_note(entry.status)
-  ui.label(numbers + name, style: Style { dim: entry.status is not :running, reverse: is_selected })
+    columns("{head.id().pid}", format_tenths(row.usage.cpu), format_tenths(row.usage.memory))
+  marker = if head.is_folded { "▸" } else if app.tree.has_children(row.start) { "▾" } else { " " }
+  name = head.reading.name + status_note(head.status) + fold_note(entries)
+  style = Style {
+    bold: entries.size > 1,
+    dim: entries.all(entry => entry.status is not :running),
+    reverse: is_selected,
+  }
+
+  ui.label("{numbers}{indent(head.depth)}{marker} {name}", style: style)
+}
+
+fn indent(depth: Size) -> Text {
+  if depth <= max_indent { "  ".repeat(depth) } else { "{depth} ".pad_start(2 * max_indent + 2) }
+}
+
+// A total includes the last readings of the departed, which in a busy build can be most of it. So
+// this also says what's still running.
+fn fold_note(entries: [Entry]) -> Text {
+  if entries.size == 1 { return "" }
+  live = entries.filter(entry => entry.status is :running)
+  if live.size == entries.size { return " [{entries.size} processes]" }
+
+  total = total_usage(live)
+  cost = "{format_tenths(total.cpu)}% {format_tenths(total.memory)} MiB"
+  " [{entries.size} processes, {live.size} live: {cost}]"
 }
 
 fn columns(pid: Str, cpu: Str, memory: Str) -> Text {

@@ -4,6 +4,8 @@ import ./tree { Tree }
 
 const up = "\x1b[A"
 const down = "\x1b[B"
+const right = "\x1b[C"
+const left = "\x1b[D"
 const home = "\x1b[H"
 const end = "\x1b[F"
 const page_up = "\x1b[5~"
@@ -49,10 +51,10 @@ test "the screen shows the tree, with the first row selected" {
   var desk = Desk.new([editor, make, cc])
   desk.wait(1, [Job { ..editor, cpu: 12, mib: 1500 }, make])
   expect desk.lines()[..4] == [
-    "    PID    CPU %    MEM MiB  PROCESS",
-    "     10     12.0    1,500.0  editor",
-    "     20      0.0        1.0    make",
-    "     30      0.0        1.0      cc (exited)",
+    "    PID    CPU %    MEM MiB    PROCESS",
+    "     10     12.0    1,500.0  ▾ editor",
+    "     20      0.0        1.0    ▾ make",
+    "     30      0.0        1.0        cc (exited)",
   ]
   expect desk.highlighted() == 10
 }
@@ -97,4 +99,54 @@ test "once the selected row has gone, the arrows go to its neighbors" {
   (key, pid) = each((up, 10), (down, 40))
   desk.press(key)
   expect desk.highlighted() == pid
+}
+
+test "a folded branch shows its combined usage, and hides the rest of its rows" {
+  jobs = [editor, Job { ..make, cpu: 2, mib: 10 }, Job { ..cc, cpu: 95, mib: 200 }, tests]
+  var desk = Desk.new(jobs)
+  unfolded = desk.lines()
+  desk.press(down + each(" ", left, "h"))
+  expect desk.lines()[1..5] == [
+    "     10      0.0        1.0  ▾ editor",
+    "     20     97.0      210.0    ▸ make [2 processes]",
+    "     40      0.0        1.0      tests",
+    "",
+  ]
+
+  desk.press(each(" ", right, "l"))
+  expect desk.lines() == unfolded
+}
+
+test "a folded total includes a departed process while it lingers, and says what's live" {
+  var desk = Desk.new([editor, Job { ..make, cpu: 50, mib: 10 }, tests])
+  desk.press(" ")
+  desk.wait(5, [editor, Job { ..tests, cpu: 4 }])
+  expect desk.shows("54.0       12.0  ▸ editor [3 processes, 2 live: 4.0% 2.0 MiB]")
+  desk.wait(1, [editor, Job { ..tests, cpu: 4 }])
+  expect desk.shows(" 4.0        2.0  ▸ editor [2 processes]")
+}
+
+test "a fold inside another is counted once, and is kept" {
+  var desk = Desk.new([editor, make, cc])
+  desk.press(down + left.repeat(3))
+  expect desk.shows("3.0  ▸ editor [3 processes]") and desk.highlighted() == 10
+  desk.press(right)
+  expect desk.shows("2.0    ▸ make [2 processes]")
+}
+
+test "a branch stays folded between children, but not for a newcomer with its number" {
+  var desk = Desk.new([editor, make, cc])
+  desk.press(down + " ")
+  desk.wait(6, [editor, make])
+  desk.wait(1, [editor, make, cc])
+  expect desk.shows("▸ make [2 processes]")
+  desk.wait(1, [editor, Job { ..make, name: "git" }, Job { ..cc, name: "ssh" }])
+  expect desk.shows("▾ git") and desk.shows("ssh")
+}
+
+test "a very deep row still shows its name" {
+  chain = List.filled_by(40, i => Job { pid: 11 + i, name: "shell", parent: 10 + i })
+  var desk = Desk.new([editor] + chain)
+  desk.press(end)
+  expect desk.shows(" 40   shell")
 }
