@@ -3,6 +3,7 @@
 import ./rows { Row, visible_rows }
 import ./sample { ProcessId, Sample }
 import ./tree { Tree }
+import ./usage { Measure }
 import ./viewport { Viewport }
 
 pub type App {
@@ -18,6 +19,7 @@ pub type App {
 
 pub fn App.new(take tree: Tree) -> App {
   var app = App { tree }
+  app.sort(:cpu)
   app.select_row(0)
   app
 }
@@ -50,6 +52,13 @@ pub fn App.add_sample(edit self, latest: Sample) {
 pub fn App.miss_sample(edit self, reason: Str) {
   @samples_tried += 1
   @sample_error = reason
+}
+
+pub fn App.sort(edit self, measure: Measure) {
+  claim @selected == old @selected
+
+  @tree.sort(measure)
+  @follow_selection()
 }
 
 fn App.follow_selection(edit self) {

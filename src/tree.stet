@@ -1,6 +1,6 @@
 // The watched processes, and how each sample changes them.
 import ./sample { Pid, ProcessId, Reading, Sample }
-import ./usage { Usage, cpu_share, in_mebibytes }
+import ./usage { Measure, Tenths, Usage, cpu_share, in_mebibytes }
 
 const linger_time = 5s
 
@@ -29,6 +29,7 @@ pub fn Entry.id(self) -> ProcessId { @reading.id }
 pub type Tree {
   // From the top of the screen down. An entry's descendants are the deeper ones that follow it.
   pub readonly entries: List<Entry> = [],
+  pub readonly sorted_by: Measure = :cpu,
   sampled_at: Duration,
 }
 
@@ -44,6 +45,7 @@ pub fn Tree.new(chosen: [Pid], first: Sample) -> Tree {
 
   var tree = Tree { sampled_at: first.time }
   tree.admit(roots.keys() + first.descendants(roots.keys()), first)
+  tree.arrange((edit _siblings) => {})
   tree
 }
 
@@ -52,6 +54,27 @@ pub fn Tree.update(edit self, latest: Sample) {
   @remove_where(entry => entry.has_lingered(latest.time))
   @admit(latest.descendants(@entries.map(entry => entry.id())), latest)
   @sampled_at = latest.time
+  @arrange((edit _siblings) => {})
+}
+
+// Sorts siblings at once, with the largest first. Each counts as its whole branch, so that folding
+// never changes the order.
+pub fn Tree.sort(edit self, measure: Measure) {
+  @sorted_by = measure
+  totals = @branch_totals(entry => entry.usage.amount(measure))
+  @arrange((edit siblings) => siblings.sort_by(entry => -totals[entry.id()]))
+}
+
+// Each parent has to come before its children.
+fn Tree.branch_totals(self, amount: fn(Entry) -> Tenths) -> Map<ProcessId, Tenths> {
+  var totals = Map<ProcessId, Tenths>()
+  for entry in reverse @entries {
+    total = totals.get_or_insert(entry.id(), 0) + amount(entry)
+    totals[entry.id()] = total
+    if entry.parent is some(parent) { totals.get_or_insert(parent, 0) += total }
+  }
+
+  totals
 }
 
 pub fn Tree.has_children(self, at: Size) -> Bool {
@@ -121,14 +144,15 @@ fn Tree.admit(edit self, newcomers: [ProcessId], latest: Sample) {
       parent: if parent is some(known) and watched.has(known) { known } else { none },
     })
   }
-
-  @arrange()
 }
 
-// Puts each entry below its parent, and sets its depth. It doesn't recurse, since a chain of
-// processes can be as long as the machine allows.
-fn Tree.arrange(edit self) {
+// Puts each entry below its parent, in the order that `reorder` gives each set of siblings, and
+// sets its depth. It doesn't recurse, since a chain of processes can be as long as the machine
+// allows.
+fn Tree.arrange(edit self, reorder: fn(edit List<Entry>)) {
   var families = @entries.group_by(entry => entry.parent)
+  for _, edit siblings in families { reorder(edit siblings) }
+
   var pending = families.swap_remove(none) else []
   pending.reverse()
   @entries.clear()

@@ -96,3 +96,17 @@ test "a process that can't be read isn't taken to have exited" {
   tree.update(world.next([busy]))
   expect tree.entries[0].status is :running and tree.usage("editor")?.cpu == 400
 }
+
+test "a sort ranks whole branches, and leaves ties as they were" {
+  var world = World.new()
+  jobs = [editor, make, Job { ..cc, cpu: 90 }, Job { ..tests, cpu: 60, mib: 2 }, stranger]
+  var tree = Tree.new([50, 10], world.next(jobs))
+  tree.sort(:cpu)
+  expect tree.outline() == "editor .make ..cc .tests stranger"
+  tree.sort(:memory)
+  expect tree.outline() == "editor .make ..cc .tests stranger"
+
+  tree.update(world.next([editor, make, cc, Job { ..tests, mib: 3 }, Job { ..stranger, mib: 7 }]))
+  tree.sort(:memory)
+  expect tree.outline() == "stranger editor .tests .make ..cc"
+}

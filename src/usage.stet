@@ -9,6 +9,15 @@ pub data Usage {
   memory: Tenths = 0,  // of a MiB
 }
 
+pub type Measure = cpu | memory
+
+pub fn Usage.amount(self, measure: Measure) -> Tenths {
+  match measure {
+    :cpu => @cpu
+    :memory => @memory
+  }
+}
+
 const mebibyte = 1 << 20
 
 // Returns the share of one processor that it takes to use this much of its time.

@@ -4,7 +4,7 @@ import extra/tui { Style }
 import ./app { App }
 import ./rows { Row, total_usage }
 import ./tree { Entry, Status }
-import ./usage { format_tenths }
+import ./usage { Measure, format_tenths }
 
 // Rows deeper than this show their depth as a number, which leaves room for their names.
 const max_indent = 12
@@ -12,7 +12,7 @@ const max_indent = 12
 // This runs again after every key or timer, so the state changes only inside a handler, apart from
 // scrolling, which gives the same result however often it's done.
 pub fn show(edit app: App) {
-  ui.label(columns("PID", "CPU %", "MEM MiB") + "  PROCESS", style: Style { bold: true })
+  headings(app.tree.sorted_by)
   ui.with_size((_, height) => {
     move_keys(edit app, height)
     app.fit_to_height(height)
@@ -23,6 +23,8 @@ pub fn show(edit app: App) {
   if ui.is_pressed(:char(' '), help: "fold") { app.toggle_fold() }
   if ui.is_pressed(:left) or ui.is_pressed(:char('h')) { app.fold_or_go_up() }
   if ui.is_pressed(:right) or ui.is_pressed(:char('l')) { app.unfold() }
+  if ui.is_pressed(:char('c'), help: "sort by CPU") { app.sort(:cpu) }
+  if ui.is_pressed(:char('m'), help: "sort by memory") { app.sort(:memory) }
   if ui.is_pressed(:char('q'), help: "quit") { ui.quit() }
   ui.key_help()
 }
@@ -34,6 +36,15 @@ fn move_keys(edit app: App, page_height: Size) {
   if ui.is_pressed(:page_down) { app.move_selection(page_height) }
   if ui.is_pressed(:home) { app.select_row(0) }
   if ui.is_pressed(:end) { app.select_row(Int.max_value()) }
+}
+
+fn headings(sorted_by: Measure) {
+  titles = match sorted_by {
+    :cpu => columns("PID", "↓CPU %", "MEM MiB")
+    :memory => columns("PID", "CPU %", "↓MEM MiB")
+  }
+
+  ui.label(titles + "  PROCESS", style: Style { bold: true, underline: true })
 }
 
 fn process_list(app: App, height: Size) {

@@ -51,7 +51,7 @@ test "the screen shows the tree, with the first row selected" {
   var desk = Desk.new([editor, make, cc])
   desk.wait(1, [Job { ..editor, cpu: 12, mib: 1500 }, make])
   expect desk.lines()[..4] == [
-    "    PID    CPU %    MEM MiB    PROCESS",
+    "    PID   ↓CPU %    MEM MiB    PROCESS",
     "     10     12.0    1,500.0  ▾ editor",
     "     20      0.0        1.0    ▾ make",
     "     30      0.0        1.0        cc (exited)",
@@ -149,4 +149,18 @@ test "a very deep row still shows its name" {
   var desk = Desk.new([editor] + chain)
   desk.press(end)
   expect desk.shows(" 40   shell")
+}
+
+test "the first screen is sorted by processor use" {
+  var desk = Desk.new([editor, make, Job { ..tests, cpu: 30 }])
+  expect desk.lines()[2].ends_with("tests") and desk.lines()[3].ends_with("make")
+}
+
+test "the selection stays with its process, and in view, through each sort" {
+  var desk = Desk.new([editor, Job { ..make, cpu: 50, mib: 0 }] + workers(30))
+  desk.press(down)
+  desk.press("m")
+  expect desk.shows("↓MEM") and desk.lines()[7].ends_with("make") and desk.highlighted() == 20
+  desk.press("c")
+  expect desk.shows("↓CPU") and desk.lines()[2].ends_with("make") and desk.highlighted() == 20
 }
