@@ -5,8 +5,8 @@
   the head's own row and all the rows below it with one row, which shows their sum.
 - **Do departed processes count in a folded total?** Here they do while they linger, since they're
   among the rows that it hides. Their old readings never move a row, though.
-- **How long are "sustained" and "briefly"?** Here they're three samples in a row, a second apart,
-  and five seconds.
+- **How long are "sustained" and "briefly"?** Here they're four samples in a row, a second apart,
+  and five seconds. So a spike of up to two seconds moves nothing, wherever it falls.
 - **Where does the selection go when its process has gone?** Here it goes nowhere. No row is
   selected until the user moves, and she carries on from where the row was.
 

@@ -1,4 +1,5 @@
 // The watched processes, and how each sample changes them.
+import ./order { Trend, steady_order }
 import ./sample { Pid, ProcessId, Reading, Sample }
 import ./usage { Measure, Tenths, Usage, cpu_share, in_mebibytes }
 
@@ -22,9 +23,13 @@ pub data Entry {
   parent: ProcessId?,
   depth: Size = 0,
   is_folded: Bool = false,
+  // Of its whole branch, in the measure that the tree is sorted by.
+  trend: Trend = Trend.new(),
 }
 
 pub fn Entry.id(self) -> ProcessId { @reading.id }
+
+pub fn Entry.is_running(self) -> Bool { @status is :running }
 
 pub type Tree {
   // From the top of the screen down. An entry's descendants are the deeper ones that follow it.
@@ -54,13 +59,33 @@ pub fn Tree.update(edit self, latest: Sample) {
   @remove_where(entry => entry.has_lingered(latest.time))
   @admit(latest.descendants(@entries.map(entry => entry.id())), latest)
   @sampled_at = latest.time
-  @arrange((edit _siblings) => {})
+
+  // Old readings don't count, or a spike just before an exit would look sustained as it lingered.
+  measure = @sorted_by
+  totals = @branch_totals(entry => if entry.is_running() { entry.usage.amount(measure) } else { 0 })
+  for edit entry in @entries { entry.trend.record(totals[entry.id()]) }
+  @arrange((edit siblings) => settle(edit siblings, measure))
+}
+
+// Lets running siblings trade places. The others keep theirs, and get in nobody's way.
+fn settle(edit siblings: List<Entry>, measure: Measure) {
+  running = siblings.filter(entry => entry.is_running())
+  new_order = steady_order(running.map(entry => entry.trend), measure)
+  var next = 0
+  for edit sibling in siblings {
+    if not sibling.is_running() { continue }
+    sibling = running[new_order[next]]
+    next += 1
+  }
 }
 
 // Sorts siblings at once, with the largest first. Each counts as its whole branch, so that folding
 // never changes the order.
 pub fn Tree.sort(edit self, measure: Measure) {
   @sorted_by = measure
+
+  // Only what happens from now on can undo this order.
+  for edit entry in @entries { entry.trend = Trend.new() }
   totals = @branch_totals(entry => entry.usage.amount(measure))
   @arrange((edit siblings) => siblings.sort_by(entry => -totals[entry.id()]))
 }

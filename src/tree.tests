@@ -110,3 +110,54 @@ test "a sort ranks whole branches, and leaves ties as they were" {
   tree.sort(:memory)
   expect tree.outline() == "stranger editor .tests .make ..cc"
 }
+
+fn Tree.wait(edit self, edit world: World, seconds: Int, jobs: [Job]) {
+  for _ in 0..seconds { @update(world.next(jobs)) }
+}
+
+test "a branch rises with its descendants at the fourth sample of a sustained difference" {
+  var world = World.new()
+  var tree = Tree.new([10], world.next([editor, tests]))
+  tree.wait(edit world, 10, [editor, Job { ..tests, mib: 2 }, make, cc])
+  measure = each(Measure.all)
+  tree.sort(measure)
+
+  jobs = [
+    editor,
+    tests,
+    make,
+    if measure is :cpu { Job { ..cc, cpu: 80 } } else { Job { ..cc, mib: 80 } },
+  ]
+  tree.wait(edit world, 3, jobs)
+  expect tree.outline() == "editor .tests .make ..cc"
+  tree.wait(edit world, 1, jobs)
+  expect tree.outline() == "editor .make ..cc .tests"
+}
+
+test "a spike moves nothing, even if the process exits and its last reading lingers" {
+  var world = World.new()
+  var tree = Tree.new([10], world.next([editor, tests]))
+  tree.wait(edit world, 10, [editor, tests, make, cc])
+  tree.wait(edit world, each(1..4), [editor, tests, make, Job { ..cc, cpu: 400 }])
+  afterward: List<Job> = each([editor, tests, make, cc], [editor, tests, make], [editor, tests])
+  for _ in 0..10 {
+    tree.update(world.next(afterward))
+    expect tree.outline().starts_with("editor .tests")
+  }
+}
+
+test "a departed row keeps its place while others trade around it" {
+  var world = World.new()
+  var tree = Tree.new([10, 20, 50], world.next([editor, Job { ..make, parent: 1 }, stranger]))
+  tree.wait(edit world, 4, [editor, Job { ..stranger, cpu: 50 }])
+  expect tree.outline() == "stranger make editor"
+}
+
+test "what came before a sort doesn't undo it" {
+  var world = World.new()
+  var tree = Tree.new([10, 50], world.next([editor, stranger]))
+  tree.wait(edit world, 10, [Job { ..editor, cpu: 90 }, Job { ..stranger, mib: 5 }])
+  tree.sort(:memory)
+  tree.wait(edit world, 3, [Job { ..editor, mib: 50 }, stranger])
+  expect tree.outline() == "stranger editor"
+}

@@ -64,7 +64,7 @@ fn process_line(app: App, row: Row, is_selected: Bool) {
   name = head.reading.name + status_note(head.status) + fold_note(entries)
   style = Style {
     bold: entries.size > 1,
-    dim: entries.all(entry => entry.status is not :running),
+    dim: entries.all(entry => not entry.is_running()),
     reverse: is_selected,
   }
 
@@ -79,7 +79,7 @@ fn indent(depth: Size) -> Text {
 // this also says what's still running.
 fn fold_note(entries: [Entry]) -> Text {
   if entries.size == 1 { return "" }
-  live = entries.filter(entry => entry.status is :running)
+  live = entries.filter(entry => entry.is_running())
   if live.size == entries.size { return " [{entries.size} processes]" }
 
   total = total_usage(live)
