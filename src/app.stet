@@ -2,6 +2,7 @@
 // terminal.
 import ./rows { Row, visible_rows }
 import ./sample { ProcessId, Sample }
+import ./search { Direction, Query }
 import ./tree { Tree }
 import ./usage { Measure }
 import ./viewport { Viewport }
@@ -12,6 +13,8 @@ pub type App {
   pub readonly selected: ProcessId? = none,
   // Its cursor is the selected process's row, or where that last was.
   pub readonly viewport: Viewport = Viewport {},
+  pub search_text: Text = "",
+  pub is_typing: Bool = false,
   pub readonly samples_tried: Int = 0,
   // Why the last sample couldn't be taken.
   pub readonly sample_error: Text? = none,
@@ -100,4 +103,32 @@ pub fn App.fold_or_go_up(edit self) {
   } else if @tree.entries[at].parent is some(parent) {
     @select_row(@row_of(parent) else panic("the selected row's ancestors are all unfolded"))
   }
+}
+
+pub fn App.query(self) -> Query { Query(@search_text) }
+
+pub fn App.start_search(edit self) { (@search_text, @is_typing) = ("", true) }
+
+pub fn App.clear_search(edit self) { (@search_text, @is_typing) = ("", false) }
+
+// The selection stays where it is if that's a match.
+pub fn App.accept_search(edit self) {
+  @is_typing = false
+  @select_match(@selected_entry() else 0, :forward)
+}
+
+pub fn App.next_match(edit self, direction: Direction) {
+  current = @selected_entry()
+  start = match direction {
+    :forward => current.map(at => at + 1) else 0
+    :backward => (current else 0) - 1
+  }
+
+  @select_match(start, direction)
+}
+
+fn App.select_match(edit self, start: Int, direction: Direction) {
+  at = @query().find(@tree.entries, start, direction) else return
+  @tree.unfold_above(at)
+  @select_row(@row_of(@tree.entries[at].id()) else panic("nothing above it is folded"))
 }

@@ -111,6 +111,17 @@ pub fn Tree.set_folded(edit self, at: Size, is_folded: Bool) {
   @entries[at].is_folded = is_folded and @has_children(at)
 }
 
+// Unfolds the branches that hide this entry, and no others.
+pub fn Tree.unfold_above(edit self, at: Size) {
+  var ancestor = @entries[at].parent
+  for above in reverse 0..at {
+    edit entry = @entries[above]
+    if entry.id() != ancestor { continue }
+    entry.is_folded = false
+    ancestor = entry.parent
+  }
+}
+
 fn Entry.refresh(edit self, latest: Sample) {
   // An entry is about one process for good, whoever else gets its number.
   claim @id() == (old self).id()

@@ -20,13 +20,36 @@ pub fn show(edit app: App) {
   })
 
   status_line(app)
+  if app.is_typing { return search_input(edit app) }
+  command_keys(edit app)
+  ui.key_help()
+}
+
+fn command_keys(edit app: App) {
   if ui.is_pressed(:char(' '), help: "fold") { app.toggle_fold() }
   if ui.is_pressed(:left) or ui.is_pressed(:char('h')) { app.fold_or_go_up() }
   if ui.is_pressed(:right) or ui.is_pressed(:char('l')) { app.unfold() }
-  if ui.is_pressed(:char('c'), help: "sort by CPU") { app.sort(:cpu) }
-  if ui.is_pressed(:char('m'), help: "sort by memory") { app.sort(:memory) }
+  if ui.is_pressed(:char('c'), help: "by CPU") { app.sort(:cpu) }
+  if ui.is_pressed(:char('m'), help: "by memory") { app.sort(:memory) }
+  if ui.is_pressed(:char('/'), help: "search") { app.start_search() }
+  if not app.search_text.is_empty() {
+    if ui.is_pressed(:char('n'), help: "next") { app.next_match(:forward) }
+    if ui.is_pressed(:char('N')) { app.next_match(:backward) }
+    if ui.is_pressed(:escape, help: "clear") { app.clear_search() }
+  }
+
   if ui.is_pressed(:char('q'), help: "quit") { ui.quit() }
-  ui.key_help()
+}
+
+fn search_input(edit app: App) {
+  ui.row(() => {
+    ui.label("/")
+    if ui.text_input("search", edit app.search_text, placeholder: "name or number, then Enter") {
+      app.accept_search()
+    }
+  })
+
+  if ui.is_pressed(:escape) { app.clear_search() }
 }
 
 fn move_keys(edit app: App, page_height: Size) {
@@ -62,7 +85,9 @@ fn process_line(app: App, row: Row, is_selected: Bool) {
     columns("{head.id().pid}", format_tenths(row.usage.cpu), format_tenths(row.usage.memory))
   marker = if head.is_folded { "▸" } else if app.tree.has_children(row.start) { "▾" } else { " " }
   name = head.reading.name + status_note(head.status) + fold_note(entries)
+  query = app.query()
   style = Style {
+    color: if entries.any(entry => query.matches(entry)) { :yellow } else { :usual },
     bold: entries.size > 1,
     dim: entries.all(entry => not entry.is_running()),
     reverse: is_selected,
@@ -103,6 +128,10 @@ fn status_line(app: App) {
     ui.label("These readings are old. Can't sample: {reason}", style: Style { color: :red })
   } else if app.tree.entries.is_empty() {
     ui.label("Every watched process has exited.")
+  } else if not app.search_text.is_empty() {
+    query = app.query()
+    count = app.tree.entries.count(entry => query.matches(entry))
+    ui.label("{count.with_noun("match", "matches")} for {app.search_text}")
   } else if app.selected_row() is none {
     ui.label("The selected process has exited. Press ↑ or ↓ to select another.")
   } else {

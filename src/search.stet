@@ -1,0 +1,26 @@
+// Finding processes. A search marks rows and never hides one, so the list stays as it is.
+import unicode
+import ./tree { Entry }
+
+pub type Query { folded: Text }
+
+pub fn Query.new(typed: Str) -> Query { Query { folded: unicode.fold_simple(typed) } }
+
+// It matches a whole process number, or part of a name in either case.
+pub fn Query.matches(self, entry: Entry) -> Bool {
+  if @folded.is_empty() { return false }
+  @folded == "{entry.id().pid}" or unicode.fold_simple(entry.reading.name).contains(@folded)
+}
+
+pub type Direction = forward | backward
+
+// Returns the first match, looking from `start` to one end of the list and on from the other.
+pub fn Query.find(self, entries: [Entry], start: Int, direction: Direction) -> Size? {
+  for distance in 0..entries.size {
+    offset = if direction is :forward { distance } else { -distance }
+    at = (start + offset).floor_mod(entries.size)
+    if @matches(entries[at]) { return at }
+  }
+
+  none
+}
