@@ -51,6 +51,10 @@ pub fn App.add_sample(edit self, latest: Sample) {
   @follow_selection()
 }
 
+pub fn App.update_commands(edit self, read_command: fn(ProcessId) -> Text?) {
+  @tree.update_commands(read_command)
+}
+
 // A sample that fails says nothing about any process, so the readings stay as they are.
 pub fn App.miss_sample(edit self, reason: Str) {
   @samples_tried += 1

@@ -41,6 +41,7 @@ fn start(pids: [Pid], page_bytes: Int) -> Tree {
 
   _ = tasks.sleep(warm_up)
   watched.update(take_sample(page_bytes))
+  watched.update_commands(id => procfs.read_command(id, page_bytes))
   watched
 }
 
@@ -54,6 +55,7 @@ fn sample_when_due(edit app: App, page_bytes: Int) {
   if ui.after("sample {app.samples_tried}", sample_interval) {
     latest = procfs.take_sample(page_bytes) catch e { return app.miss_sample("{e}") }
     app.add_sample(latest)
+    app.update_commands(id => procfs.read_command(id, page_bytes))
   }
 }
 

@@ -54,8 +54,9 @@ fn while_running(scene: concurrent fn()) {
 test "it keeps sampling, and finds a new child" {
   while_running(() => {
     Fs.write_file("/proc/11/stat", stat_line(11, "compiler", parent: 10, ticks: 7))
+    Fs.write_file("/proc/11/cmdline", "compiler\0main.c\0")
     _ = tasks.sleep(1s)
-    expect screen_shows("compiler")
+    expect screen_shows("compiler main.c")
   })
 }
 

@@ -45,6 +45,24 @@ fn read_process(pid: Pid, page_bytes: Int) -> Finding {
   :unreadable
 }
 
+// Returns a process's command line, or none if it has exited or is hiding that.
+pub fn read_command(id: ProcessId, page_bytes: Int) -> Text? {
+  cmdline = io.read("/proc/{id.pid}/cmdline") catch _ { return none }
+
+  // If it has the number now, then it had it during that read.
+  :running(reading) = read_process(id.pid, page_bytes) else return none
+  if reading.id != id or cmdline.is_empty() { return none }
+  format_command(cmdline, reading.name)
+}
+
+// Joins the words of /proc/PID/cmdline, without a first one that only repeats the process's name.
+fn format_command(cmdline: [u8], name: Str) -> Text {
+  words = cmdline.split(0).filter(word => not word.is_empty()).map(word => word.utf8_lossy())
+  repeats_name =
+    words.first() is some(program) and (program == name or program.ends_with("/{name}"))
+  words[if repeats_name { 1 } else { 0 }..].join(" ")
+}
+
 // Parses /proc/PID/stat. The fields are numbered as in proc_pid_stat(5).
 fn parse_stat(pid: Pid, stat: [u8], page_bytes: Int) -> Finding? {
   // A process picks its own name, which may hold any byte, including spaces and parentheses.

@@ -69,3 +69,18 @@ test "one failed read doesn't make a process unreadable" {
   Fs.read.answer_next(:failed(:other))
   expect take_sample(4096).running.has(1)
 }
+
+test format_command {
+  "/usr/bin/python3\0-m\0pytest\0", "python3" => "-m pytest"
+  "/bin/sh\0./build\0", "build"               => "/bin/sh ./build"
+  "postgres: writer\0\0\0", "postgres"        => "postgres: writer"
+  "vim\0", "vim"                              => ""
+  "\0", "vim"                                 => ""
+}
+
+test "a command line is never taken from a newcomer with the same number" {
+  Fs.files["/proc/7/stat"] = stat_line(7, "cc")
+  Fs.files["/proc/7/cmdline"] = concat(["cc\0main.c\0"])
+  expect read_command(ProcessId { pid: 7, started: 0s }, 4096) == "main.c"
+  expect read_command(ProcessId { pid: 7, started: 10ms }, 4096) is none
+}

@@ -6,10 +6,11 @@ pub type Query { folded: Text }
 
 pub fn Query.new(typed: Str) -> Query { Query { folded: unicode.fold_simple(typed) } }
 
-// It matches a whole process number, or part of a name in either case.
+// It matches a whole process number, or part of a name and command line, in capitals or not.
 pub fn Query.matches(self, entry: Entry) -> Bool {
   if @folded.is_empty() { return false }
-  @folded == "{entry.id().pid}" or unicode.fold_simple(entry.reading.name).contains(@folded)
+  @folded == "{entry.id().pid}"
+    or unicode.fold_simple("{entry.reading.name} {entry.command}").contains(@folded)
 }
 
 pub type Direction = forward | backward

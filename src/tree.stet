@@ -18,6 +18,8 @@ pub data Entry {
   reading: Reading,
   read_at: Duration,
   usage: Usage,
+  // Its command line, which tells processes of one name apart.
+  command: Text = "",
   // The nearest ancestor that's in the tree. Linux gives an orphan a new parent, but it's still
   // part of the cost of whatever started it, so it stays in that branch.
   parent: ProcessId?,
@@ -100,6 +102,13 @@ fn Tree.branch_totals(self, amount: fn(Entry) -> Tenths) -> Map<ProcessId, Tenth
   }
 
   totals
+}
+
+// A process keeps its last command line if `read_command` has none for it.
+pub fn Tree.update_commands(edit self, read_command: fn(ProcessId) -> Text?) {
+  for edit entry in @entries {
+    if entry.is_running() and read_command(entry.id()) is some(command) { entry.command = command }
+  }
 }
 
 pub fn Tree.has_children(self, at: Size) -> Bool {

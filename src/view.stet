@@ -44,7 +44,7 @@ fn command_keys(edit app: App) {
 fn search_input(edit app: App) {
   ui.row(() => {
     ui.label("/")
-    if ui.text_input("search", edit app.search_text, placeholder: "name or number, then Enter") {
+    if ui.text_input("search", edit app.search_text, placeholder: "name, argument or number") {
       app.accept_search()
     }
   })
@@ -93,7 +93,12 @@ fn process_line(app: App, row: Row, is_selected: Bool) {
     reverse: is_selected,
   }
 
-  ui.label("{numbers}{indent(head.depth)}{marker} {name}", style: style)
+  runs: List<tui.Run> = [
+    tui.Run { text: "{numbers}{indent(head.depth)}{marker} {name} " },
+    tui.Run { text: head.command, style: Style { dim: not is_selected } },
+  ]
+
+  ui.column(style: style, () => ui.styled_text(runs, wraps: false))
 }
 
 fn indent(depth: Size) -> Text {

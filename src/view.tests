@@ -215,3 +215,13 @@ test "a search that's canceled or finds nothing leaves the selection alone" {
   desk.press("q")
   expect desk.session.has_quit()
 }
+
+test "a command line is shown safely, can be searched, and lingers with its process" {
+  var desk = Desk.new([editor, make, cc])
+  desk.app.update_commands(id => if id.pid == cc.pid { "-c main.c\x1b[2J" } else { none })
+  desk.press("/cc -c MAIN\r")
+  expect desk.highlighted() == 30
+  desk.wait(1, [editor, make])
+  desk.app.update_commands(_ => "")
+  expect desk.shows("cc (exited) -c main.c?[2J")
+}
