@@ -1,8 +1,17 @@
 // Made-up processes, for the tests of every module.
 import ./sample { Pid, ProcessId, Reading, Sample }
 
-// A process as a test describes it. `cpu` is its percent of a processor in the coming second.
-pub data Job { pid: Pid, name: Text, parent: Pid = 1, cpu: Size = 0, mib: Size = 1 }
+// A process as a test describes it. `cpu` and `reaped` are the hundredths of a second that are
+// added to its own time and to its children's in the coming second.
+pub data Job {
+  pid: Pid,
+  name: Text,
+  parent: Pid = 1,
+  cpu: Size = 0,
+  reaped: Size = 0,
+  mib: Size = 1,
+  is_zombie: Bool = false,
+}
 
 pub const editor = Job { pid: 10, name: "editor" }
 pub const make = Job { pid: 20, name: "make", parent: 10 }
@@ -15,24 +24,28 @@ pub type World { latest: Sample = Sample { time: 1h } }
 
 pub fn World.new() -> World { World {} }
 
-// Returns a sample in which just these jobs are running. A job is the same process as in the last
+// Returns a sample in which there are just these jobs. A job is the same process as in the last
 // sample if it has the same number and name.
 pub fn World.next(edit self, jobs: [Job]) -> Sample {
   var next = Sample { time: @latest.time + 1s }
   for job in jobs {
-    var id = ProcessId { pid: job.pid, started: @latest.time }, cpu_time = 10ms * job.cpu
-    if @latest.running.get(job.pid) is some(earlier) and earlier.name == job.name {
-      id = earlier.id
-      cpu_time += earlier.cpu_time
-    }
-
-    next.running[job.pid] = Reading {
-      id,
+    var reading = Reading {
+      id: ProcessId { pid: job.pid, started: @latest.time },
       parent: job.parent,
       name: job.name,
-      cpu_time,
+      cpu_time: 10ms * job.cpu,
+      reaped_time: 10ms * job.reaped,
       resident_bytes: job.mib << 20,
     }
+
+    same_number = @latest.running.get(job.pid) else @latest.zombies.get(job.pid)
+    if same_number is some(earlier) and earlier.name == job.name {
+      reading.id = earlier.id
+      reading.cpu_time += earlier.cpu_time
+      reading.reaped_time += earlier.reaped_time
+    }
+
+    if job.is_zombie { next.zombies[job.pid] = reading } else { next.running[job.pid] = reading }
   }
 
   @latest = next

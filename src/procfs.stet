@@ -6,7 +6,7 @@ import ./sample { Pid, ProcessId, Reading, Sample }
 // The unit of the times in /proc. It's part of Linux's interface, whatever rate the kernel runs at.
 const tick = 10ms
 
-type Finding = running(Reading) | exited | unreadable
+type Finding = running(Reading) | zombie(Reading) | gone | unreadable
 
 // Returns the bytes in a page, which is the unit of the memory sizes in /proc.
 pub fn page_size() -> Int? {
@@ -17,17 +17,24 @@ pub fn page_size() -> Int? {
 // Reads every process, since /proc tells who a process's parent is, but not who its children are.
 pub fn take_sample(page_bytes: Int) -> Sample {
   var found = Sample { time: Process.read_clock(:since_boot) / 1000 * 1us }
-  for name in io.list_names("/proc") {
-    number = name.parse_digits(10) else continue
-    pid = Pid.of(number) else continue
+  for pid in list_pids() {
     match read_process(pid, page_bytes) {
       :running(reading) => found.running[pid] = reading
-      :exited => {}
+      :zombie(reading) => found.zombies[pid] = reading
+      :gone => {}
       :unreadable => found.unreadable.add(pid)
     }
   }
 
+  // One that was reaped after it was read may be in its parent's `reaped_time` too.
+  remaining = Set.of(list_pids())
+  found.running.retain((pid, _) => remaining.has(pid))
+  found.zombies.retain((pid, _) => remaining.has(pid))
   found
+}
+
+fn list_pids() -> List<Pid> {
+  io.list_names("/proc").filter_map(name => Pid.of(try name.parse_digits(10)))
 }
 
 fn read_process(pid: Pid, page_bytes: Int) -> Finding {
@@ -35,7 +42,7 @@ fn read_process(pid: Pid, page_bytes: Int) -> Finding {
   // here. A second try then finds that the file is missing.
   for _ in 0..2 {
     stat = io.read("/proc/{pid}/stat") catch e {
-      if e.reason is :missing { return :exited }
+      if e.reason is :missing { return :gone }
       continue
     }
 
@@ -70,20 +77,26 @@ fn parse_stat(pid: Pid, stat: [u8], page_bytes: Int) -> Finding? {
   name = try head.cut('(').1
   fields = tail.words().list()
 
-  // A process whose first thread has ended shows as a zombie while its other threads run on.
   state = try fields.first()
-  threads = try number_in(fields, 20)
-  if state == "X" or (state == "Z" and threads <= 1) { return :exited }
+  if state == "X" { return :gone }
 
-  cpu_time = tick * (try number_in(fields, 14)) + tick * (try number_in(fields, 15))
   resident_pages = try number_in(fields, 24)
-  :running(Reading {
-    id: ProcessId { pid, started: tick * (try number_in(fields, 22)) },
+  reading = Reading {
+    id: ProcessId { pid, started: try time_in(fields, 22) },
     parent: Pid.of(try number_in(fields, 4)),
     name: name.utf8_lossy(),
-    cpu_time,
+    cpu_time: (try time_in(fields, 14)) + (try time_in(fields, 15)),
+    reaped_time: (try time_in(fields, 16)) + (try time_in(fields, 17)),
     resident_bytes: try Size.of(try resident_pages.checked_mul(page_bytes)),
-  })
+  }
+
+  // A process whose first thread has ended shows as a zombie while its other threads run on.
+  threads = try number_in(fields, 20)
+  if state == "Z" and threads <= 1 { :zombie(reading) } else { :running(reading) }
+}
+
+fn time_in(fields: [[u8]], field_number: Int) -> Duration? {
+  tick * (try number_in(fields, field_number))
 }
 
 // `fields` are those after the name, which is the second.

@@ -9,7 +9,7 @@ fn name_in(stat: [u8]) -> Text? {
   reading.name
 }
 
-test "a real line gives the parent, the start, the process's own time and its memory" {
+test "a real line gives the parent, the start, the process's times and its memory" {
   line = "2188 (cat) R 2184 2180 1528 0 -1 4194304 100 0 0 0 31 12 500 600 20 0 1 0 5917 3133440 "
     + "411 18446744073709551615 94381361848320 94381361868201 0 0 0 0 0 0 0 0 0 0 17 0 0 0 0 0 0\n"
   expected = Reading {
@@ -17,6 +17,7 @@ test "a real line gives the parent, the start, the process's own time and its me
     parent: 2184,
     name: "cat",
     cpu_time: 430ms,
+    reaped_time: 11s,
     resident_bytes: 411 * 16384,
   }
 
@@ -35,7 +36,8 @@ test "a name that was cut in the middle of a character is still shown" {
 }
 
 test "a zombie has exited, unless its other threads are running" {
-  expect parse_stat(7, stat_line(7, "a", state: each("Z", "X")), 4096) == :exited
+  expect parse_stat(7, stat_line(7, "a", state: "Z"), 4096) is some(:zombie(_))
+  expect parse_stat(7, stat_line(7, "a", state: "X"), 4096) == :gone
   expect name_in(stat_line(7, "a", state: "Z", threads: 2)) == "a"
 }
 
@@ -61,7 +63,14 @@ test "a sample tells running, exited and unreadable processes apart" {
 
   found = take_sample(4096)
   expect found.running.keys() == [1] and found.running[1].parent is none
-  expect found.unreadable.keys() == [4, 5]
+  expect found.zombies.keys() == [2] and found.unreadable.keys() == [4, 5]
+}
+
+test "a process that's reaped during a sample is left out of it" {
+  Fs.files["/proc/1/stat"] = stat_line(1, "init")
+  Fs.read.answer_next(:ok(stat_line(7, "cc")))
+  Fs.list.answer_next(:ok(["7"]))
+  expect take_sample(4096).running.is_empty()
 }
 
 test "one failed read doesn't make a process unreadable" {

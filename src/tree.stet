@@ -1,5 +1,6 @@
 // The watched processes, and how each sample changes them.
 import ./order { Trend, steady_order }
+import ./reaping { Ledger, Times, time_in }
 import ./sample { Pid, ProcessId, Reading, Sample }
 import ./usage { Measure, Tenths, Usage, cpu_share, in_mebibytes }
 
@@ -38,6 +39,7 @@ pub type Tree {
   pub readonly entries: List<Entry> = [],
   pub readonly sorted_by: Measure = :cpu,
   sampled_at: Duration,
+  ledger: Ledger,
 }
 
 pub type ChoiceError = not_running(Pid) | unreadable(Pid)
@@ -50,16 +52,17 @@ pub fn Tree.new(chosen: [Pid], first: Sample) -> Tree {
     roots.add(reading.id)
   }
 
-  var tree = Tree { sampled_at: first.time }
-  tree.admit(roots.keys() + first.descendants(roots.keys()), first)
+  var tree = Tree { sampled_at: first.time, ledger: Ledger(first) }
+  tree.admit(roots.keys() + first.descendants(roots.keys()), first, Times())
   tree.arrange((edit _siblings) => {})
   tree
 }
 
 pub fn Tree.update(edit self, latest: Sample) {
-  for edit entry in @entries { entry.refresh(latest) }
+  missed = @ledger.update(latest)
+  for edit entry in @entries { entry.refresh(latest, time_in(missed, entry.id())) }
   @remove_where(entry => entry.has_lingered(latest.time))
-  @admit(latest.descendants(@entries.map(entry => entry.id())), latest)
+  @admit(latest.descendants(@entries.map(entry => entry.id())), latest, missed)
   @sampled_at = latest.time
 
   // Old readings don't count, or a spike just before an exit would look sustained as it lingered.
@@ -131,7 +134,8 @@ pub fn Tree.unfold_above(edit self, at: Size) {
   }
 }
 
-fn Entry.refresh(edit self, latest: Sample) {
+// `missed` is the time that its children used without a sample seeing it, which counts as its own.
+fn Entry.refresh(edit self, latest: Sample, missed: Duration) {
   // An entry is about one process for good, whoever else gets its number.
   claim @id() == (old self).id()
 
@@ -145,7 +149,7 @@ fn Entry.refresh(edit self, latest: Sample) {
   }
 
   @status = :running
-  @usage = usage_of(reading, reading.cpu_time - @reading.cpu_time, latest.time - @read_at)
+  @usage = usage_of(reading, reading.cpu_time - @reading.cpu_time + missed, latest.time - @read_at)
   @reading = reading
   @read_at = latest.time
 }
@@ -173,7 +177,7 @@ fn Tree.remove_where(edit self, is_gone: fn(Entry) -> Bool) {
 }
 
 // Adds each newcomer below its siblings, where it pushes none of them down.
-fn Tree.admit(edit self, newcomers: [ProcessId], latest: Sample) {
+fn Tree.admit(edit self, newcomers: [ProcessId], latest: Sample, missed: Times) {
   watched = Set.of(@entries.map(entry => entry.id()) + newcomers)
   for id in newcomers {
     reading = latest.find(id) else panic("a newcomer comes from this sample")
@@ -185,7 +189,7 @@ fn Tree.admit(edit self, newcomers: [ProcessId], latest: Sample) {
     @entries.push(Entry {
       reading,
       read_at: latest.time,
-      usage: usage_of(reading, reading.cpu_time, elapsed),
+      usage: usage_of(reading, reading.cpu_time + time_in(missed, id), elapsed),
       parent: if parent is some(known) and watched.has(known) { known } else { none },
     })
   }

@@ -38,6 +38,13 @@ test "processor use is measured over the last interval, for a newcomer too" {
   expect tree.usage("make") == Usage { cpu: 1800, memory: 10 }
 }
 
+test "a process's use includes that of children that were too brief to be seen" {
+  var world = World.new()
+  var tree = Tree.new([10], world.next([Job { ..editor, reaped: 9000 }]))
+  tree.update(world.next([Job { ..editor, cpu: 2, reaped: 30 }, Job { ..make, reaped: 150 }]))
+  expect tree.usage("editor")?.cpu == 320 and tree.usage("make")?.cpu == 1500
+}
+
 test "an orphan stays in its branch, and its own children are found" {
   var world = World.new()
   var tree = Tree.new([10], world.next([editor, make, cc, tests]))

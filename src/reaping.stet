@@ -1,0 +1,72 @@
+// Finds the processor time that samples miss.
+//
+// Much of a build is spent in processes that come and go between two samples, and even one that's
+// seen goes on working after its last. When a parent reaps a child, Linux adds all of the child's
+// time to the parent's `reaped_time`. Take away what was already counted, and that's what was
+// missed.
+import ./sample { ProcessId, Sample }
+
+pub type Times = Map<ProcessId, Duration>
+
+pub type Ledger {
+  previous: Sample,
+  // Counted time that didn't show up in a parent's `reaped_time` when it was expected. The parent
+  // may have been read just before it reaped, so this gets one more sample to appear. After that
+  // it's forgotten, since someone else may have reaped the child.
+  overdue: Times = Map(),
+}
+
+pub fn Ledger.new(take first: Sample) -> Ledger { Ledger { previous: first } }
+
+// Returns the time that's been missed since the last sample, by the parent whose children used it.
+pub fn Ledger.update(edit self, latest: Sample) -> Times {
+  counted = @counted_by_reaper(latest)
+  var missed = Times(), overdue = Times()
+  for pid, reading in latest.running {
+    if @previous.unreadable.has(pid) { continue }
+    reaped = reading.reaped_time - (@previous.find(reading.id)?.reaped_time else 0s)
+    unexplained = max(reaped - time_in(@overdue, reading.id), 0s) - time_in(counted, reading.id)
+    if unexplained > 0s { missed[reading.id] = unexplained }
+    if unexplained < 0s { overdue[reading.id] = -unexplained }
+  }
+
+  // A zombie's time will pass for counted when it's reaped, so the end of its life is counted now.
+  for pid, zombie in latest.zombies {
+    if @previous.unreadable.has(pid) { continue }
+    parent = latest.parent_of(zombie) else continue
+    last_work = zombie.cpu_time - (@previous.find_unreaped(zombie.id)?.cpu_time else 0s)
+    if last_work > 0s { missed.get_or_insert(parent, 0s) += last_work }
+  }
+
+  @previous = latest
+  @overdue = overdue
+  missed
+}
+
+// Returns the time that's been counted for the processes that have been reaped since the last
+// sample, by who may have reaped them. That's the parent, if it's still running. Otherwise any
+// ancestor may have adopted them, so it goes down against each, and is never counted twice.
+fn Ledger.counted_by_reaper(self, latest: Sample) -> Times {
+  var counted = Times(), from_orphans = Times()
+  for reading in @previous.running.values() + @previous.zombies.values() {
+    if latest.find_unreaped(reading.id) is not none { continue }
+    parent = @previous.parent_of(reading) else continue
+    time = reading.cpu_time + reading.reaped_time + time_in(@overdue, reading.id)
+    if latest.find(parent) is none {
+      from_orphans.get_or_insert(parent, 0s) += time
+    } else {
+      counted.get_or_insert(parent, 0s) += time
+    }
+  }
+
+  if from_orphans.is_empty() { return counted }
+  for (child, parent) in reverse @previous.lineage() {
+    time = from_orphans.get(child) else continue
+    from_orphans.get_or_insert(parent, 0s) += time
+    counted.get_or_insert(parent, 0s) += time
+  }
+
+  counted
+}
+
+pub fn time_in(times: Times, id: ProcessId) -> Duration { times.get(id) else 0s }
