@@ -202,12 +202,12 @@ fn Tree.arrange(edit self, reorder: fn(edit List<Entry>)) {
   var families = @entries.group_by(entry => entry.parent)
   for _, edit siblings in families { reorder(edit siblings) }
 
-  var pending = families.swap_remove(none) else []
-  pending.reverse()
+  roots = families.swap_remove(none) else []
+  var pending = roots.reversed().map(root => Entry { ..root, depth: 0 })
   @entries.clear()
   while pending.pop() is some(entry) {
     children = families.swap_remove(entry.id()) else []
     for child in reverse children { pending.push(Entry { ..child, depth: entry.depth + 1 }) }
-    @entries.push(if entry.parent is none { Entry { ..entry, depth: 0 } } else { entry })
+    @entries.push(entry)
   }
 }

@@ -53,6 +53,13 @@ test "an orphan stays in its branch, and its own children are found" {
   expect tree.outline() == "editor .cc ..as .tests"
 }
 
+test "when a chosen process has gone, its whole branch moves up a level at once" {
+  var world = World.new()
+  var tree = Tree.new([10], world.next([editor, make, cc, tests]))
+  tree.wait(edit world, 6, [Job { ..make, parent: 1 }, cc, Job { ..tests, parent: 1 }])
+  expect tree.outline() == "make .cc tests"
+}
+
 test "a stranger that gets a chosen number isn't watched, and nor are its children" {
   var world = World.new()
   var tree = Tree.new([10], world.next([editor]))

@@ -110,11 +110,11 @@ fn indent(depth: Size) -> Text {
 fn fold_note(entries: [Entry]) -> Text {
   if entries.size == 1 { return "" }
   live = entries.filter(entry => entry.is_running())
-  if live.size == entries.size { return " [{entries.size} processes]" }
+  if live.size == entries.size { return " [{entries.size.with_commas()} processes]" }
 
   total = total_usage(live)
   cost = "{format_tenths(total.cpu)}% {format_tenths(total.memory)} MiB"
-  " [{entries.size} processes, {live.size} live: {cost}]"
+  " [{entries.size.with_commas()} processes, {live.size.with_commas()} live: {cost}]"
 }
 
 fn columns(pid: Str, cpu: Str, memory: Str) -> Text {

@@ -1,47 +1,5 @@
-// A Session runs the view with no terminal.
-import ./helpers { Job, World, cc, editor, make, tests }
-import ./tree { Tree }
-
-const up = "\x1b[A"
-const down = "\x1b[B"
-const right = "\x1b[C"
-const left = "\x1b[D"
-const home = "\x1b[H"
-const end = "\x1b[F"
-const page_up = "\x1b[5~"
-const page_down = "\x1b[6~"
-
-// The program on a screen of 80 by 10, as it watches the editor.
-type Desk { world: World, app: App, session: ui.Session }
-
-fn Desk.new(jobs: [Job]) -> Desk {
-  var world = World.new()
-  app = App.new(Tree.new([editor.pid], world.next(jobs)))
-  Desk { world, app, session: ui.Session.new((80, 10)) }
-}
-
-fn Desk.frame(edit self) -> tui.Frame {
-  @session.render((edit provider) => with ui.View = edit provider { show(edit @app) })
-}
-
-fn Desk.press(edit self, keys: Str) {
-  @session.send_keys(keys)
-  _ = @frame()
-}
-
-fn Desk.wait(edit self, seconds: Int, jobs: [Job]) {
-  for _ in 0..seconds { @app.add_sample(@world.next(jobs)) }
-}
-
-fn Desk.lines(edit self) -> List<Text> { @frame().text().lines().map(line => copy line.trim_end()) }
-
-fn Desk.shows(edit self, text: Str) -> Bool { @frame().text().contains(text) }
-
-// Returns the number of the highlighted process.
-fn Desk.highlighted(edit self) -> Int? {
-  text = ui.highlighted_text(@frame())
-  (try text.words().first()).to_int()
-}
+import ./desk { Desk, down, end, home, left, page_down, page_up, right, up }
+import ./helpers { Job, cc, editor, make, tests }
 
 fn workers(count: Int) -> List<Job> {
   List.filled_by(count, i => Job { pid: 100 + i, name: "worker", parent: editor.pid })

@@ -1,0 +1,214 @@
+// Plays random lives of processes and random keys, and checks the rules in NOTES.md against the
+// text on the screen. The model is written from those rules, and uses none of the program's code.
+import random
+import extra/term_ui as ui
+import ./desk { Desk, down, left, right, up }
+import ./helpers { Job, editor }
+
+// A process is known by its position in `Model.lives`, which is also its name.
+type Life {
+  job: Job,
+  creator: Int?,
+  is_alive: Bool = true,
+  samples_missed: Int = 0,
+  // What its branch's living processes have used, in each sample.
+  history: List<Int> = [],
+  // Its readings in the last sample that saw it, in tenths.
+  last_seen: (Int, Int) = (0, 10),
+}
+
+type Model { lives: List<Life>, is_by_memory: Bool = false }
+
+fn Model.new() -> Model {
+  chosen = Life { job: Job { ..editor, name: "0" }, creator: none }
+  stranger = Life { job: Job { pid: 11, name: "1" }, creator: none }
+  Model { lives: [chosen, stranger] }
+}
+
+fn Model.jobs(self) -> List<Job> { @lives.filter(life => life.is_alive).map(life => life.job) }
+
+fn Model.positions(self) -> List<Int> { List.filled_by(@lives.size, at => Int(at)) }
+
+// Returns the process and those that it came from.
+fn Model.line(self, at: Int) -> List<Int> {
+  if @lives[at].creator is some(creator) { @line(creator) + [at] } else { [at] }
+}
+
+fn Model.is_listed(self, at: Int) -> Bool { @line(at).has(0) and @lives[at].samples_missed <= 5 }
+
+fn Model.listed_above(self, at: Int) -> List<Int> {
+  @line(at).filter(other => other != at and @is_listed(other))
+}
+
+fn Model.branch(self, at: Int) -> List<Int> {
+  @positions().filter(other => @is_listed(other) and @line(other).has(at))
+}
+
+// Lets a second pass. There are only eight numbers, so they're soon reused.
+fn Model.live_a_second(edit self, edit rng: random.Rng) {
+  for at in @positions() {
+    if not @lives[at].is_alive { continue }
+    if rng.below(6) == 0 { @lives[at].job.cpu = 30 * rng.below(4) }
+    if rng.below(6) == 0 { @lives[at].job.mib = 30 * rng.below(4) }
+    if rng.below(if at < 2 { 100 } else { 15 }) == 0 { @kill(at) }
+  }
+
+  creator = rng.choice(@positions().filter(at => @lives[at].is_alive))
+  pid = 10 + rng.below(8)
+  if creator is some(at) and @jobs().all(job => job.pid != pid) {
+    job = Job { pid, name: "{@lives.size}", parent: @lives[at].job.pid }
+    @lives.push(Life { job, creator: at })
+  }
+
+  for edit life in @lives {
+    if life.is_alive { life.last_seen = (10 * life.job.cpu, 10 * life.job.mib) }
+    if not life.is_alive { life.samples_missed += 1 }
+  }
+
+  for at in @positions() {
+    jobs = @branch(at).filter(other => @lives[other].is_alive).map(other => @lives[other].job)
+    @lives[at].history.push(jobs.sum(job => if @is_by_memory { job.mib } else { job.cpu }))
+  }
+}
+
+fn Model.kill(edit self, at: Int) {
+  @lives[at].is_alive = false
+  for edit life in @lives {
+    if life.creator == at { life.job.parent = 1 }
+  }
+}
+
+data Line { life: Int, usage: (Int, Int), depth: Int, is_folded: Bool }
+
+fn parse_line(text: Str) -> Line? {
+  [_, cpu, memory, ..] = text.words().list() else return none
+  usage = (try cpu.replace(".", "").to_int(), try memory.replace(".", "").to_int())
+  tree_part = text[29..].replace("▸", " ").replace("▾", " ")
+  name = tree_part.trim_start()
+  Line {
+    life: try (try name.words().first()).to_int(),
+    usage,
+    depth: (tree_part.size - name.size) / 2 - 1,
+    is_folded: text.contains("▸"),
+  }
+}
+
+data Screen { lines: List<Line>, selected: Int? }
+
+fn read_screen(edit desk: Desk) -> Screen {
+  frame = desk.frame()
+  texts = frame.text().lines().map(text => copy text)
+  highlighted = ui.highlighted_text(frame)
+  selected =
+    texts.first_where(text => not highlighted.is_blank() and text.trim() == highlighted.trim())
+  Screen {
+    lines: texts.filter_map(text => parse_line(text)),
+    selected: if selected is some(text) { parse_line(text)?.life } else { none },
+  }
+}
+
+fn expect_right_rows(screen: Screen, model: Model) {
+  folded = screen.lines.filter(line => line.is_folded).map(line => line.life)
+  visible = model.positions().filter(
+    at => model.is_listed(at) and not model.listed_above(at).any(above => folded.has(above))
+  )
+  expect screen.lines.map(line => line.life).sorted() == visible
+
+  var path = List<Int>()
+  for line in screen.lines {
+    path.truncate(line.depth)
+    expect path == model.listed_above(line.life) and path.size == line.depth
+    path.push(line.life)
+
+    covered: List<Int> = if line.is_folded { model.branch(line.life) } else { [line.life] }
+    readings = covered.map(at => model.lives[at].last_seen)
+    expect line.usage == (readings.sum(pair => pair.0), readings.sum(pair => pair.1))
+  }
+}
+
+fn expect_steady(before: Screen, after: Screen, model: Model) {
+  expect after.selected
+    == if before.selected is some(at) and model.is_listed(at) { at } else { none }
+
+  places = Map.of_pairs(List.filled_by(before.lines.size, at => (before.lines[at].life, at)))
+  for lower_place, lower in after.lines {
+    place = places.get(lower.life) else continue
+    expect lower.is_folded == before.lines[place].is_folded
+
+    for upper in after.lines[..lower_place] {
+      are_siblings = model.listed_above(upper.life) == model.listed_above(lower.life)
+      are_alive = model.lives[upper.life].is_alive and model.lives[lower.life].is_alive
+      has_passed = places.get(upper.life) is some(earlier) and earlier > place
+      if not (are_siblings and are_alive and has_passed) { continue }
+      riser = model.lives[upper.life].history.last_items(4)
+      passed = model.lives[lower.life].history.last_items(4)
+      for at in 0..4 { expect riser[at] > passed[at] }
+    }
+  }
+}
+
+test "the rules hold whatever the processes and the user do" (seed: u32) {
+  set_time_limit(120s)
+  var rng = random.new(seed), model = Model.new()
+  var desk = Desk.new(model.jobs(), height: 24)
+  for _ in 0..40 {
+    before = read_screen(edit desk)
+    model.live_a_second(edit rng)
+    desk.wait(1, model.jobs())
+    sampled = read_screen(edit desk)
+    expect_right_rows(sampled, model)
+    expect_steady(before, sampled, model)
+
+    if rng.below(10) == 0 {
+      model.is_by_memory = rng.below(2) == 0
+      desk.press(if model.is_by_memory { "m" } else { "c" })
+      expect read_screen(edit desk).selected == sampled.selected
+    } else {
+      keys = [up, down, down, left, right, right, " ", "/1\r", "n"]
+      desk.press(keys[rng.below(keys.size)])
+    }
+
+    expect_right_rows(read_screen(edit desk), model)
+  }
+}
+
+// The spike lasts up to three samples. It may be the whole life of a new process.
+test "one brief spike never reorders the list" (seed: u32) {
+  var rng = random.new(seed)
+  var jobs: List<Job> = [editor]
+  for pid in 11..17 {
+    parent = 10 + rng.below(pid - 10)
+    jobs.push(Job { pid, name: "{pid}", parent, cpu: 5 * rng.below(3), mib: 5 * rng.below(3) })
+  }
+
+  var desk = Desk.new(jobs, height: 24)
+  desk.press(each("c", "m"))
+  desk.wait(5, jobs)
+  order = read_screen(edit desk).lines.map(line => line.life)
+
+  var during = copy jobs
+  if rng.below(2) == 0 {
+    during.push(Job { pid: 17, name: "17", parent: 10 + rng.below(7) })
+  }
+
+  edit spiking = during[rng.below(during.size)]
+  (spiking.cpu, spiking.mib) = (90, 90)
+  length = 1 + rng.below(3)
+  for second in 0..12 {
+    desk.wait(1, if second < length { during } else { jobs })
+    expect read_screen(edit desk).lines.map(line => line.life).filter(pid => pid != 17) == order
+  }
+}
+
+test "any keys on any size of screen are safe" (keys: List<u8>, columns: u8, height: u8) {
+  var desk = Desk.new([editor, Job { pid: 11, name: "世界", parent: 10 }])
+  desk.session.resize((columns, height % 8))
+  for key in keys.first_items(30) {
+    _ = desk.frame()
+    events = desk.session.active_events()
+    desk.session.send_event(events[key % events.size])
+    desk.wait(1, [])
+  }
+
+  expect desk.frame().rows <= 8
+}
