@@ -1,11 +1,75 @@
 #!/usr/bin/env python3
 """Watches real processes with the built program, through the real /proc."""
 import os
+import signal
+import subprocess
 import sys
 
 sys.dont_write_bytecode = True
-from screen import Screen
+from screen import Screen, rows_in
 
-with Screen(os.getpid()) as screen:
-    screen.wait_for("this script", lambda lines: any(str(os.getpid()) in line for line in lines))
-    screen.quit()
+# It waits for its input to end, so that it can't outlive this script.
+WAITER = "import sys; block = b'x' * ({} << 20); print(flush=True); sys.stdin.read()"
+SPINNER = "import select; print(flush=True)\nwhile not select.select([0], [], [], 0)[0]: pass"
+THREADED = """import ctypes, sys, threading
+threading.Thread(target=sys.stdin.read).start()
+print(flush=True)
+ctypes.CDLL(None).pthread_exit(None)"""
+BUILDER = """import os, select
+print(flush=True)
+while not select.select([0], [], [], 0)[0]:
+    if os.fork() == 0:
+        sum(range(1_000_000))
+        os._exit(0)
+    os.wait()"""
+
+
+def start(code):
+    pipe = subprocess.PIPE
+    child = subprocess.Popen([sys.executable, "-c", code], stdin=pipe, stdout=pipe)
+    child.stdout.readline()
+    return child
+
+
+def place(child, lines):
+    return [row.pid for row in rows_in(lines)].index(child.pid)
+
+
+def row_of(child, lines):
+    return next((row for row in rows_in(lines) if row.pid == child.pid), None)
+
+
+def test_tree():
+    small, large, threaded = start(WAITER.format(1)), start(WAITER.format(200)), start(THREADED)
+    with Screen(os.getpid()) as screen:
+        lines = screen.wait_for("the children", lambda lines: row_of(large, lines))
+        assert 2000 <= row_of(large, lines).memory <= 2500, lines
+        assert row_of(threaded, lines) and "exited" not in row_of(threaded, lines).text, lines
+
+        busy = start(SPINNER)
+        lines = screen.wait_for("the newcomer", lambda lines: row_of(busy, lines))
+        assert place(busy, lines) > place(small, lines), lines
+        screen.wait_for("it rising", lambda lines: place(busy, lines) < place(small, lines))
+        screen.press("m")
+        screen.wait_for("the largest first", lambda lines: place(large, lines) == 1)
+
+        # It isn't reaped yet, so it's a zombie.
+        large.send_signal(signal.SIGKILL)
+        screen.wait_for("the exit", lambda lines: "(exited)" in row_of(large, lines).text)
+        screen.wait_for("the row going", lambda lines: not row_of(large, lines))
+        screen.quit()
+    for child in small, large, threaded, busy:
+        child.kill()
+        child.wait()
+
+
+def test_brief_children_count():
+    builder = start(BUILDER)
+    with Screen(builder.pid) as screen:
+        screen.wait_for("their time", lambda lines: any(row.cpu > 100 for row in rows_in(lines)[:1]))
+        screen.quit()
+    builder.communicate()
+
+
+test_tree()
+test_brief_children_count()

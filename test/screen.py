@@ -1,5 +1,6 @@
 """Runs the built program, $PROGRAM, on a pseudo-terminal, and keeps what's on its screen."""
 import codecs
+import collections
 import fcntl
 import os
 import pty
@@ -12,6 +13,15 @@ import time
 
 COLUMNS, ROWS = 100, 24
 TOKEN = re.compile(r"\x1b\[([0-?]*)[ -/]*([@-~])|\x1b[^\[]|([^\x1b])")
+ROW = re.compile(r" *(\d+) +([\d,.]+) +([\d,.]+)  (.*)")
+
+# The amounts are in tenths.
+Row = collections.namedtuple("Row", "pid cpu memory text")
+
+
+def rows_in(lines):
+    matches = filter(None, map(ROW.match, lines))
+    return [Row(*(int(re.sub("[,.]", "", m[i])) for i in (1, 2, 3)), m[4]) for m in matches]
 
 
 class Screen:
