@@ -32,6 +32,7 @@ pub fn App.rows(self) -> List<Row> { visible_rows(@tree.entries) }
 // Returns the row to highlight.
 pub fn App.selected_row(self) -> Size? {
   claim if result is some(row) { @tree.entries[@rows()[row].start].id() == @selected }
+  claim (result is none) == @rows().all(row => @tree.entries[row.start].id() != @selected)
 
   @row_of(try @selected)
 }

@@ -70,6 +70,14 @@ test "it says when the last process has exited, and waits for q" {
   })
 }
 
+test "a process that becomes unreadable is marked, and stays" {
+  while_running(() => {
+    Fs.write_file("/proc/10/stat", "nonsense")
+    _ = tasks.sleep(10s)
+    expect screen_shows("editor (unreadable)")
+  })
+}
+
 test "a sample that fails is reported, and isn't taken for an exit" {
   while_running(() => {
     Fs.list.answer_next(:failed(:too_many))
@@ -106,6 +114,11 @@ test "it says which process isn't running" {
 test "it says which process it can't read" {
   Fs.denied.push("/proc/10/stat")
   expect main() == 1 and has_logged("steady: can't read process 10")
+}
+
+test "it says so if /proc can't be listed" {
+  Fs.denied.push("/proc")
+  expect main() == 1 and has_logged("steady: can't sample")
 }
 
 test "it needs at least one process number, and only those" {

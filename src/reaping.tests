@@ -51,3 +51,8 @@ test "a child whose time never reaches its parent doesn't hide later ones" {
   expect missed_percents([[make, busy_cc], [make], [make], [reaping(make, 40)]])
     == [[], [], [(20, 40)]]
 }
+
+test "a child that's only ever seen as a zombie is counted once" {
+  zombie = Job { ..cc, cpu: 40, is_zombie: true }
+  expect missed_percents([[make], [make, zombie], [reaping(make, 40)]]) == [[(20, 40)], []]
+}
