@@ -4,7 +4,9 @@
 - **Does a folded branch's total include the process at its head?** Here it does. Folding replaces
   the head's own row and all the rows below it with one row, which shows their sum.
 - **Do departed processes count in a folded total?** Here they do while they linger, since they're
-  among the rows that it hides. Their old readings never move a row, though.
+  among the rows that it hides. In a busy build that can make the total several times what's in
+  use, so the row also says what's live. Old readings count in a sort that the user asks for, but
+  never move a row by themselves.
 - **How long are "sustained" and "briefly"?** Here they're four samples in a row, a second apart,
   and five seconds. So a spike of up to two seconds moves nothing, wherever it falls.
 - **Where does the selection go when its process has gone?** Here it goes nowhere. No row is
@@ -19,3 +21,23 @@
    when I ask for a sort.
 5. A departed process lingers briefly with its last readings, and then goes.
 6. I see each process that I chose, and each of its descendants, exactly once, and no others.
+
+## Other rules
+- An orphan stays in its branch. When its parent's row goes, it takes that row's place.
+- A process that leaves its branch before any sample sees it there, as a daemon can, isn't found.
+- A process that's chosen twice, or is below another chosen one, is shown once.
+- A thread's number is refused, as is a zombie's. A process counts as exited once it's a zombie.
+- A process that can no longer be read is marked, and keeps its place and its last readings.
+- If a whole sample fails, the screen says so and keeps its readings.
+- A newcomer starts below its siblings.
+- A lead counts only if it's over a twentieth, and over 2 points of CPU or 1 MiB.
+- A row never passes one that it hasn't beaten, so it can wait behind a neighbor that keeps spiking.
+- A departed row keeps its place while others trade around it.
+- After a sort, nothing trades places for four samples. The first screen is sorted by CPU.
+- Where it's unclear who reaped a process, time is left out, and not counted twice. A child that
+  could never be read is counted all at once, on its parent's row, when it's reaped.
+- A branch stays folded while it has no children.
+- A search matches a whole number, or part of a name and command line in capitals or not. Going to a
+  match unfolds what hides it.
+- Once the list is scrolled, the selected row keeps its line on the screen as others come and go.
+- When every watched process has gone, the program says so and waits for q.

@@ -32,6 +32,7 @@ pub data Sample {
 // Returns this very process's reading, and never that of another with its number.
 pub fn Sample.find(self, id: ProcessId) -> read Reading? {
   claim if result is some(reading) { reading.id == id }
+  claim (result is not none) == (@running.get(id.pid)?.id == id)
 
   reading = try @running.get(id.pid)
   if reading.id == id { reading } else { none }
