@@ -25,9 +25,9 @@ combined usage, and rows stay put long enough to read.
 | n, N, Esc | Goes to the next or previous match, or clears the search |
 | q | Quits |
 
-It samples /proc once a second, and reads no other files. Siblings are ranked by what their whole
-branches use, and one passes another only after a clear lead in four samples in a row. A departed
-process lingers for five seconds.
+It samples /proc once a second. Siblings are ranked by what their whole branches use, and one passes
+another only after a clear lead in four samples in a row. A departed process lingers for five
+seconds.
 
 100% is one processor. A row's CPU includes what its children used without a sample seeing it, so a
 build of many brief jobs shows its cost. Memory is resident memory, so a page that several processes

@@ -53,11 +53,15 @@ pub fn App.add_sample(edit self, latest: Sample) {
 }
 
 pub fn App.update_commands(edit self, read_command: fn(ProcessId) -> Text?) {
+  claim @selected == old @selected
+
   @tree.update_commands(read_command)
 }
 
 // A sample that fails says nothing about any process, so the readings stay as they are.
 pub fn App.miss_sample(edit self, reason: Str) {
+  claim @selected == old @selected
+
   @samples_tried += 1
   @sample_error = reason
 }
