@@ -49,25 +49,32 @@ fn take_sample(page_bytes: Int) -> Sample {
   procfs.take_sample(page_bytes) catch e { fail Failure { message: "can't sample: {e}" } }
 }
 
-fn sample_when_due(edit app: App, page_bytes: Int) {
-  // Each sample has a timer of its own. On a steady beat, the one after a late one would come too
-  // soon, and a brief spike could then show in several.
-  if ui.after("sample {app.samples_tried}", sample_interval) {
-    latest = procfs.take_sample(page_bytes) catch e { return app.miss_sample("{e}") }
-    app.add_sample(latest)
-    app.update_commands(id => procfs.read_command(id, page_bytes))
+// Samples a whole interval after the last sample ended. Any sooner, and a process that was read
+// late in one would be read again too soon, so that a brief spike could show in several.
+fn sample_when_due(edit app: App, edit last_took: Duration, page_bytes: Int) {
+  // Each sample has a timer of its own, which counts from when the last one began.
+  if ui.after("sample {app.samples_tried}", last_took + sample_interval) {
+    began = Clock.monotonic()
+    sample_now(edit app, page_bytes)
+    last_took = Clock.monotonic() - began
   }
+}
+
+fn sample_now(edit app: App, page_bytes: Int) {
+  latest = procfs.take_sample(page_bytes) catch e { return app.miss_sample("{e}") }
+  app.add_sample(latest)
+  app.update_commands(id => procfs.read_command(id, page_bytes))
 }
 
 fn run(pids: [Pid]) -> ui.Ending {
   page_bytes = procfs.page_size() else fail Failure { message: "can't find the size of a page" }
-  var app = App.new(start(pids, page_bytes))
+  var app = App.new(start(pids, page_bytes)), last_took = 0s
 
   // The mouse is left to the terminal, so that a process number can be copied.
   options = ui.Options { uses_mouse: false }
   (ending, received) = terminal.full_screen(time_to_stop, screen => with ScreenIo = screen.io() {
     ui.run_without_undo(options, (edit provider) => with ui.View = edit provider {
-      sample_when_due(edit app, page_bytes)
+      sample_when_due(edit app, edit last_took, page_bytes)
       view.show(edit app)
     })
   }) catch e {

@@ -1,5 +1,6 @@
 // These tests run the real main on a fake terminal and a fake /proc. Time is simulated, so waiting
 // takes no time.
+import sim
 import sockets { FakeSignals }
 import system { FakeDisk, FakeEnv, FakeLog, FakeStdin, FakeStdout }
 import tasks
@@ -33,20 +34,57 @@ test "it shows the chosen process, q quits, and the terminal is put back" {
   expect Stdout.out.contains("editor") and not Stdout.out.contains("init")
 }
 
-fn screen_shows(text: Str) -> Bool {
+fn screen_text() -> Text {
   var pane = tui.Pane.new(80, 24, 0)
   _ = pane.push(Stdout.out)
-  pane.frame(0).text().contains(text)
+  pane.frame(0).text()
+}
+
+fn screen_shows(text: Str) -> Bool { screen_text().contains(text) }
+
+// The sample that starts at this time is slow, and may then fail.
+data Trouble { at: Duration, delay: Duration, is_failing: Bool = false }
+
+type TroubledProc { began: MonotonicTime, trouble: Trouble? }
+
+TroubledProc is Fs {
+  forward begin,
+    read,
+    write,
+    list_with_stat,
+    stat_path,
+    prefetch,
+    mkdir,
+    mkdir_above,
+    rename,
+    remove
+
+  fn list(self, at: system.At) -> Fs.list {
+    if @trouble is some(trouble) and Clock.monotonic() - @began == trouble.at {
+      _ = tasks.sleep(trouble.delay)
+      if trouble.is_failing { return :failed(:too_many) }
+    }
+
+    Fs.list(at)
+  }
+}
+
+fn run_main(trouble: Trouble?) -> u8 {
+  with Fs = TroubledProc { began: Clock.monotonic(), trouble } { main() }
 }
 
 // Runs `scene` beside main, which it finds halfway between two samples.
-fn while_running(scene: concurrent fn()) {
+fn while_running(scene: concurrent fn(), trouble: Trouble? = none) {
   run_as_written()
-  (exit_code, _) = tasks.all(main, () => {
-    _ = tasks.sleep(3s)
-    scene()
-    Stdin.after(0s, "q")
-  })
+  sim.set_max_delay(0s)
+  (exit_code, _) = tasks.all(
+    () => run_main(trouble),
+    () => {
+      _ = tasks.sleep(3s)
+      scene()
+      Stdin.after(0s, "q")
+    },
+  )
 
   expect exit_code == 0
 }
@@ -86,6 +124,74 @@ test "a sample that fails is reported, and isn't taken for an exit" {
     _ = tasks.sleep(1s)
     expect screen_shows("editor") and not screen_shows("These readings are old")
   })
+}
+
+// Runs main until a q at this time. Returns the time from the start of each sample to the start of
+// the next, once the screen is up.
+fn gaps_between_samples(until: Duration, trouble: Trouble? = none) -> List<Duration> {
+  run_as_written()
+  sim.set_max_delay(0s)
+  Stdin.after(until, "\rq")  // Enter ends a search, in which q would only be a letter.
+  expect run_main(trouble) == 0
+
+  times = Process.read_clock.calls[1..].filter_map(call => call.result).map(ns => ns / 1000 * 1us)
+  List.filled_by(times.size - 1, at => times[at + 1] - times[at])
+}
+
+test "samples are a second apart, however long it runs" {
+  expect gaps_between_samples(until: 10m) == List.filled(599, 1s)
+}
+
+test "samples are a second apart while the user moves, sorts or types a search" {
+  keys = each("j k ", "mc", "/editor", "/ed\rnn\x1b")
+  for turn in 0..90 { Stdin.after(1s + 310ms * turn, [keys[turn % keys.size]]) }
+  expect gaps_between_samples(until: 30s) == List.filled(29, 1s)
+}
+
+test "samples are a second apart while the window is resized" {
+  for turn in 0..90 {
+    Terminal.after(1s + 310ms * turn, 60 + turn, 24)
+    Signals.after(1s + 310ms * turn, :winch)
+  }
+
+  expect gaps_between_samples(until: 30s) == List.filled(29, 1s)
+}
+
+test "the sample after a slow or failed one still waits a whole second" {
+  delay = each(0s, 700ms, 3200ms)
+  trouble = Trouble { at: 2500ms, delay, is_failing: each(false, true) }
+  expect gaps_between_samples(until: 5s + delay, trouble: trouble) == [1s, 1s, 1s + delay, 1s]
+}
+
+// Has the lower of two idle children use a whole processor for a while, and expects `top` to be the
+// upper one afterward. The work starts `offset` after a moment that's halfway between two samples.
+fn expect_after_work(offset: Duration, length: Duration, top: Str, trouble: Trouble? = none) {
+  Fs.files["/proc/11/stat"] = stat_line(11, "idle", parent: 10)
+  Fs.files["/proc/12/stat"] = stat_line(12, "busy", parent: 10)
+  while_running(() => {
+    _ = tasks.sleep(3s + offset)
+    for step in 1..=length / 50ms {
+      _ = tasks.sleep(50ms)
+      Fs.write_file("/proc/12/stat", stat_line(12, "busy", parent: 10, ticks: 5 * step))
+    }
+
+    // Nothing would move it back, since idle rows are tied.
+    _ = tasks.sleep(6s)
+    expect screen_text().lines()[2].contains(top)
+  }, trouble)
+}
+
+test "a spike of two seconds moves nothing, wherever it falls between samples" {
+  expect_after_work(100ms * each(0..10) + 10ms, 2s, top: "idle")
+}
+
+// The slow sample reads the first 100 ms of the spike, which ends 2.6 s after that sample began.
+test "a spike of two seconds moves nothing if it starts during a slow sample" {
+  expect_after_work(1100ms, 2s, top: "idle", trouble: Trouble { at: 6500ms, delay: 700ms })
+}
+
+test "a lead of four seconds moves a row, wherever it falls between samples" {
+  expect_after_work(100ms * each(0..10) + 10ms, 4s, top: "busy")
 }
 
 test "Ctrl-C isn't a success" {
