@@ -38,6 +38,29 @@ test "processor use is measured over the last interval, for a newcomer too" {
   expect tree.usage("make") == Usage { cpu: 1800, memory: 10 }
 }
 
+test "a process that starts late in a session is measured over the last interval alone" {
+  var world = World.new()
+  var tree = Tree.new([10], world.next([editor]))
+  tree.wait(edit world, each(1, 600), [editor])
+  tree.update(world.next([editor, Job { ..make, cpu: 80 }]))
+  expect tree.usage("make")?.cpu == 800
+}
+
+test "an older process that's found late shows its average since it started" {
+  var world = World.new()
+  var tree = Tree.new([10], world.next([editor]))
+  jobs = [editor, Job { ..make, cpu: 60 }]
+  for _ in 0..3 {
+    var latest = world.next(jobs)
+    latest.running.swap_remove(make.pid)
+    latest.unreadable.add(make.pid)
+    tree.update(latest)
+  }
+
+  tree.update(world.next([editor, make]))
+  expect tree.usage("make")?.cpu == 450
+}
+
 test "a process's use includes that of children that were too brief to be seen" {
   var world = World.new()
   var tree = Tree.new([10], world.next([Job { ..editor, reaped: 9000 }]))
