@@ -4,7 +4,7 @@
 // seen goes on working after its last. When a parent reaps a child, Linux adds all of the child's
 // time to the parent's `reaped_time`. Take away what was already counted, and that's what was
 // missed.
-import ./sample { ProcessId, Sample }
+import ./sample { ProcessId, Reading, Sample }
 
 pub type Times = Map<ProcessId, Duration>
 
@@ -24,8 +24,7 @@ pub fn Ledger.update(edit self, latest: Sample) -> Times {
   var missed = Times(), overdue = Times()
   for pid, reading in latest.running {
     if @previous.unreadable.has(pid) { continue }
-    reaped = reading.reaped_time - (@previous.find(reading.id)?.reaped_time else 0s)
-    unexplained = max(reaped - time_in(@overdue, reading.id), 0s) - time_in(counted, reading.id)
+    unexplained = @unexplained(reading, counted)
     if unexplained > 0s { missed[reading.id] = unexplained }
     if unexplained < 0s { overdue[reading.id] = -unexplained }
   }
@@ -35,7 +34,8 @@ pub fn Ledger.update(edit self, latest: Sample) -> Times {
     if @previous.unreadable.has(pid) { continue }
     parent = latest.parent_of(zombie) else continue
     last_work = zombie.cpu_time - (@previous.find_unreaped(zombie.id)?.cpu_time else 0s)
-    if last_work > 0s { missed.get_or_insert(parent, 0s) += last_work }
+    time = max(last_work, 0s) + max(@unexplained(zombie, counted), 0s)
+    if time > 0s { missed.get_or_insert(parent, 0s) += time }
   }
 
   @previous = latest
@@ -43,20 +43,23 @@ pub fn Ledger.update(edit self, latest: Sample) -> Times {
   missed
 }
 
+// Returns the time that a process has reaped since the last sample, less what was already counted.
+fn Ledger.unexplained(self, reading: Reading, counted: Times) -> Duration {
+  reaped = reading.reaped_time - (@previous.find_unreaped(reading.id)?.reaped_time else 0s)
+  max(reaped - time_in(@overdue, reading.id), 0s) - time_in(counted, reading.id)
+}
+
 // Returns the time that's been counted for the processes that have been reaped since the last
-// sample, by who may have reaped them. That's the parent, if it's still running. Otherwise any
-// ancestor may have adopted them, so it goes down against each, and is never counted twice.
+// sample, by who may have reaped them. That's the parent. Unless it's still running, any ancestor
+// may have adopted them too, so it goes down against each, and is never counted twice.
 fn Ledger.counted_by_reaper(self, latest: Sample) -> Times {
   var counted = Times(), from_orphans = Times()
   for reading in @previous.running.values() + @previous.zombies.values() {
     if latest.find_unreaped(reading.id) is not none { continue }
     parent = @previous.parent_of(reading) else continue
     time = reading.cpu_time + reading.reaped_time + time_in(@overdue, reading.id)
-    if latest.find(parent) is none {
-      from_orphans.get_or_insert(parent, 0s) += time
-    } else {
-      counted.get_or_insert(parent, 0s) += time
-    }
+    counted.get_or_insert(parent, 0s) += time
+    if latest.find(parent) is none { from_orphans.get_or_insert(parent, 0s) += time }
   }
 
   if from_orphans.is_empty() { return counted }

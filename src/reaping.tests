@@ -56,3 +56,16 @@ test "a child that's only ever seen as a zombie is counted once" {
   zombie = Job { ..cc, cpu: 40, is_zombie: true }
   expect missed_percents([[make], [make, zombie], [reaping(make, 40)]]) == [[(20, 40)], []]
 }
+
+test "what a zombie's own children used in its last second counts too" {
+  zombie = Job { ..cc, cpu: 5, reaped: 40, is_zombie: true }
+  before: List<Job> = each([make], [make, cc])
+  expect missed_percents([before, [make, zombie], [reaping(make, 45)]]) == [[(20, 45)], []]
+}
+
+test "a zombie's child that was seen isn't counted again" {
+  assembler = Job { pid: 31, name: "as", parent: 30, cpu: 100 }
+  zombie = Job { ..cc, reaped: 120, is_zombie: true }
+  expect missed_percents([[make, cc, assembler], [make, zombie], [reaping(make, 120)]])
+    == [[(20, 20)], []]
+}

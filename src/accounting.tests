@@ -1,0 +1,186 @@
+// Plays random builds on a model of how Linux keeps processor time, and checks that the rows add up
+// to the time that was really used. The model uses none of the program's code.
+import random
+import ./sample { Pid, ProcessId, Reading, Sample }
+import ./tree { Tree }
+
+// All work is done in these units, so rounding a row's figure never hides or invents one.
+const unit = 100ms
+
+type Stage = running | zombie | reaped
+
+// A task is known by its position in `Kernel.tasks`. The first is init, and the second is chosen.
+type Task {
+  id: ProcessId,
+  parent: Int,
+  stage: Stage = :running,
+  own_time: Duration = 0s,
+  reaped_time: Duration = 0s,
+  // It adopts the orphans below it, as a subreaper does.
+  adopts: Bool = false,
+  is_orphan: Bool = false,
+  was_sampled: Bool = false,
+  // A child that a sample had listed was reaped by it since the last sample, or during that.
+  has_just_reaped: Bool = false,
+}
+
+const init = 0
+const chosen = 1
+
+// In an orderly build it's always clear who reaped a process.
+type Build = orderly | with_orphans
+
+type Kernel {
+  build: Build,
+  tasks: List<Task>,
+  now: Duration = 1h,
+  used: Duration = 0s,
+  // Whether it's unclear who reaped some process. That lasts until a second in which none is
+  // reaped, since its time could be mistaken for another's.
+  is_unclear: Bool = false,
+}
+
+fn Kernel.new(build: Build) -> Kernel {
+  tasks: List<Task> = [
+    Task { id: ProcessId { pid: 1, started: 0s }, parent: init, adopts: true },
+    Task { id: ProcessId { pid: 2, started: 1s }, parent: init },
+  ]
+  Kernel { build, tasks }
+}
+
+fn Kernel.positions_where(self, is_wanted: fn(Task) -> Bool) -> List<Int> {
+  List.filled_by(@tasks.size, at => Int(at)).filter(at => at != init and is_wanted(@tasks[at]))
+}
+
+fn Kernel.children(self, at: Int) -> List<Int> {
+  @positions_where(task => task.parent == at and task.stage is not :reaped)
+}
+
+fn Kernel.step(edit self, edit rng: random.Rng) {
+  @now += 50ms
+  at = rng.choice(@positions_where(task => task.stage is not :reaped)) else panic("one is chosen")
+  if @tasks[at].stage is :zombie { return @reap(at) }
+  match rng.below(4) {
+    0 => @fork(at, 3 + rng.below(8), adopts: rng.below(3) == 0)
+    1 => if at != chosen { @exit(at) }
+    else => {
+      time = unit * rng.below(8)
+      @tasks[at].own_time += time
+      @used += time
+    }
+  }
+}
+
+// There are only eight numbers, so they're soon reused.
+fn Kernel.fork(edit self, parent: Int, pid: Pid, adopts: Bool) {
+  if @tasks.any(task => task.id.pid == pid and task.stage is not :reaped) { return }
+  @tasks.push(Task { id: ProcessId { pid, started: @now }, parent, adopts })
+}
+
+fn Kernel.exit(edit self, at: Int) {
+  // Samples can't tell a child that was reaped just before its parent exited from an orphan.
+  if @tasks[at].has_just_reaped or not @children(at).is_empty() {
+    if @build is :orderly { return }
+    @is_unclear = true
+  }
+
+  var adopter = @tasks[at].parent
+  while not @tasks[adopter].adopts { adopter = @tasks[adopter].parent }
+  for child in @children(at) {
+    (@tasks[child].parent, @tasks[child].is_orphan) = (adopter, true)
+  }
+
+  @tasks[at].stage = :zombie
+}
+
+fn Kernel.reap(edit self, at: Int) {
+  @tasks[at].stage = :reaped
+  child = @tasks[at]
+  edit parent = @tasks[child.parent]
+  parent.reaped_time += child.own_time + child.reaped_time
+  parent.has_just_reaped = parent.has_just_reaped or child.was_sampled
+}
+
+// If `racer` is a zombie, it's reaped during the sample, just after its parent has been read.
+fn Kernel.sample(edit self, racer: Int? = none) -> Sample {
+  var found = Sample { time: @now }
+  for at, task in @tasks {
+    if task.stage is :reaped or at == racer { continue }
+    reading = Reading {
+      id: task.id,
+      parent: if at == init { none } else { @tasks[task.parent].id.pid },
+      name: "{at}",
+      cpu_time: task.own_time,
+      reaped_time: task.reaped_time,
+      resident_bytes: 0,
+    }
+
+    if task.stage is :zombie {
+      found.zombies[task.id.pid] = reading
+    } else {
+      found.running[task.id.pid] = reading
+    }
+  }
+
+  for edit task in @tasks { (task.was_sampled, task.has_just_reaped) = (true, false) }
+  if racer is some(at) { @reap(at) }
+  found
+}
+
+// Lets a second pass, and returns its sample and whether that raced with a reaping.
+fn Kernel.live_a_second(edit self, edit rng: random.Rng) -> (Sample, Bool) {
+  end = @now + 1s
+  was_unclear = replace(edit @is_unclear, false)
+  reaped_before = @tasks.count(task => task.stage is :reaped)
+  if @tasks.any(task => task.is_orphan and task.stage is not :reaped) { @is_unclear = true }
+  for _ in 0..rng.below(20) { @step(edit rng) }
+
+  @now = end
+  racer = if rng.below(3) == 0 {
+    rng.choice(@positions_where(task => task.stage is :zombie))
+  } else {
+    none
+  }
+
+  latest = @sample(racer)
+  if was_unclear and @tasks.count(task => task.stage is :reaped) > reaped_before {
+    @is_unclear = true
+  }
+
+  (latest, racer is not none)
+}
+
+// Returns the time that the running rows stand for.
+fn time_shown(tree: Tree) -> Duration {
+  1ms * tree.entries.filter(entry => entry.is_running()).sum(entry => entry.usage.cpu)
+}
+
+fn expect_right_times(build: Build, edit rng: random.Rng) {
+  var kernel = Kernel.new(build)
+  var tree = Tree.new([2], kernel.sample()), shown = 0s
+
+  // All the time that's been left out, or none while that may still grow.
+  var left_out: Duration? = 0s
+  for _ in 0..12 {
+    (latest, has_raced) = kernel.live_a_second(edit rng)
+    tree.update(latest)
+    shown += time_shown(tree)
+    expect shown <= kernel.used
+
+    if kernel.is_unclear {
+      left_out = none
+    } else if not has_raced {
+      if left_out is some(time) { expect shown == kernel.used - time }
+      left_out = kernel.used - shown
+    }
+  }
+}
+
+test "no time is counted twice, and none is lost while it's clear who reaped each process" (
+  seed: u32,
+) {
+  set_time_limit(120s)
+  var rng = random.new(seed)
+  build = each(Build.all)
+  for _ in 0..20 { expect_right_times(build, edit rng) }
+}
