@@ -34,8 +34,10 @@
 - A row never passes one that it hasn't beaten, so it can wait behind a neighbor that keeps spiking.
 - A departed row keeps its place while others trade around it.
 - After a sort, nothing trades places for four samples. The first screen is sorted by CPU.
-- Where it's unclear who reaped a process, time is left out, and not counted twice. A child that
-  could never be read is counted all at once, on its parent's row, when it's reaped.
+- Where it's unclear who reaped a process, time is left out, and not counted twice. It's unclear for
+  an orphan, for a child that goes in the same second as its parent, and while one can't be read.
+- A child that could never be read is counted all at once, on its parent's row, when it's reaped.
+- Each sample starts a second after the last one ended, however long that took.
 - A branch stays folded while it has no children.
 - A search matches a whole number, or part of a name and command line in capitals or not. Going to a
   match unfolds what hides it.

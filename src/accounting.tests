@@ -19,6 +19,7 @@ type Task {
   // It adopts the orphans below it, as a subreaper does.
   adopts: Bool = false,
   is_orphan: Bool = false,
+  is_unreadable: Bool = false,
   was_sampled: Bool = false,
   // A child that a sample had listed was reaped by it since the last sample, or during that.
   has_just_reaped: Bool = false,
@@ -28,7 +29,7 @@ const init = 0
 const chosen = 1
 
 // In an orderly build it's always clear who reaped a process.
-type Build = orderly | with_orphans
+type Build = orderly | with_orphans | with_unreadable
 
 type Kernel {
   build: Build,
@@ -115,7 +116,9 @@ fn Kernel.sample(edit self, racer: Int? = none) -> Sample {
       resident_bytes: 0,
     }
 
-    if task.stage is :zombie {
+    if task.is_unreadable {
+      found.unreadable.add(task.id.pid)
+    } else if task.stage is :zombie {
       found.zombies[task.id.pid] = reading
     } else {
       found.running[task.id.pid] = reading
@@ -130,12 +133,24 @@ fn Kernel.sample(edit self, racer: Int? = none) -> Sample {
 // Lets a second pass, and returns its sample and whether that raced with a reaping.
 fn Kernel.live_a_second(edit self, edit rng: random.Rng) -> (Sample, Bool) {
   end = @now + 1s
-  was_unclear = replace(edit @is_unclear, false)
+  was_unclear = @is_unclear
   reaped_before = @tasks.count(task => task.stage is :reaped)
-  if @tasks.any(task => task.is_orphan and task.stage is not :reaped) { @is_unclear = true }
+
+  // An unreadable process may have taken another's number, which only shows once it's been read.
+  @is_unclear =
+    @tasks.any(task => task.stage is not :reaped and (task.is_orphan or task.is_unreadable))
   for _ in 0..rng.below(20) { @step(edit rng) }
 
   @now = end
+  for at in @positions_where(task => task.stage is not :reaped) {
+    edit task = @tasks[at]
+    if @build is :with_unreadable and rng.below(if task.is_unreadable { 3 } else { 8 }) == 0 {
+      task.is_unreadable = not task.is_unreadable
+    }
+
+    if task.is_unreadable { @is_unclear = true }
+  }
+
   racer = if rng.below(3) == 0 {
     rng.choice(@positions_where(task => task.stage is :zombie))
   } else {
@@ -150,21 +165,29 @@ fn Kernel.live_a_second(edit self, edit rng: random.Rng) -> (Sample, Bool) {
   (latest, racer is not none)
 }
 
-// Returns the time that the running rows stand for.
-fn time_shown(tree: Tree) -> Duration {
-  1ms * tree.entries.filter(entry => entry.is_running()).sum(entry => entry.usage.cpu)
+// Returns the time that the running rows stand for. Each covers the time since it was last read.
+fn time_shown(tree: Tree, now: Duration, edit read_at: Map<ProcessId, Duration>) -> Duration {
+  var total = 0s
+  for entry in tree.entries.filter(entry => entry.is_running()) {
+    since = read_at.put(entry.id(), now) else min(now - 1s, entry.id().started)
+    time = (now - since) * entry.usage.cpu / 1000
+    total += unit * ((time + unit / 2) / unit)
+  }
+
+  total
 }
 
 fn expect_right_times(build: Build, edit rng: random.Rng) {
   var kernel = Kernel.new(build)
   var tree = Tree.new([2], kernel.sample()), shown = 0s
+  var read_at = Map.of_pairs([(kernel.tasks[chosen].id, kernel.now)])
 
   // All the time that's been left out, or none while that may still grow.
   var left_out: Duration? = 0s
   for _ in 0..12 {
     (latest, has_raced) = kernel.live_a_second(edit rng)
     tree.update(latest)
-    shown += time_shown(tree)
+    shown += time_shown(tree, kernel.now, edit read_at)
     expect shown <= kernel.used
 
     if kernel.is_unclear {

@@ -11,6 +11,7 @@ pub data Job {
   reaped: Size = 0,
   mib: Size = 1,
   is_zombie: Bool = false,
+  is_unreadable: Bool = false,
 }
 
 pub const editor = Job { pid: 10, name: "editor" }
@@ -49,6 +50,11 @@ pub fn World.next(edit self, jobs: [Job]) -> Sample {
   }
 
   @latest = next
+  for job in jobs.filter(job => job.is_unreadable) {
+    next.running.swap_remove(job.pid)
+    next.unreadable.add(job.pid)
+  }
+
   next
 }
 

@@ -4,11 +4,13 @@
 // seen goes on working after its last. When a parent reaps a child, Linux adds all of the child's
 // time to the parent's `reaped_time`. Take away what was already counted, and that's what was
 // missed.
-import ./sample { ProcessId, Reading, Sample }
+import ./sample { Pid, ProcessId, Reading, Sample }
 
 pub type Times = Map<ProcessId, Duration>
 
 pub type Ledger {
+  // The last sample. It also has the last reading, if there's been one, of each that it couldn't
+  // read.
   previous: Sample,
   // Counted time that didn't show up in a parent's `reaped_time` when it was expected. The parent
   // may have been read just before it reaped, so this gets one more sample to appear. After that
@@ -22,25 +24,53 @@ pub fn Ledger.new(take first: Sample) -> Ledger { Ledger { previous: first } }
 pub fn Ledger.update(edit self, latest: Sample) -> Times {
   counted = @counted_by_reaper(latest)
   var missed = Times(), overdue = Times()
-  for pid, reading in latest.running {
-    if @previous.unreadable.has(pid) { continue }
+  for _, reading in latest.running {
+    if @was_never_read(reading.id) { continue }
     unexplained = @unexplained(reading, counted)
     if unexplained > 0s { missed[reading.id] = unexplained }
     if unexplained < 0s { overdue[reading.id] = -unexplained }
   }
 
   // A zombie's time will pass for counted when it's reaped, so the end of its life is counted now.
-  for pid, zombie in latest.zombies {
-    if @previous.unreadable.has(pid) { continue }
+  for _, zombie in latest.zombies {
+    if @was_never_read(zombie.id) { continue }
     parent = latest.parent_of(zombie) else continue
     last_work = zombie.cpu_time - (@previous.find_unreaped(zombie.id)?.cpu_time else 0s)
     time = max(last_work, 0s) + max(@unexplained(zombie, counted), 0s)
     if time > 0s { missed.get_or_insert(parent, 0s) += time }
   }
 
-  @previous = latest
+  // What's been counted for an unreadable process is remembered until it's read again or has gone.
+  var remembered = copy latest
+  for pid in latest.unreadable {
+    last = (@previous.running.get(pid) else @previous.zombies.get(pid)) else continue
+    remembered.running[pid] = Reading { ..last, parent: @surviving_ancestor(last, latest) }
+    overdue[last.id] = time_in(@overdue, last.id) + time_in(counted, last.id)
+  }
+
+  @previous = remembered
   @overdue = overdue
   missed
+}
+
+fn Ledger.was_never_read(self, id: ProcessId) -> Bool {
+  @previous.unreadable.has(id.pid) and @previous.find(id) is none
+}
+
+// Returns the nearest of a process's ancestors that may still be running.
+fn Ledger.surviving_ancestor(self, reading: Reading, latest: Sample) -> Pid? {
+  var ancestor = try @previous.parent_of(reading)
+
+  // The limit is for a sample that makes a process its own ancestor.
+  for _ in 0..@previous.running.size {
+    if latest.find(ancestor) is not none or latest.unreadable.has(ancestor.pid) {
+      return ancestor.pid
+    }
+
+    ancestor = try @previous.parent_of(@previous.running[ancestor.pid])
+  }
+
+  none
 }
 
 // Returns the time that a process has reaped since the last sample, less what was already counted.
@@ -49,9 +79,10 @@ fn Ledger.unexplained(self, reading: Reading, counted: Times) -> Duration {
   max(reaped - time_in(@overdue, reading.id), 0s) - time_in(counted, reading.id)
 }
 
-// Returns the time that's been counted for the processes that have been reaped since the last
-// sample, by who may have reaped them. That's the parent. Unless it's still running, any ancestor
-// may have adopted them too, so it goes down against each, and is never counted twice.
+// Returns the time that's been counted for the processes that may have been reaped since the last
+// sample, by who may have reaped them. That's the parent. But if it isn't running, or the child
+// couldn't be read, any ancestor may have adopted the child. Then the time goes down against each,
+// and so is never counted twice.
 fn Ledger.counted_by_reaper(self, latest: Sample) -> Times {
   var counted = Times(), from_orphans = Times()
   for reading in @previous.running.values() + @previous.zombies.values() {
@@ -59,7 +90,9 @@ fn Ledger.counted_by_reaper(self, latest: Sample) -> Times {
     parent = @previous.parent_of(reading) else continue
     time = reading.cpu_time + reading.reaped_time + time_in(@overdue, reading.id)
     counted.get_or_insert(parent, 0s) += time
-    if latest.find(parent) is none { from_orphans.get_or_insert(parent, 0s) += time }
+    if latest.find(parent) is none or @previous.unreadable.has(reading.id.pid) {
+      from_orphans.get_or_insert(parent, 0s) += time
+    }
   }
 
   if from_orphans.is_empty() { return counted }

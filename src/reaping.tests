@@ -69,3 +69,66 @@ test "a zombie's child that was seen isn't counted again" {
   expect missed_percents([[make, cc, assembler], [make, zombie], [reaping(make, 120)]])
     == [[(20, 20)], []]
 }
+
+fn unreadable(job: Job) -> Job { Job { ..job, is_unreadable: true } }
+
+test "a child that became unreadable isn't counted again when it's reaped" {
+  seconds: List<List<Job>> = [
+    [make, busy_cc],
+    [make, unreadable(cc)],
+    [make, unreadable(cc)],
+    [make, unreadable(cc)],
+    [reaping(make, 100)],
+  ]
+  expect missed_percents(seconds).all(second => second.is_empty())
+}
+
+test "the child of an unreadable parent isn't counted again when that's reaped" {
+  seconds: List<List<Job>> = [
+    [editor, make, busy_cc],
+    [editor, unreadable(make), cc],
+    [editor, unreadable(make)],
+    [editor, unreadable(make)],
+    [editor, unreadable(make)],
+    [reaping(editor, 100)],
+  ]
+  expect missed_percents(seconds).all(second => second.is_empty())
+}
+
+test "a child that could never be read is counted when it's reaped" {
+  expect missed_percents([[make], [make, unreadable(busy_cc)], [reaping(make, 100)]])
+    == [[], [(20, 100)]]
+}
+
+test "an unreadable orphan isn't counted again by the ancestor that adopts it" {
+  orphan = unreadable(Job { ..cc, parent: editor.pid })
+  var seconds: List<List<Job>> = [[editor, make, busy_cc], [editor, make, unreadable(cc)]]
+  for _ in 0..each(0, 3) { seconds.push([editor, orphan]) }
+  seconds.push([reaping(editor, 100)])
+  expect missed_percents(seconds).all(second => second.is_empty())
+}
+
+test "an unreadable orphan isn't counted again if it's adopted past a running ancestor" {
+  top = Job { pid: 2, name: "top" }
+  middle = Job { ..editor, parent: top.pid }
+  hidden: List<Job> = [top, middle, unreadable(cc)]
+  seconds: List<List<Job>> = [
+    [top, middle, make, busy_cc],
+    hidden,
+    hidden,
+    hidden,
+    [reaping(top, 100), middle],
+  ]
+  expect missed_percents(seconds).all(second => second.is_empty())
+}
+
+test "a child isn't counted again if an unreadable process takes its number" {
+  newcomer = unreadable(Job { ..cc, name: "su" })
+  expect missed_percents([[make, busy_cc], [reaping(make, 130), newcomer]]) == [[(20, 30)]]
+}
+
+test "what a process reaped before it could be read isn't put down to one second" {
+  first_read = Job { ..cc, is_zombie: each(false, true) }
+  expect missed_percents([[make], [make, unreadable(reaping(cc, 900))], [make, first_read]])
+    == [[], []]
+}

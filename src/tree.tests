@@ -49,14 +49,7 @@ test "a process that starts late in a session is measured over the last interval
 test "an older process that's found late shows its average since it started" {
   var world = World.new()
   var tree = Tree.new([10], world.next([editor]))
-  jobs = [editor, Job { ..make, cpu: 60 }]
-  for _ in 0..3 {
-    var latest = world.next(jobs)
-    latest.running.swap_remove(make.pid)
-    latest.unreadable.add(make.pid)
-    tree.update(latest)
-  }
-
+  tree.wait(edit world, 3, [editor, Job { ..make, cpu: 60, is_unreadable: true }])
   tree.update(world.next([editor, make]))
   expect tree.usage("make")?.cpu == 450
 }
@@ -125,10 +118,7 @@ test "a process that can't be read isn't taken to have exited" {
   var world = World.new()
   var tree = Tree.new([10], world.next([editor]))
   busy = Job { ..editor, cpu: 40 }
-  for _ in 0..10 {
-    tree.update(Sample { time: world.next([busy]).time, unreadable: Set.of([busy.pid]) })
-  }
-
+  tree.wait(edit world, 10, [Job { ..busy, is_unreadable: true }])
   expect tree.outline() == "editor" and tree.entries[0].status is :unreadable
   tree.update(world.next([busy]))
   expect tree.entries[0].status is :running and tree.usage("editor")?.cpu == 400
