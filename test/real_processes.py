@@ -15,13 +15,6 @@ THREADED = """import ctypes, sys, threading
 threading.Thread(target=sys.stdin.read).start()
 print(flush=True)
 ctypes.CDLL(None).pthread_exit(None)"""
-BUILDER = """import os, select
-print(flush=True)
-while not select.select([0], [], [], 0)[0]:
-    if os.fork() == 0:
-        sum(range(1_000_000))
-        os._exit(0)
-    os.wait()"""
 
 
 def start(code):
@@ -63,13 +56,4 @@ def test_tree():
         child.wait()
 
 
-def test_brief_children_count():
-    builder = start(BUILDER)
-    with Screen(builder.pid) as screen:
-        screen.wait_for("their time", lambda lines: any(row.cpu > 100 for row in rows_in(lines)[:1]))
-        screen.quit()
-    builder.communicate()
-
-
 test_tree()
-test_brief_children_count()

@@ -49,13 +49,17 @@ class Screen:
     def press(self, keys):
         os.write(self.keyboard, keys.encode())
 
+    def read_frame(self):
+        """Draws what the program writes, until it has been quiet for a moment."""
+        while select.select([self.keyboard], [], [], 0.1)[0]:
+            self.pending += self.decoder.decode(os.read(self.keyboard, 65536))
+            self.draw_pending()
+
     def wait_for(self, what, is_shown, seconds=40):
         """Waits until is_shown is true of the lines of a frame that has been drawn in full."""
         deadline = time.monotonic() + seconds
         while True:
-            while select.select([self.keyboard], [], [], 0.1)[0]:
-                self.pending += self.decoder.decode(os.read(self.keyboard, 65536))
-                self.draw_pending()
+            self.read_frame()
             if is_shown(self.lines()):
                 return self.lines()
             assert time.monotonic() < deadline, f"it didn't show {what}:\n" + "\n".join(self.lines())

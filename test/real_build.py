@@ -1,0 +1,58 @@
+#!/usr/bin/env python3
+"""Checks that the figures for a real one-core build add up to what the kernel says it used."""
+import select
+import subprocess
+import sys
+import time
+
+sys.dont_write_bytecode = True
+from screen import Screen, rows_in
+
+# Samples miss the brief jobs and see the long one. The last is left as a zombie for a few of them.
+BUILDER = """import os, sys, time
+
+def start_job(seconds):
+    if os.fork() == 0:
+        while time.process_time() < seconds:
+            pass
+        os._exit(0)
+
+print(flush=True)
+sys.stdin.readline()
+before = sum(os.times()[:4])
+for seconds in [0.02] * 100 + [2.5]:
+    start_job(seconds)
+    os.wait()
+start_job(1.5)
+os.waitid(os.P_ALL, 0, os.WEXITED | os.WNOWAIT)
+time.sleep(2.5)
+os.wait()
+time.sleep(3)
+print(sum(os.times()[:4]) - before, flush=True)
+sys.stdin.read()"""
+
+
+def processors_in_use(lines):
+    return sum(row.cpu for row in rows_in(lines) if "(exited)" not in row.text) / 1000
+
+
+pipe = subprocess.PIPE
+builder = subprocess.Popen([sys.executable, "-c", BUILDER], stdin=pipe, stdout=pipe)
+builder.stdout.readline()
+with Screen(builder.pid) as screen:
+    screen.wait_for("an idle builder", lambda lines: rows_in(lines) and not processors_in_use(lines))
+    builder.stdin.write(b"\n")
+    builder.stdin.flush()
+
+    # Each figure counts for as long as it's on the screen, so the sum holds on a busy machine too.
+    shown, since = 0, time.monotonic()
+    while not select.select([builder.stdout], [], [], 0)[0]:
+        figure = processors_in_use(screen.lines())
+        screen.read_frame()
+        now = time.monotonic()
+        shown, since = shown + figure * (now - since), now
+    screen.quit()
+
+used = float(builder.communicate()[0])
+print(f"The build used {used:.2f} s, and its rows showed {shown:.2f} s.")
+assert used > 5 and abs(shown - used) <= used / 20, (shown, used)
