@@ -104,7 +104,7 @@ fn Kernel.reap(edit self, at: Int) {
 
 // If `racer` is a zombie, it's reaped during the sample, just after its parent has been read.
 fn Kernel.sample(edit self, racer: Int? = none) -> Sample {
-  var found = Sample { time: @now }
+  var found = Sample.new(@now)
   for at, task in @tasks {
     if task.stage is :reaped or at == racer { continue }
     reading = Reading {
@@ -121,7 +121,7 @@ fn Kernel.sample(edit self, racer: Int? = none) -> Sample {
     } else if task.stage is :zombie {
       found.zombies[task.id.pid] = reading
     } else {
-      found.running[task.id.pid] = reading
+      found.add_running(reading)
     }
   }
 

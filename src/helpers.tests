@@ -21,14 +21,14 @@ pub const tests = Job { pid: 40, name: "tests", parent: 10 }
 pub const stranger = Job { pid: 50, name: "stranger" }
 
 // A machine whose clock moves on a second with each sample.
-pub type World { latest: Sample = Sample { time: 1h } }
+pub type World { latest: Sample = Sample.new(1h) }
 
 pub fn World.new() -> World { World {} }
 
 // Returns a sample in which there are just these jobs. A job is the same process as in the last
 // sample if it has the same number and name.
 pub fn World.next(edit self, jobs: [Job]) -> Sample {
-  var next = Sample { time: @latest.time + 1s }
+  var next = Sample.new(@latest.time + 1s)
   for job in jobs {
     var reading = Reading {
       id: ProcessId { pid: job.pid, started: @latest.time },
@@ -46,15 +46,12 @@ pub fn World.next(edit self, jobs: [Job]) -> Sample {
       reading.reaped_time += earlier.reaped_time
     }
 
-    if job.is_zombie { next.zombies[job.pid] = reading } else { next.running[job.pid] = reading }
+    if job.is_zombie { next.zombies[job.pid] = reading } else { next.add_running(reading) }
   }
 
   @latest = next
-  for job in jobs.filter(job => job.is_unreadable) {
-    next.running.swap_remove(job.pid)
-    next.unreadable.add(job.pid)
-  }
-
+  next.unreadable = Set.of(jobs.filter(job => job.is_unreadable).map(job => job.pid))
+  next.keep_only(Set.of(jobs.filter(job => not job.is_unreadable).map(job => job.pid)))
   next
 }
 

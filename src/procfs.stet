@@ -16,10 +16,10 @@ pub fn page_size() -> Int? {
 
 // Reads every process, since /proc tells who a process's parent is, but not who its children are.
 pub fn take_sample(page_bytes: Int) -> Sample {
-  var found = Sample { time: Process.read_clock(:since_boot) / 1000 * 1us }
+  var found = Sample.new(Process.read_clock(:since_boot) / 1000 * 1us)
   for pid in list_pids() {
     match read_process(pid, page_bytes) {
-      :running(reading) => found.running[pid] = reading
+      :running(reading) => found.add_running(reading)
       :zombie(reading) => found.zombies[pid] = reading
       :gone => {}
       :unreadable => found.unreadable.add(pid)
@@ -27,9 +27,7 @@ pub fn take_sample(page_bytes: Int) -> Sample {
   }
 
   // One that was reaped after it was read may be in its parent's `reaped_time` too.
-  remaining = Set.of(list_pids())
-  found.running.retain((pid, _) => remaining.has(pid))
-  found.zombies.retain((pid, _) => remaining.has(pid))
+  found.keep_only(Set.of(list_pids()))
   found
 }
 

@@ -44,7 +44,7 @@ pub fn Ledger.update(edit self, latest: Sample) -> Times {
   var remembered = copy latest
   for pid in latest.unreadable {
     last = (@previous.running.get(pid) else @previous.zombies.get(pid)) else continue
-    remembered.running[pid] = Reading { ..last, parent: @surviving_ancestor(last, latest) }
+    remembered.add_running(Reading { ..last, parent: @surviving_ancestor(last, latest) })
     overdue[last.id] = time_in(@overdue, last.id) + time_in(counted, last.id)
   }
 

@@ -20,13 +20,24 @@ pub data Reading {
   resident_bytes: Size,
 }
 
-pub data Sample {
-  time: Duration,  // since the machine booted
-  running: Map<Pid, Reading> = Map(),
+pub type Sample {
+  pub readonly time: Duration,  // since the machine booted
+  pub readonly running: Map<Pid, Reading> = Map(),
   // The processes that have exited, but haven't been reaped by their parents.
-  zombies: Map<Pid, Reading> = Map(),
+  pub zombies: Map<Pid, Reading> = Map(),
   // The processes that were listed but couldn't be read, and so may or may not be running.
-  unreadable: Set<Pid> = Set(),
+  pub unreadable: Set<Pid> = Set(),
+}
+  claim every pid, reading in @running { reading.id.pid == pid }
+
+pub fn Sample.new(time: Duration) -> Sample { Sample { time } }
+
+pub fn Sample.add_running(edit self, take reading: Reading) { @running[reading.id.pid] = reading }
+
+// Leaves out the readings of any other processes.
+pub fn Sample.keep_only(edit self, pids: Set<Pid>) {
+  @running.retain((pid, _) => pids.has(pid))
+  @zombies.retain((pid, _) => pids.has(pid))
 }
 
 // Returns this very process's reading, and never that of another with its number.
@@ -51,18 +62,97 @@ pub fn Sample.parent_of(self, child: Reading) -> ProcessId? {
   if parent.id.started <= child.id.started { parent.id } else { none }
 }
 
-// Returns the descendants of these processes that aren't among them. Each comes after its
-// parent, and siblings are oldest first.
-pub fn Sample.descendants(self, ancestors: [ProcessId]) -> List<ProcessId> {
+// The parent of this process, if the sample has both running.
+pub spec fn Sample.parent_by_id(self, id: ProcessId) -> ProcessId? { @parent_of(try @find(id)) }
+
+// True if each running child of one of these processes is among them, and so each descendant is.
+pub spec fn Sample.has_no_child_outside(self, ids: [ProcessId]) -> Bool {
+  every id: ProcessId {
+    if @parent_by_id(id) is some(parent) and ids.has(parent) { ids.has(id) }
+  }
+}
+
+fn Sample.children_by_parent(self) -> Map<ProcessId, List<ProcessId>> {
+  claim every parent, ids in result {
+    every id in ids { @parent_by_id(id) == parent }
+  }
+
+  claim every id: ProcessId {
+    if @parent_by_id(id) is some(parent) { result.get(parent) is some(ids) and ids.has(id) }
+  }
+
   var children = Map<ProcessId, List<ProcessId>>()
   for _, reading in @running {
+    invariant every parent, ids in children {
+      every id in ids { @parent_by_id(id) == parent }
+    }
+
+    invariant every id: ProcessId {
+      if not _rest.has(id.pid) and @parent_by_id(id) is some(parent) {
+        children.get(parent) is some(ids) and ids.has(id)
+      }
+    }
+
     if @parent_of(reading) is some(parent) { children.get_or_insert(parent, []).push(reading.id) }
   }
 
+  children
+}
+
+// Returns the descendants of these processes that aren't among them. Siblings are oldest first.
+pub fn Sample.descendants(self, ancestors: [ProcessId]) -> List<ProcessId> {
+  // None is repeated.
+  claim result.all_distinct(id => id)
+  claim every id in result { not ancestors.has(id) }
+
+  // Each is a descendant, and comes after its parent.
+  claim every at, id in result {
+    @parent_by_id(id) is some(parent) and (ancestors.has(parent) or result[..at].has(parent))
+  }
+
+  // None is left out.
+  claim @has_no_child_outside(ancestors + result)
+
+  children = @children_by_parent()
   var seen = Set.of(ancestors), pending = copy ancestors, found = List<ProcessId>()
   while pending.pop() is some(parent) {
+    invariant every id: ProcessId { seen.has(id) == (ancestors.has(id) or found.has(id)) }
+    invariant every id in pending { seen.has(id) }
+    invariant found.all_distinct(id => id)
+    invariant every id in found { not ancestors.has(id) }
+    invariant every at, id in found {
+      @parent_by_id(id) is some(above) and (ancestors.has(above) or found[..at].has(above))
+    }
+
+    invariant every id: ProcessId {
+      if @parent_by_id(id) is some(above) and seen.has(above) { seen.has(id) or pending.has(above) }
+    }
+
     siblings = children.get(parent) else continue
-    for child in siblings.sorted_by(id => (id.started, id.pid)) {
+    oldest_first = siblings.sorted_by(id => (id.started, id.pid))
+    prove every id in oldest_first { @parent_by_id(id) == parent }
+    prove every id: ProcessId {
+      if @parent_by_id(id) == parent { oldest_first.has(id) }
+    }
+
+    for done, child in oldest_first {
+      invariant every id: ProcessId { seen.has(id) == (ancestors.has(id) or found.has(id)) }
+      invariant seen.has(parent)
+      invariant every id in pending { seen.has(id) }
+      invariant found.all_distinct(id => id)
+      invariant every id in found { not ancestors.has(id) }
+      invariant every at, id in found {
+        @parent_by_id(id) is some(above) and (ancestors.has(above) or found[..at].has(above))
+      }
+
+      invariant every id: ProcessId {
+        if @parent_by_id(id) is some(above) and seen.has(above) {
+          seen.has(id) or pending.has(above) or above == parent
+        }
+      }
+
+      invariant every id in oldest_first[..done] { seen.has(id) }
+
       if seen.has(child) { continue }
       seen.add(child)
       pending.push(child)
