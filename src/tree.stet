@@ -1,5 +1,9 @@
 // The watched processes, and how each sample changes them.
 import ./order { Trend, steady_order }
+import ./outline {
+  arrange, group_by_parent, has_id, has_no_repeats, has_parents_first, is_grouped, is_outline,
+  has_same_shape, reordering_keeps_groups,
+}
 import ./reaping { Ledger, Times, time_in }
 import ./sample { Pid, ProcessId, Reading, Sample }
 import ./usage { Measure, Tenths, Usage, cpu_share, in_mebibytes }
@@ -41,6 +45,11 @@ pub type Tree {
   sampled_at: Duration,
   ledger: Ledger,
 }
+  // No process is shown twice.
+  claim has_no_repeats(@entries)
+
+  // The order and the depths, which folded totals go by, match the parents.
+  claim is_outline(@entries)
 
 pub type ChoiceError = not_running(Pid) | unreadable(Pid)
 
@@ -52,36 +61,103 @@ pub fn Tree.new(chosen: [Pid], first: Sample) -> Tree {
     roots.add(reading.id)
   }
 
-  var tree = Tree { sampled_at: first.time, ledger: Ledger(first) }
-  tree.admit(roots.keys() + first.descendants(roots.keys()), first, Times())
-  tree.arrange((edit _siblings) => {})
-  tree
+  // One that's below another chosen one has to wait for its parent.
+  everyone = Set.of(roots.keys() + first.descendants(roots.keys()))
+  tops = roots.keys().filter(id => {
+    not (first.parent_of(first.running[id.pid]) is some(parent) and everyone.has(parent))
+  })
+
+  var entries = List<Entry>()
+  admit(edit entries, tops, first, first.time, Times())
+
+  // This finds nobody new, unless reused numbers made a chosen process look like its own ancestor.
+  admit(edit entries, roots.keys(), first, first.time, Times())
+  arrange(edit entries, group_by_parent(entries))
+  Tree { entries, sampled_at: first.time, ledger: Ledger(first) }
 }
 
 pub fn Tree.update(edit self, latest: Sample) {
   missed = @ledger.update(latest)
-  for edit entry in @entries { entry.refresh(latest, time_in(missed, entry.id())) }
-  @remove_where(entry => entry.has_lingered(latest.time))
-  @admit(latest.descendants(@entries.map(entry => entry.id())), latest, missed)
+  refresh_all(edit @entries, latest, missed)
+  remove_lingered(edit @entries, latest.time)
+  admit(edit @entries, [], latest, @sampled_at, missed)
   @sampled_at = latest.time
+  record_trends(edit @entries, @sorted_by)
+  rerank(edit @entries, @sorted_by)
+}
+
+fn refresh_all(edit entries: List<Entry>, latest: Sample, missed: Times) {
+  claim has_same_shape(entries, old entries)
+
+  for edit entry in entries { entry.refresh(latest, time_in(missed, entry.id())) }
+}
+
+fn record_trends(edit entries: List<Entry>, measure: Measure) {
+  claim has_same_shape(entries, old entries)
 
   // Old readings don't count, or a spike just before an exit would look sustained as it lingered.
-  measure = @sorted_by
-  totals = @branch_totals(entry => if entry.is_running() { entry.usage.amount(measure) } else { 0 })
-  for edit entry in @entries { entry.trend.record(totals[entry.id()]) }
-  @arrange((edit siblings) => settle(edit siblings, measure))
+  totals = branch_totals(entries, entry => if entry.is_running() {
+    entry.usage.amount(measure)
+  } else {
+    0
+  })
+
+  for edit entry in entries { entry.trend.record(totals[entry.id()]) }
+}
+
+fn rerank(edit entries: List<Entry>, measure: Measure) {
+  proved require has_no_repeats(entries) and has_parents_first(entries)
+  claim has_no_repeats(entries) and is_outline(entries)
+
+  var families = group_by_parent(entries)
+  spec before = families
+  for _, edit siblings in families { settle(edit siblings, measure) }
+  proof reordering_keeps_groups(before, families, entries)
+  arrange(edit entries, families)
 }
 
 // Lets running siblings trade places. The others keep theirs, and get in nobody's way.
 fn settle(edit siblings: List<Entry>, measure: Measure) {
+  claim is_permutation(siblings, old siblings)
+
   running = siblings.filter(entry => entry.is_running())
   new_order = steady_order(running.map(entry => entry.trend), measure)
+  spec reordered = new_order.map(place => running[place])
+  prove is_permutation(reordered, running) by {
+    permutation_map(new_order, range_list(0, running.size), place => running[place])
+    prove range_list(0, running.size).map(place => running[place]) == running
+  }
+
   var next = 0
-  for edit sibling in siblings {
+  for at, edit sibling in siblings {
+    invariant next == (old siblings)[..at].count(entry => entry.is_running())
+    invariant siblings[..at].filter(entry => entry.is_running()) == reordered[..next]
+    invariant every done in 0..at {
+      if (old siblings)[done].is_running() {
+        siblings[done].is_running()
+      } else {
+        siblings[done] == (old siblings)[done]
+      }
+    }
+
+    invariant siblings[..at].filter(entry => not entry.is_running())
+      == (old siblings)[..at].filter(entry => not entry.is_running())
+
     if not sibling.is_running() { continue }
     sibling = running[new_order[next]]
     next += 1
   }
+
+  proof permutation_partition(
+    siblings,
+    entry => entry.is_running(),
+    entry => not entry.is_running(),
+  )
+  proof permutation_partition(
+    old siblings,
+    entry => entry.is_running(),
+    entry => not entry.is_running(),
+  )
 }
 
 // Sorts siblings at once, with the largest first. Each counts as its whole branch, so that folding
@@ -91,14 +167,18 @@ pub fn Tree.sort(edit self, measure: Measure) {
 
   // Only what happens from now on can undo this order.
   for edit entry in @entries { entry.trend = Trend.new() }
-  totals = @branch_totals(entry => entry.usage.amount(measure))
-  @arrange((edit siblings) => siblings.sort_by(entry => -totals[entry.id()]))
+  totals = branch_totals(@entries, entry => entry.usage.amount(measure))
+  var families = group_by_parent(@entries)
+  spec before = families
+  for _, edit siblings in families { siblings.sort_by(entry => -totals[entry.id()]) }
+  proof reordering_keeps_groups(before, families, @entries)
+  arrange(edit @entries, families)
 }
 
 // Each parent has to come before its children.
-fn Tree.branch_totals(self, amount: fn(Entry) -> Tenths) -> Map<ProcessId, Tenths> {
+fn branch_totals(entries: [Entry], amount: fn(Entry) -> Tenths) -> Map<ProcessId, Tenths> {
   var totals = Map<ProcessId, Tenths>()
-  for entry in reverse @entries {
+  for entry in reverse entries {
     total = totals.get_or_insert(entry.id(), 0) + amount(entry)
     totals[entry.id()] = total
     if entry.parent is some(parent) { totals.get_or_insert(parent, 0) += total }
@@ -163,51 +243,70 @@ fn usage_of(reading: Reading, used: Duration, elapsed: Duration) -> Usage {
 }
 
 // The children of an entry that's removed take its place.
-fn Tree.remove_where(edit self, is_gone: fn(Entry) -> Bool) {
+fn remove_lingered(edit entries: List<Entry>, now: Duration) {
+  proved require has_no_repeats(entries) and has_parents_first(entries)
+  claim has_no_repeats(entries) and has_parents_first(entries)
+
   var parents_of_gone = Map<ProcessId, ProcessId?>()
-  for edit entry in @entries {
+  for at, listed in replace(edit entries, []) {
+    invariant has_no_repeats(entries) and has_parents_first(entries)
+    invariant every kept in entries {
+      any done in 0..at { (old entries)[done].id() == kept.id() }
+    }
+
+    invariant every done in 0..at {
+      parents_of_gone.has((old entries)[done].id()) or has_id(entries, (old entries)[done].id())
+    }
+
+    invariant every _, heir in parents_of_gone {
+      if heir is some(id) { has_id(entries, id) }
+    }
+
+    var entry = listed
     if entry.parent is some(parent) and parents_of_gone.has(parent) {
       entry.parent = parents_of_gone[parent]
     }
 
-    if is_gone(entry) { parents_of_gone[entry.id()] = entry.parent }
+    if entry.has_lingered(now) {
+      parents_of_gone[entry.id()] = entry.parent
+    } else {
+      entries.push(entry)
+    }
   }
-
-  @entries.retain(entry => not parents_of_gone.has(entry.id()))
 }
 
-// Adds each newcomer below its siblings, where it pushes none of them down.
-fn Tree.admit(edit self, newcomers: [ProcessId], latest: Sample, missed: Times) {
-  watched = Set.of(@entries.map(entry => entry.id()) + newcomers)
-  for id in newcomers {
+// Adds `chosen`, and then every descendant of the entries that isn't among them yet. Each goes
+// below its siblings, where it pushes none of them down.
+fn admit(
+  edit entries: List<Entry>,
+  chosen: [ProcessId],
+  latest: Sample,
+  last_sampled: Duration,
+  missed: Times,
+) {
+  proved require has_no_repeats(entries) and has_parents_first(entries)
+  claim has_no_repeats(entries) and has_parents_first(entries)
+
+  ids = entries.map(entry => entry.id())
+  var watched = Set.of(ids)
+  for id in chosen + latest.descendants(ids + chosen) {
+    invariant has_no_repeats(entries) and has_parents_first(entries)
+    invariant every other: ProcessId { watched.has(other) == has_id(entries, other) }
+
+    if watched.has(id) { continue }
     reading = latest.find(id) else panic("a newcomer comes from this sample")
     parent = latest.parent_of(reading)
 
     // One that started since the last sample has used all of its time since then. For an older
     // one, the average over its life is all that's known.
-    elapsed = latest.time - min(@sampled_at, id.started)
-    @entries.push(Entry {
+    elapsed = latest.time - min(last_sampled, id.started)
+    entries.push(Entry {
       reading,
       read_at: latest.time,
       usage: usage_of(reading, reading.cpu_time + time_in(missed, id), elapsed),
       parent: if parent is some(known) and watched.has(known) { known } else { none },
     })
-  }
-}
 
-// Puts each entry below its parent, in the order that `reorder` gives each set of siblings, and
-// sets its depth. It doesn't recurse, since a chain of processes can be as long as the machine
-// allows.
-fn Tree.arrange(edit self, reorder: fn(edit List<Entry>)) {
-  var families = @entries.group_by(entry => entry.parent)
-  for _, edit siblings in families { reorder(edit siblings) }
-
-  roots = families.swap_remove(none) else []
-  var pending = roots.reversed().map(root => Entry { ..root, depth: 0 })
-  @entries.clear()
-  while pending.pop() is some(entry) {
-    children = families.swap_remove(entry.id()) else []
-    for child in reverse children { pending.push(Entry { ..child, depth: entry.depth + 1 }) }
-    @entries.push(entry)
+    watched.add(id)
   }
 }

@@ -188,3 +188,9 @@ test "what came before a sort doesn't undo it" {
   tree.wait(edit world, 3, [Job { ..editor, mib: 50 }, stranger])
   expect tree.outline() == "stranger editor"
 }
+
+test "a chosen process is shown even if a sample makes it its own ancestor" {
+  var world = World.new()
+  first = world.next([Job { ..editor, parent: each(editor.pid, cc.pid) }, make, cc])
+  expect Tree.new([10], first).outline() == "editor .make ..cc"
+}
