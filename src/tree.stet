@@ -1,8 +1,8 @@
 // The watched processes, and how each sample changes them.
 import ./order { Trend, steady_order }
 import ./outline {
-  arrange, group_by_parent, has_id, has_no_repeats, has_parents_first, is_grouped, is_outline,
-  has_same_shape, reordering_keeps_groups,
+  arrange, group_by_parent, has_id, has_at_any_depth, is_above, has_no_repeats, has_parents_first,
+  is_grouped, is_outline, has_same_shape, reordering_keeps_groups,
 }
 import ./reaping { Ledger, Times, time_in }
 import ./sample { Pid, ProcessId, Reading, Sample }
@@ -51,9 +51,74 @@ pub type Tree {
   // The order and the depths, which folded totals go by, match the parents.
   claim is_outline(@entries)
 
+// True if each running child of an entry is an entry too, and so each descendant is.
+spec fn has_every_child(entries: [Entry], latest: Sample) -> Bool {
+  every id: ProcessId {
+    if latest.parent_by_id(id) is some(parent) and has_id(entries, parent) { has_id(entries, id) }
+  }
+}
+
+spec fn is_under_real_parent(entry: Entry, latest: Sample) -> Bool {
+  entry.parent is not none and entry.parent == latest.parent_by_id(entry.id())
+}
+
+// True if the process was first found missing at least five seconds before this sample.
+spec fn is_due_to_go(entry: Entry, latest: Sample) -> Bool {
+  latest.find(entry.id()) is none
+    and entry.status is :exited(noticed)
+    and latest.time - noticed >= 5s
+}
+
+// True if `now` is what a sample should make of `was`, apart from its place and its new figures.
+spec fn is_refreshed(now: Entry, was: Entry, latest: Sample) -> Bool {
+  now.is_folded == was.is_folded
+    and if latest.find(was.id()) is some(reading) {
+      now.status is :running and now.reading == reading
+    } else {
+      now.usage == was.usage
+        and now.reading == was.reading
+        and now.status
+          == if was.status is :exited(_) {
+            was.status
+          } else if latest.unreadable.has(was.id().pid) {
+            Status.unreadable
+          } else {
+            Status.exited(latest.time)
+          }
+    }
+}
+
+spec fn keeps_parent(now: Entry, was: Entry, entries: [Entry]) -> Bool {
+  now.parent == was.parent or (was.parent is some(parent) and not has_id(entries, parent))
+}
+
+// True if `entry` has nothing but what this sample says of it.
+spec fn is_fresh(entry: Entry, latest: Sample) -> Bool {
+  entry.status is :running
+    and entry.reading == latest.find(entry.id())
+    and not entry.is_folded
+    and entry.command == ""
+}
+
 pub type ChoiceError = not_running(Pid) | unreadable(Pid)
 
 pub fn Tree.new(chosen: [Pid], first: Sample) -> Tree {
+  // It starts if each chosen process is running and can be read.
+  claim succeeds == every pid in chosen { first.running.has(pid) and not first.unreadable.has(pid) }
+
+  // It has each of them and each of their descendants, and no others.
+  claim if succeeds {
+    every pid in chosen { has_id(result.entries, first.running[pid].id) }
+  }
+
+  claim if succeeds { has_every_child(result.entries, first) }
+  claim if succeeds {
+    every entry in result.entries {
+      (chosen.has(entry.id().pid) and first.find(entry.id()) is not none)
+        or is_under_real_parent(entry, first)
+    }
+  }
+
   var roots = Set<ProcessId>()
   for pid in chosen {
     if first.unreadable.has(pid) { fail ChoiceError.unreadable(pid) }
@@ -77,6 +142,25 @@ pub fn Tree.new(chosen: [Pid], first: Sample) -> Tree {
 }
 
 pub fn Tree.update(edit self, latest: Sample) {
+  // A process stays until it has lingered for five seconds, and then goes.
+  claim every was in old @entries { has_id(@entries, was.id()) == not is_due_to_go(was, latest) }
+
+  // Meanwhile it keeps its fold, its last readings if it has departed, and its parent if that
+  // stays.
+  claim every was in old @entries {
+    every now in @entries {
+      if now.id() == was.id() {
+        is_refreshed(now, was, latest) and keeps_parent(now, was, @entries)
+      }
+    }
+  }
+
+  // Each new descendant is added, and no other process is.
+  claim has_every_child(@entries, latest)
+  claim every now in @entries {
+    has_id(old @entries, now.id()) or (is_under_real_parent(now, latest) and is_fresh(now, latest))
+  }
+
   missed = @ledger.update(latest)
   refresh_all(edit @entries, latest, missed)
   remove_lingered(edit @entries, latest.time)
@@ -88,12 +172,16 @@ pub fn Tree.update(edit self, latest: Sample) {
 
 fn refresh_all(edit entries: List<Entry>, latest: Sample, missed: Times) {
   claim has_same_shape(entries, old entries)
+  claim every at, was in old entries {
+    is_refreshed(entries[at], was, latest) and entries[at].trend == was.trend
+  }
 
   for edit entry in entries { entry.refresh(latest, time_in(missed, entry.id())) }
 }
 
 fn record_trends(edit entries: List<Entry>, measure: Measure) {
   claim has_same_shape(entries, old entries)
+  claim every at, was in old entries { entries[at] == Entry { ..was, trend: entries[at].trend } }
 
   // Old readings don't count, or a spike just before an exit would look sustained as it lingered.
   totals = branch_totals(entries, entry => if entry.is_running() {
@@ -108,6 +196,8 @@ fn record_trends(edit entries: List<Entry>, measure: Measure) {
 fn rerank(edit entries: List<Entry>, measure: Measure) {
   proved require has_no_repeats(entries) and has_parents_first(entries)
   claim has_no_repeats(entries) and is_outline(entries)
+  claim every entry in old entries { has_at_any_depth(entries, entry) }
+  claim every entry in entries { has_at_any_depth(old entries, entry) }
 
   var families = group_by_parent(entries)
   spec before = families
@@ -246,6 +336,12 @@ fn usage_of(reading: Reading, used: Duration, elapsed: Duration) -> Usage {
 fn remove_lingered(edit entries: List<Entry>, now: Duration) {
   proved require has_no_repeats(entries) and has_parents_first(entries)
   claim has_no_repeats(entries) and has_parents_first(entries)
+  claim every was in old entries { has_id(entries, was.id()) == not was.has_lingered(now) }
+  claim every kept in entries {
+    any was in old entries {
+      kept == Entry { ..was, parent: kept.parent } and keeps_parent(kept, was, entries)
+    }
+  }
 
   var parents_of_gone = Map<ProcessId, ProcessId?>()
   for at, listed in replace(edit entries, []) {
@@ -256,6 +352,20 @@ fn remove_lingered(edit entries: List<Entry>, now: Duration) {
 
     invariant every done in 0..at {
       parents_of_gone.has((old entries)[done].id()) or has_id(entries, (old entries)[done].id())
+    }
+
+    invariant every id: ProcessId {
+      parents_of_gone.has(id) == any done in 0..at {
+        (old entries)[done].id() == id and (old entries)[done].has_lingered(now)
+      }
+    }
+
+    invariant every kept in entries {
+      not kept.has_lingered(now) and any done in 0..at {
+        kept == Entry { ..(old entries)[done], parent: kept.parent }
+          and (kept.parent == (old entries)[done].parent
+            or ((old entries)[done].parent is some(parent) and parents_of_gone.has(parent)))
+      }
     }
 
     invariant every _, heir in parents_of_gone {
@@ -286,10 +396,30 @@ fn admit(
 ) {
   proved require has_no_repeats(entries) and has_parents_first(entries)
   claim has_no_repeats(entries) and has_parents_first(entries)
+  claim (old entries).is_prefix_of(entries)
+  claim every id in chosen { has_id(entries, id) }
+  claim has_every_child(entries, latest)
+  claim every at in old entries.size..entries.size {
+    is_fresh(entries[at], latest)
+      and entries[at].trend.amounts.is_empty()
+      and (chosen.has(entries[at].id()) or is_under_real_parent(entries[at], latest))
+  }
 
   ids = entries.map(entry => entry.id())
   var watched = Set.of(ids)
-  for id in chosen + latest.descendants(ids + chosen) {
+  newcomers = chosen + latest.descendants(ids + chosen)
+  for done, id in newcomers {
+    invariant (old entries).is_prefix_of(entries)
+    invariant every other: ProcessId {
+      watched.has(other) == (has_id(old entries, other) or newcomers[..done].has(other))
+    }
+
+    invariant every at in old entries.size..entries.size {
+      is_fresh(entries[at], latest)
+        and entries[at].trend.amounts.is_empty()
+        and (chosen.has(entries[at].id()) or is_under_real_parent(entries[at], latest))
+    }
+
     invariant has_no_repeats(entries) and has_parents_first(entries)
     invariant every other: ProcessId { watched.has(other) == has_id(entries, other) }
 
