@@ -1,6 +1,6 @@
 // A tree of entries as one list, in the order in which they're shown.
+import ./entry { Entry }
 import ./sample { ProcessId }
-import ./tree { Entry }
 
 // Each set of siblings, from the top down, by their parent.
 pub type Families = Map<ProcessId?, List<Entry>>

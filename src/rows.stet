@@ -1,5 +1,5 @@
 // The rows that a tree shows once its folded branches are combined.
-import ./tree { Entry }
+import ./entry { Entry }
 import ./usage { Usage }
 
 // A row stands for the entries in `start..end`. That's one entry, or the whole of a folded branch.

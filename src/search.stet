@@ -1,6 +1,6 @@
 // Finding processes. A search marks rows and never hides one, so the list stays as it is.
 import unicode
-import ./tree { Entry }
+import ./entry { Entry }
 
 pub type Query { folded: Text }
 

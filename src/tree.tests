@@ -1,4 +1,5 @@
 import ./helpers { Job, World, cc, editor, make, stranger, tests }
+import ./usage { Usage }
 
 // Returns the names in order, with a dot for each level of depth.
 fn Tree.outline(self) -> Text {

@@ -2,8 +2,8 @@
 import extra/term_ui as ui
 import extra/tui { Style }
 import ./app { App }
+import ./entry { Entry, Status }
 import ./rows { Row, total_usage }
-import ./tree { Entry, Status }
 import ./usage { Measure, format_tenths }
 
 // Rows deeper than this show their depth as a number, which leaves room for their names.

@@ -1,0 +1,62 @@
+// One watched process, and how a sample changes it.
+import ./order { Trend }
+import ./sample { ProcessId, Reading, Sample }
+import ./usage { Usage, cpu_share, in_mebibytes }
+
+const linger_time = 5s
+
+pub type Status =
+  | running
+  // Something has its number, but couldn't be read.
+  | unreadable
+  // It has the time of the first sample that the process was missing from.
+  | exited(Duration)
+
+pub data Entry {
+  status: Status = :running,
+  // These three are from the last sample in which the process was running.
+  reading: Reading,
+  read_at: Duration,
+  usage: Usage,
+  // Its command line, which tells processes of one name apart.
+  command: Text = "",
+  // The nearest ancestor that's in the tree. Linux gives an orphan a new parent, but it's still
+  // part of the cost of whatever started it, so it stays in that branch.
+  parent: ProcessId?,
+  depth: Size = 0,
+  is_folded: Bool = false,
+  // Of its whole branch, in the measure that the tree is sorted by.
+  trend: Trend = Trend.new(),
+}
+
+pub fn Entry.id(self) -> ProcessId { @reading.id }
+
+pub fn Entry.is_running(self) -> Bool { @status is :running }
+
+// `missed` is the time that its children used without a sample seeing it, which counts as its own.
+pub fn Entry.refresh(edit self, latest: Sample, missed: Duration) {
+  // An entry is about one process for good, whoever else gets its number.
+  claim @id() == (old self).id()
+
+  // A process that isn't in the sample keeps its last readings.
+  claim if latest.find(@id()) is none { @usage == old @usage and @status is not :running }
+
+  reading = latest.find(@id()) else {
+    if @status is :exited(_) { return }
+    @status = if latest.unreadable.has(@id().pid) { :unreadable } else { :exited(latest.time) }
+    return
+  }
+
+  @status = :running
+  @usage = usage_of(reading, reading.cpu_time - @reading.cpu_time + missed, latest.time - @read_at)
+  @reading = reading
+  @read_at = latest.time
+}
+
+pub fn Entry.has_lingered(self, now: Duration) -> Bool {
+  @status is :exited(noticed) and now - noticed >= linger_time
+}
+
+pub fn usage_of(reading: Reading, used: Duration, elapsed: Duration) -> Usage {
+  Usage { cpu: cpu_share(used, elapsed), memory: in_mebibytes(reading.resident_bytes) }
+}

@@ -1,0 +1,173 @@
+// Which processes are watched: who joins the tree, and who leaves it.
+import ./entry { Entry, Status, usage_of }
+import ./outline { has_id, has_no_repeats, has_parents_first, has_same_shape }
+import ./reaping { Times, time_in }
+import ./sample { ProcessId, Sample }
+
+// True if each running child of an entry is an entry too, and so each descendant is.
+pub spec fn has_every_child(entries: [Entry], latest: Sample) -> Bool {
+  every id: ProcessId {
+    if latest.parent_by_id(id) is some(parent) and has_id(entries, parent) { has_id(entries, id) }
+  }
+}
+
+pub spec fn is_under_real_parent(entry: Entry, latest: Sample) -> Bool {
+  entry.parent is not none and entry.parent == latest.parent_by_id(entry.id())
+}
+
+// True if the process was first found missing at least five seconds before this sample.
+pub spec fn is_due_to_go(entry: Entry, latest: Sample) -> Bool {
+  latest.find(entry.id()) is none
+    and entry.status is :exited(noticed)
+    and latest.time - noticed >= 5s
+}
+
+// True if `now` is what a sample should make of `was`, apart from its place and its new figures.
+pub spec fn is_refreshed(now: Entry, was: Entry, latest: Sample) -> Bool {
+  now.is_folded == was.is_folded
+    and if latest.find(was.id()) is some(reading) {
+      now.status is :running and now.reading == reading
+    } else {
+      now.usage == was.usage
+        and now.reading == was.reading
+        and now.status
+          == if was.status is :exited(_) {
+            was.status
+          } else if latest.unreadable.has(was.id().pid) {
+            Status.unreadable
+          } else {
+            Status.exited(latest.time)
+          }
+    }
+}
+
+pub spec fn keeps_parent(now: Entry, was: Entry, entries: [Entry]) -> Bool {
+  now.parent == was.parent or (was.parent is some(parent) and not has_id(entries, parent))
+}
+
+// True if `entry` has nothing but what this sample says of it.
+pub spec fn is_fresh(entry: Entry, latest: Sample) -> Bool {
+  entry.status is :running
+    and entry.reading == latest.find(entry.id())
+    and not entry.is_folded
+    and entry.command == ""
+}
+
+pub fn refresh_all(edit entries: List<Entry>, latest: Sample, missed: Times) {
+  claim has_same_shape(entries, old entries)
+  claim every at, was in old entries {
+    is_refreshed(entries[at], was, latest) and entries[at].trend == was.trend
+  }
+
+  for edit entry in entries { entry.refresh(latest, time_in(missed, entry.id())) }
+}
+
+// The children of an entry that's removed take its place.
+pub fn remove_lingered(edit entries: List<Entry>, now: Duration) {
+  proved require has_no_repeats(entries) and has_parents_first(entries)
+  claim has_no_repeats(entries) and has_parents_first(entries)
+  claim every was in old entries { has_id(entries, was.id()) == not was.has_lingered(now) }
+
+  claim every kept in entries {
+    any was in old entries {
+      kept == Entry { ..was, parent: kept.parent } and keeps_parent(kept, was, entries)
+    }
+  }
+
+  var parents_of_gone = Map<ProcessId, ProcessId?>()
+  for at, listed in replace(edit entries, []) {
+    invariant has_no_repeats(entries) and has_parents_first(entries)
+    invariant every kept in entries {
+      any done in 0..at { (old entries)[done].id() == kept.id() }
+    }
+
+    invariant every done in 0..at {
+      parents_of_gone.has((old entries)[done].id()) or has_id(entries, (old entries)[done].id())
+    }
+
+    invariant every id: ProcessId {
+      parents_of_gone.has(id) == any done in 0..at {
+        (old entries)[done].id() == id and (old entries)[done].has_lingered(now)
+      }
+    }
+
+    invariant every kept in entries {
+      not kept.has_lingered(now) and any done in 0..at {
+        kept == Entry { ..(old entries)[done], parent: kept.parent }
+          and (kept.parent == (old entries)[done].parent
+            or ((old entries)[done].parent is some(parent) and parents_of_gone.has(parent)))
+      }
+    }
+
+    invariant every _, heir in parents_of_gone {
+      if heir is some(id) { has_id(entries, id) }
+    }
+
+    var entry = listed
+    if entry.parent is some(parent) and parents_of_gone.has(parent) {
+      entry.parent = parents_of_gone[parent]
+    }
+
+    if entry.has_lingered(now) {
+      parents_of_gone[entry.id()] = entry.parent
+    } else {
+      entries.push(entry)
+    }
+  }
+}
+
+// Adds `chosen`, and then every descendant of the entries that isn't among them yet. Each goes
+// below its siblings, where it pushes none of them down.
+pub fn admit(
+  edit entries: List<Entry>,
+  chosen: [ProcessId],
+  latest: Sample,
+  last_sampled: Duration,
+  missed: Times,
+) {
+  proved require has_no_repeats(entries) and has_parents_first(entries)
+  claim has_no_repeats(entries) and has_parents_first(entries)
+  claim (old entries).is_prefix_of(entries)
+  claim every id in chosen { has_id(entries, id) }
+  claim has_every_child(entries, latest)
+  claim every at in old entries.size..entries.size {
+    is_fresh(entries[at], latest)
+      and entries[at].trend.amounts.is_empty()
+      and (chosen.has(entries[at].id()) or is_under_real_parent(entries[at], latest))
+  }
+
+  ids = entries.map(entry => entry.id())
+  var watched = Set.of(ids)
+  newcomers = chosen + latest.descendants(ids + chosen)
+  for done, id in newcomers {
+    invariant (old entries).is_prefix_of(entries)
+    invariant every other: ProcessId {
+      watched.has(other) == (has_id(old entries, other) or newcomers[..done].has(other))
+    }
+
+    invariant every at in old entries.size..entries.size {
+      is_fresh(entries[at], latest)
+        and entries[at].trend.amounts.is_empty()
+        and (chosen.has(entries[at].id()) or is_under_real_parent(entries[at], latest))
+    }
+
+    invariant has_no_repeats(entries) and has_parents_first(entries)
+    invariant every other: ProcessId { watched.has(other) == has_id(entries, other) }
+
+    if watched.has(id) { continue }
+    reading = latest.find(id) else panic("a newcomer comes from this sample")
+    parent = latest.parent_of(reading)
+
+    // One that started since the last sample has used all of its time since then. For an older
+    // one, the average over its life is all that's known.
+    elapsed = latest.time - min(last_sampled, id.started)
+    entries.push(Entry {
+      reading,
+      read_at: latest.time,
+      usage: usage_of(reading, reading.cpu_time + time_in(missed, id), elapsed),
+      parent: if parent is some(known) and watched.has(known) { known } else { none },
+    })
+
+    watched.add(id)
+  }
+}
