@@ -1,6 +1,6 @@
 // Which processes are watched: who joins the tree, and who leaves it.
 import ./entry { Entry, Status, usage_of }
-import ./outline { has_id, has_no_repeats, has_parents_first, has_same_shape }
+import ./outline { has_id, has_no_repeats, has_parents_first, has_same_shape, is_above }
 import ./reaping { Times, time_in }
 import ./sample { ProcessId, Sample }
 
@@ -68,6 +68,10 @@ pub fn remove_lingered(edit entries: List<Entry>, now: Duration) {
   claim has_no_repeats(entries) and has_parents_first(entries)
   claim every was in old entries { has_id(entries, was.id()) == not was.has_lingered(now) }
 
+  claim every j in 0..entries.size {
+    every i in 0..j { is_above(old entries, entries[i].id(), entries[j].id()) }
+  }
+
   claim every kept in entries {
     any was in old entries {
       kept == Entry { ..was, parent: kept.parent } and keeps_parent(kept, was, entries)
@@ -97,6 +101,10 @@ pub fn remove_lingered(edit entries: List<Entry>, now: Duration) {
           and (kept.parent == (old entries)[done].parent
             or ((old entries)[done].parent is some(parent) and parents_of_gone.has(parent)))
       }
+    }
+
+    invariant every j in 0..entries.size {
+      every i in 0..j { is_above(old entries, entries[i].id(), entries[j].id()) }
     }
 
     invariant every _, heir in parents_of_gone {

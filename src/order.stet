@@ -17,6 +17,11 @@ pub fn Trend.record(edit self, amount: Tenths) {
   @amounts.push(amount)
 }
 
+// True if `trend` is `earlier` with one more amount recorded.
+pub spec fn has_one_more(trend: Trend, earlier: Trend) -> Bool {
+  trend.amounts.last() is some(amount) and trend.amounts == earlier.amounts.last_items(3) + [amount]
+}
+
 // Smaller differences are noise. Processor time is only counted to 1% of a second.
 table noise(measure: Measure) -> Tenths {
   :cpu    => 20
@@ -36,14 +41,14 @@ fn Trend.outranks(self, other: Trend, measure: Measure) -> Bool {
 }
 
 // True if `riser` was ahead in each of the last four samples, and so not just in a spike.
-spec fn has_stayed_ahead(riser: Trend, passed: Trend) -> Bool {
+pub spec fn has_stayed_ahead(riser: Trend, passed: Trend) -> Bool {
   riser.amounts.size == 4
     and passed.amounts.size == 4
     and every at in 0..4 { riser.amounts[at] > passed.amounts[at] }
 }
 
 // True if each row in `order` that's above one that it was below has stayed ahead of that one.
-spec fn passes_are_earned(order: [Size], trends: [Trend]) -> Bool {
+pub spec fn passes_are_earned(order: [Size], trends: [Trend]) -> Bool {
   every lower in 0..order.size {
     every upper in 0..lower {
       order[upper] < order[lower] or has_stayed_ahead(trends[order[upper]], trends[order[lower]])
@@ -58,6 +63,13 @@ spec fn is_settled(order: [Size], trends: [Trend], measure: Measure) -> Bool {
   }
 }
 
+// True if no row has stayed ahead of one that's above it.
+pub spec fn is_unchallenged(trends: [Trend]) -> Bool {
+  every lower in 0..trends.size {
+    every upper in 0..lower { not has_stayed_ahead(trends[lower], trends[upper]) }
+  }
+}
+
 // Takes siblings' trends from the top down, and returns their positions in their new order.
 //
 // Two rows often don't outrank each other either way, so std's sorts can't be used: they might move
@@ -66,12 +78,14 @@ pub fn steady_order(trends: [Trend], measure: Measure) -> List<Size> {
   claim is_permutation(result, range_list(0, trends.size))
   claim passes_are_earned(result, trends)
   claim is_settled(result, trends, measure)
+  claim if is_unchallenged(trends) { result == range_list(0, trends.size) }
 
   var order = List<Size>()
   for position, trend in trends {
     invariant every earlier in order { earlier < position }
     invariant passes_are_earned(order, trends)
     invariant is_settled(order, trends, measure)
+    invariant if is_unchallenged(trends) { order == range_list(0, position) }
 
     var place = order.size
     while place > 0 and trend.outranks(trends[order[place - 1]], measure) {

@@ -39,9 +39,12 @@ pub spec fn is_outline(entries: [Entry]) -> Bool {
   every at, entry in entries { fits(entries, at, entry) }
 }
 
-// True if one of `entries` is this entry, at whatever depth.
+pub spec fn is_same_but_depth(entry: Entry, other: Entry) -> Bool {
+  Entry { ..entry, depth: 0 } == Entry { ..other, depth: 0 }
+}
+
 pub spec fn has_at_any_depth(entries: [Entry], entry: Entry) -> Bool {
-  any other in entries { Entry { ..other, depth: 0 } == Entry { ..entry, depth: 0 } }
+  any other in entries { is_same_but_depth(other, entry) }
 }
 
 // True if both are there, and the first is nearer the top.
@@ -62,9 +65,13 @@ pub spec fn is_grouped(families: Families, entries: [Entry]) -> Bool {
     }
 }
 
+// True if they aren't siblings, or their family has them in this order.
 pub spec fn is_in_order(families: Families, upper: Entry, lower: Entry) -> Bool {
   upper.parent != lower.parent
-    or (families.get(upper.parent) is some(siblings) and is_above(siblings, upper.id(), lower.id()))
+    or (families.get(upper.parent) is some(siblings) and any j in 0..siblings.size {
+      is_same_but_depth(siblings[j], lower)
+        and any i in 0..j { is_same_but_depth(siblings[i], upper) }
+    })
 }
 
 pub spec fn has_same_shape(entries: [Entry], others: [Entry]) -> Bool {

@@ -1,9 +1,11 @@
 // Ranks siblings by what their branches use.
+part proofs/ranking
+
 import ./entry { Entry }
-import ./order { steady_order }
+import ./order { has_one_more, has_stayed_ahead, is_unchallenged, passes_are_earned, steady_order }
 import ./outline {
-  arrange, group_by_parent, has_at_any_depth, has_no_repeats, has_parents_first, has_same_shape,
-  is_outline, reordering_keeps_groups,
+  Families, arrange, group_by_parent, has_at_any_depth, has_no_repeats, has_parents_first,
+  has_same_shape, is_above, is_grouped, is_in_order, is_outline, reordering_keeps_groups,
 }
 import ./sample { ProcessId }
 import ./usage { Measure, Tenths }
@@ -11,6 +13,7 @@ import ./usage { Measure, Tenths }
 pub fn record_trends(edit entries: List<Entry>, measure: Measure) {
   claim has_same_shape(entries, old entries)
   claim every at, was in old entries { entries[at] == Entry { ..was, trend: entries[at].trend } }
+  claim every at, was in old entries { has_one_more(entries[at].trend, was.trend) }
 
   // Old readings don't count, or a spike just before an exit would look sustained as it lingered.
   totals = branch_totals(entries, entry => if entry.is_running() {
@@ -22,31 +25,113 @@ pub fn record_trends(edit entries: List<Entry>, measure: Measure) {
   for edit entry in entries { entry.trend.record(totals[entry.id()]) }
 }
 
+// True if they're siblings, and `entry` was the lower one.
+pub spec fn was_below(before: [Entry], entry: Entry, other: Entry) -> Bool {
+  entry.parent == other.parent and is_above(before, other.id(), entry.id())
+}
+
+spec fn has_earned_a_pass(riser: Entry, passed: Entry) -> Bool {
+  riser.is_running() and passed.is_running() and has_stayed_ahead(riser.trend, passed.trend)
+}
+
+// True if `upper` may be above `lower`. A departed or unreadable row is exempt against a running
+// one, since it keeps its place while those trade around it.
+spec fn is_fair(before: [Entry], upper: Entry, lower: Entry) -> Bool {
+  not was_below(before, upper, lower)
+    or has_earned_a_pass(upper, lower)
+    or upper.is_running() != lower.is_running()
+}
+
+pub spec fn trades_are_earned(before: [Entry], after: [Entry]) -> Bool {
+  every j in 0..after.size {
+    every i in 0..j { is_fair(before, after[i], after[j]) }
+  }
+}
+
+// True if no process has stayed ahead of a sibling that was above it.
+pub spec fn has_no_sustained_lead(before: [Entry], after: [Entry]) -> Bool {
+  every riser in after {
+    every passed in after {
+      not (was_below(before, riser, passed) and has_earned_a_pass(riser, passed))
+    }
+  }
+}
+
+pub spec fn has_no_trades(before: [Entry], after: [Entry]) -> Bool {
+  every j in 0..after.size {
+    every i in 0..j { not was_below(before, after[i], after[j]) }
+  }
+}
+
 pub fn rerank(edit entries: List<Entry>, measure: Measure) {
   proved require has_no_repeats(entries) and has_parents_first(entries)
   claim has_no_repeats(entries) and is_outline(entries)
   claim every entry in old entries { has_at_any_depth(entries, entry) }
   claim every entry in entries { has_at_any_depth(old entries, entry) }
+  claim trades_are_earned(old entries, entries)
+  claim if has_no_sustained_lead(old entries, entries) { has_no_trades(old entries, entries) }
 
   var families = group_by_parent(entries)
-  spec before = families
+  spec groups = families
   for _, edit siblings in families { settle(edit siblings, measure) }
-  proof reordering_keeps_groups(before, families, entries)
+  spec settled = families
+  proof reordering_keeps_groups(groups, settled, entries)
   arrange(edit entries, families)
+  proof families_trade_fairly(old entries, groups, settled, entries)
+  proof unopposed_families_stay(old entries, groups, settled, entries)
+}
+
+spec fn running_of(entries: [Entry]) -> List<Entry> { entries.filter(entry => entry.is_running()) }
+
+// True if the running entries have been put in this order, and the others haven't moved.
+spec fn is_reordered(before: [Entry], after: [Entry], order: [Size]) -> Bool {
+  after.size == before.size
+    and (every place in order { place < running_of(before).size })
+    and running_of(after) == order.map(place => running_of(before)[place])
+    and every at, was in before {
+      if was.is_running() { after[at].is_running() } else { after[at] == was }
+    }
+}
+
+spec fn is_unopposed(siblings: [Entry]) -> Bool {
+  every j in 0..siblings.size {
+    every i in 0..j { not has_earned_a_pass(siblings[j], siblings[i]) }
+  }
 }
 
 // Lets running siblings trade places. The others keep theirs, and get in nobody's way.
 fn settle(edit siblings: List<Entry>, measure: Measure) {
+  proved require has_no_repeats(siblings)
+
+  // They move just as `steady_order` says.
+  claim is_reordered(
+    old siblings,
+    siblings,
+    steady_order(running_of(old siblings).map(entry => entry.trend), measure),
+  )
   claim is_permutation(siblings, old siblings)
+  claim trades_are_earned(old siblings, siblings)
+  claim if is_unopposed(old siblings) { siblings == old siblings }
 
   running = siblings.filter(entry => entry.is_running())
   new_order = steady_order(running.map(entry => entry.trend), measure)
-  spec reordered = new_order.map(place => running[place])
-  prove is_permutation(reordered, running) by {
-    permutation_map(new_order, range_list(0, running.size), place => running[place])
-    prove range_list(0, running.size).map(place => running[place]) == running
+  fill_running_places(edit siblings, running, new_order)
+  proof reordering_loses_none(old siblings, siblings, new_order)
+  proof reordering_is_earned(old siblings, siblings, new_order)
+  prove if is_unopposed(old siblings) { siblings == old siblings } by {
+    prove is_unopposed(running)
+    prove is_unchallenged(running.map(entry => entry.trend))
+    prove running_of(siblings) == running
+    same_running_same_list(old siblings, siblings)
   }
+}
 
+fn fill_running_places(edit siblings: List<Entry>, running: [Entry], order: [Size]) {
+  proved require running == running_of(siblings) and order.size == running.size
+  proved require every place in order { place < running.size }
+  claim is_reordered(old siblings, siblings, order)
+
+  spec reordered = order.map(place => running[place])
   var next = 0
   for at, edit sibling in siblings {
     invariant next == (old siblings)[..at].count(entry => entry.is_running())
@@ -59,24 +144,10 @@ fn settle(edit siblings: List<Entry>, measure: Measure) {
       }
     }
 
-    invariant siblings[..at].filter(entry => not entry.is_running())
-      == (old siblings)[..at].filter(entry => not entry.is_running())
-
     if not sibling.is_running() { continue }
-    sibling = running[new_order[next]]
+    sibling = running[order[next]]
     next += 1
   }
-
-  proof permutation_partition(
-    siblings,
-    entry => entry.is_running(),
-    entry => not entry.is_running(),
-  )
-  proof permutation_partition(
-    old siblings,
-    entry => entry.is_running(),
-    entry => not entry.is_running(),
-  )
 }
 
 // Each parent has to come before its children.

@@ -4,11 +4,13 @@ import ./membership {
   admit, has_every_child, is_due_to_go, is_fresh, is_refreshed, is_under_real_parent, keeps_parent,
   refresh_all, remove_lingered,
 }
-import ./order { Trend }
+import ./order { Trend, has_one_more }
 import ./outline {
-  arrange, group_by_parent, has_id, has_no_repeats, is_outline, reordering_keeps_groups,
+  arrange, group_by_parent, has_id, is_above, has_no_repeats, is_outline, reordering_keeps_groups,
 }
-import ./ranking { branch_totals, record_trends, rerank }
+import ./ranking {
+  branch_totals, has_no_sustained_lead, has_no_trades, record_trends, rerank, trades_are_earned,
+}
 import ./reaping { Ledger, Times }
 import ./sample { Pid, ProcessId, Sample }
 import ./usage { Measure }
@@ -87,12 +89,40 @@ pub fn Tree.update(edit self, latest: Sample) {
     has_id(old @entries, now.id()) or (is_under_real_parent(now, latest) and is_fresh(now, latest))
   }
 
+  // Each sample adds one amount to a trend, so four amounts take four samples.
+  claim every now in @entries {
+    every was in old @entries {
+      if now.id() == was.id() { has_one_more(now.trend, was.trend) }
+    }
+  }
+
+  claim every now in @entries {
+    has_id(old @entries, now.id()) or now.trend.amounts.size == 1
+  }
+
+  // Siblings trade places only after a sustained difference, and without one, none moves at all.
+  claim trades_are_earned(old @entries, @entries)
+  claim if has_no_sustained_lead(old @entries, @entries) { has_no_trades(old @entries, @entries) }
+
   missed = @ledger.update(latest)
   refresh_all(edit @entries, latest, missed)
   remove_lingered(edit @entries, latest.time)
   admit(edit @entries, [], latest, @sampled_at, missed)
   @sampled_at = latest.time
   record_trends(edit @entries, @sorted_by)
+  spec listed = @entries
+
+  // Until now, no row has changed its order.
+  prove every j in 0..listed.size {
+    every i in 0..j { not is_above(old @entries, listed[j].id(), listed[i].id()) }
+  }
+
+  prove every upper in listed {
+    every lower in listed {
+      if is_above(old @entries, upper.id(), lower.id()) { is_above(listed, upper.id(), lower.id()) }
+    }
+  }
+
   rerank(edit @entries, @sorted_by)
 }
 

@@ -1,0 +1,157 @@
+// The lemmas that carry `steady_order`'s claims to a set of siblings, and then to the whole tree.
+part of ranking
+
+spec fn is_in_same_order(part: [Entry], whole: [Entry]) -> Bool {
+  every j in 0..part.size {
+    every i in 0..j { is_above(whole, part[i].id(), part[j].id()) }
+  }
+}
+
+spec fn follows(entries: [Entry], families: Families) -> Bool {
+  every j in 0..entries.size {
+    every i in 0..j { is_in_order(families, entries[i], entries[j]) }
+  }
+}
+
+proof fn family_trades_fairly(before: [Entry], group: [Entry], settled: [Entry]) {
+  require has_no_repeats(before) and is_in_same_order(group, before)
+  require is_permutation(settled, group) and trades_are_earned(group, settled)
+  claim trades_are_earned(before, settled)
+
+  prove every a in 0..group.size {
+    every b in 0..group.size {
+      if is_above(before, group[a].id(), group[b].id()) { a < b }
+    }
+  }
+
+  prove every x in settled {
+    every y in settled {
+      if is_above(before, x.id(), y.id()) { is_above(group, x.id(), y.id()) }
+    }
+  }
+}
+
+proof fn families_trade_fairly(
+  before: [Entry],
+  groups: Families,
+  settled: Families,
+  after: [Entry],
+) {
+  require has_no_repeats(before) and follows(after, settled)
+  require every parent, siblings in settled {
+    groups.get(parent) is some(group)
+      and is_in_same_order(group, before)
+      and is_permutation(siblings, group)
+      and trades_are_earned(group, siblings)
+  }
+
+  claim trades_are_earned(before, after)
+
+  prove every parent, siblings in settled { trades_are_earned(before, siblings) } by {
+    family_trades_fairly(before, groups[parent], siblings)
+  }
+}
+
+proof fn unopposed_families_stay(
+  before: [Entry],
+  groups: Families,
+  settled: Families,
+  after: [Entry],
+) {
+  require has_no_repeats(before) and follows(after, settled) and is_grouped(groups, before)
+  require every entry in before { has_at_any_depth(after, entry) }
+  require every parent, siblings in settled {
+    groups.get(parent) is some(group)
+      and is_in_same_order(group, before)
+      and (not is_unopposed(group) or siblings == group)
+  }
+
+  claim if has_no_sustained_lead(before, after) { has_no_trades(before, after) }
+
+  if has_no_sustained_lead(before, after) {
+    prove has_no_sustained_lead(before, before)
+    prove every parent, siblings in settled { is_unopposed(groups[parent]) }
+    prove every _, siblings in settled { is_in_same_order(siblings, before) }
+    prove every _, siblings in settled { has_no_trades(before, siblings) }
+  }
+}
+
+proof fn reordering_loses_none(before: [Entry], after: [Entry], order: [Size]) {
+  require is_reordered(before, after, order)
+  require is_permutation(order, range_list(0, running_of(before).size))
+  claim is_permutation(after, before)
+
+  running = running_of(before)
+  prove is_permutation(running_of(after), running) by {
+    permutation_map(order, range_list(0, running.size), place => running[place])
+    prove range_list(0, running.size).map(place => running[place]) == running
+  }
+
+  prove every n in 0..before.size + 1 {
+    after[..n].filter(entry => not entry.is_running())
+      == before[..n].filter(entry => not entry.is_running())
+  }
+
+  permutation_partition(after, entry => entry.is_running(), entry => not entry.is_running())
+  permutation_partition(before, entry => entry.is_running(), entry => not entry.is_running())
+}
+
+proof fn same_running_same_list(before: [Entry], after: [Entry]) {
+  require after.size == before.size and running_of(after) == running_of(before)
+  require every at, was in before {
+    if was.is_running() { after[at].is_running() } else { after[at] == was }
+  }
+
+  claim after == before
+
+  if before.size > 0 {
+    last = before.size - 1
+    prove running_of(before) == running_of(before[..last]) + running_of([before[last]])
+    prove running_of(after) == running_of(after[..last]) + running_of([after[last]])
+    same_running_same_list(before[..last], after[..last])
+  }
+}
+
+proof fn running_keep_their_order(entries: [Entry]) {
+  claim every j in 0..running_of(entries).size {
+    every i in 0..j {
+      is_above(entries, running_of(entries)[i].id(), running_of(entries)[j].id())
+    }
+  }
+}
+
+proof fn rank_among_running(entries: [Entry], i: Int, j: Int) {
+  require 0 <= i < j < entries.size and entries[i].is_running() and entries[j].is_running()
+  claim running_of(entries[..i]).size < running_of(entries[..j]).size < running_of(entries).size
+  claim running_of(entries)[running_of(entries[..i]).size] == entries[i]
+  claim running_of(entries)[running_of(entries[..j]).size] == entries[j]
+}
+
+proof fn reordering_is_earned(before: [Entry], after: [Entry], order: [Size]) {
+  require has_no_repeats(before) and is_reordered(before, after, order)
+  require passes_are_earned(order, running_of(before).map(entry => entry.trend))
+  claim trades_are_earned(before, after)
+
+  prove every j in 0..after.size {
+    every i in 0..j { is_fair(before, after[i], after[j]) }
+  } by {
+    pair_is_fair(before, after, order, i, j)
+  }
+}
+
+proof fn pair_is_fair(before: [Entry], after: [Entry], order: [Size], i: Int, j: Int) {
+  require has_no_repeats(before) and is_reordered(before, after, order)
+  require passes_are_earned(order, running_of(before).map(entry => entry.trend))
+  require 0 <= i < j < after.size
+  claim is_fair(before, after[i], after[j])
+
+  if after[i].is_running() and after[j].is_running() {
+    rank_among_running(after, i, j)
+    running_keep_their_order(before)
+    upper = order[running_of(after[..i]).size]
+    lower = order[running_of(after[..j]).size]
+    prove after[i] == running_of(before)[upper] and after[j] == running_of(before)[lower]
+    prove upper < lower or has_earned_a_pass(after[i], after[j])
+    prove if upper < lower { is_above(before, after[i].id(), after[j].id()) }
+  }
+}
