@@ -2,7 +2,9 @@
 part proofs/ranking
 
 import ./entry { Entry }
-import ./order { has_one_more, has_stayed_ahead, is_unchallenged, passes_are_earned, steady_order }
+import ./order {
+  Trend, has_one_more, has_stayed_ahead, is_unchallenged, passes_are_earned, steady_order,
+}
 import ./outline {
   Families, arrange, group_by_parent, has_at_any_depth, has_no_repeats, has_parents_first,
   has_same_shape, is_above, is_grouped, is_in_order, is_outline, reordering_keeps_groups,
@@ -11,18 +13,25 @@ import ./sample { ProcessId }
 import ./usage { Measure, Tenths }
 
 pub fn record_trends(edit entries: List<Entry>, measure: Measure) {
+  proved require has_no_repeats(entries) and has_parents_first(entries)
   claim has_same_shape(entries, old entries)
   claim every at, was in old entries { entries[at] == Entry { ..was, trend: entries[at].trend } }
   claim every at, was in old entries { has_one_more(entries[at].trend, was.trend) }
+  claim every at, was in old entries {
+    entries[at].trend.amounts.last() is some(amount)
+      and amount == branch_total(old entries, was, measure, :running_only)
+  }
 
   // Old readings don't count, or a spike just before an exit would look sustained as it lingered.
-  totals = branch_totals(entries, entry => if entry.is_running() {
-    entry.usage.amount(measure)
-  } else {
-    0
-  })
-
+  totals = branch_totals(entries, measure, :running_only)
   for edit entry in entries { entry.trend.record(totals[entry.id()]) }
+}
+
+pub fn forget_trends(edit entries: List<Entry>) {
+  claim has_same_shape(entries, old entries)
+  claim every at, was in old entries { entries[at] == Entry { ..was, trend: Trend.new() } }
+
+  for edit entry in entries { entry.trend = Trend.new() }
 }
 
 // True if they're siblings, and `entry` was the lower one.
@@ -150,11 +159,108 @@ fn fill_running_places(edit siblings: List<Entry>, running: [Entry], order: [Siz
   }
 }
 
-// Each parent has to come before its children.
-pub fn branch_totals(entries: [Entry], amount: fn(Entry) -> Tenths) -> Map<ProcessId, Tenths> {
+// Sorts siblings at once, with the largest branch first.
+pub fn sort_branches(edit entries: List<Entry>, measure: Measure) {
+  proved require has_no_repeats(entries) and has_parents_first(entries)
+  claim has_no_repeats(entries) and is_outline(entries)
+  claim every entry in old entries { has_at_any_depth(entries, entry) }
+  claim every entry in entries { has_at_any_depth(old entries, entry) }
+  claim is_sorted_from(old entries, entries, measure)
+
+  totals = branch_totals(entries, measure, :lingering_too)
+  var families = group_by_parent(entries)
+  spec groups = families
+  for _, edit siblings in families { sort_family(edit siblings, totals) }
+  proof reordering_keeps_groups(groups, families, entries)
+  spec sorted = families
+  arrange(edit entries, families)
+  proof sorted_families_stay_sorted(old entries, totals, groups, sorted, entries, measure)
+}
+
+fn sort_family(edit siblings: List<Entry>, totals: Map<ProcessId, Tenths>) {
+  proved require every entry in siblings { totals.has(entry.id()) }
+  claim is_permutation(siblings, old siblings)
+  claim is_sorted_by(totals, old siblings, siblings)
+
+  siblings.sort_by(entry => -totals[entry.id()])
+}
+
+spec fn is_sorted_by(totals: Map<ProcessId, Tenths>, before: [Entry], after: [Entry]) -> Bool {
+  every j in 0..after.size {
+    every i in 0..j {
+      lead = (totals.get(after[i].id()) else 0) - (totals.get(after[j].id()) else 0)
+      lead > 0 or (lead == 0 and is_above(before, after[i].id(), after[j].id()))
+    }
+  }
+}
+
+// True if each entry's branch uses no less than those of the siblings below it, and ties are in the
+// order that they were.
+pub spec fn is_sorted_from(before: [Entry], after: [Entry], measure: Measure) -> Bool {
+  every j in 0..after.size {
+    every i in 0..j {
+      after[i].parent != after[j].parent or ranks_above(before, after[i], after[j], measure)
+    }
+  }
+}
+
+spec fn ranks_above(before: [Entry], upper: Entry, lower: Entry, measure: Measure) -> Bool {
+  lead = branch_total(before, upper, measure, :lingering_too)
+    - branch_total(before, lower, measure, :lingering_too)
+  lead > 0 or (lead == 0 and is_above(before, upper.id(), lower.id()))
+}
+
+// Whose readings count in a total.
+type Counted = running_only | lingering_too
+
+fn own_amount(entry: Entry, measure: Measure, counted: Counted) -> Tenths {
+  if entry.is_running() or counted is :lingering_too { entry.usage.amount(measure) } else { 0 }
+}
+
+// What the children of `id` use, and theirs, of the entries at `from` and after.
+spec fn used_below(
+  entries: [Entry],
+  from: Int,
+  id: ProcessId,
+  measure: Measure,
+  counted: Counted,
+) -> Int {
+  decreases entries.size - from
+
+  entry = entries.get(from) else return 0
+  rest = used_below(entries, from + 1, id, measure, counted)
+  if entry.parent != id { return rest }
+  rest
+    + own_amount(entry, measure, counted)
+    + used_below(entries, from + 1, entry.id(), measure, counted)
+}
+
+spec fn branch_total(entries: [Entry], head: Entry, measure: Measure, counted: Counted) -> Int {
+  own_amount(head, measure, counted) + used_below(entries, 0, head.id(), measure, counted)
+}
+
+fn branch_totals(entries: [Entry], measure: Measure, counted: Counted) -> Map<ProcessId, Tenths> {
+  proved require has_no_repeats(entries) and has_parents_first(entries)
+  claim every entry in entries {
+    result.get(entry.id()) is some(total)
+      and total == branch_total(entries, entry, measure, counted)
+  }
+
   var totals = Map<ProcessId, Tenths>()
-  for entry in reverse entries {
-    total = totals.get_or_insert(entry.id(), 0) + amount(entry)
+  for at, entry in reverse entries {
+    invariant every done in at..entries.size {
+      totals.get(entries[done].id()) is some(total)
+        and total
+          == own_amount(entries[done], measure, counted)
+            + used_below(entries, at, entries[done].id(), measure, counted)
+    }
+
+    invariant every left in 0..at {
+      (totals.get(entries[left].id()) else 0)
+        == used_below(entries, at, entries[left].id(), measure, counted)
+    }
+
+    total = totals.get_or_insert(entry.id(), 0) + own_amount(entry, measure, counted)
     totals[entry.id()] = total
     if entry.parent is some(parent) { totals.get_or_insert(parent, 0) += total }
   }

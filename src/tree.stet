@@ -6,10 +6,11 @@ import ./membership {
 }
 import ./order { Trend, has_one_more }
 import ./outline {
-  arrange, group_by_parent, has_id, is_above, has_no_repeats, is_outline, reordering_keeps_groups,
+  arrange, group_by_parent, has_at_any_depth, has_id, has_no_repeats, is_above, is_outline,
 }
 import ./ranking {
-  branch_totals, has_no_sustained_lead, has_no_trades, record_trends, rerank, trades_are_earned,
+  forget_trends, has_no_sustained_lead, has_no_trades, is_sorted_from, record_trends, rerank,
+  sort_branches, trades_are_earned,
 }
 import ./reaping { Ledger, Times }
 import ./sample { Pid, ProcessId, Sample }
@@ -129,16 +130,19 @@ pub fn Tree.update(edit self, latest: Sample) {
 // Sorts siblings at once, with the largest first. Each counts as its whole branch, so that folding
 // never changes the order.
 pub fn Tree.sort(edit self, measure: Measure) {
+  // No process is lost or added, and none changes but for its place and its trend.
+  claim every was in old @entries {
+    has_at_any_depth(@entries, Entry { ..was, trend: Trend.new() })
+  }
+
+  claim every now in @entries { has_id(old @entries, now.id()) }
+  claim @sorted_by == measure and is_sorted_from(old @entries, @entries, measure)
+
   @sorted_by = measure
+  sort_branches(edit @entries, measure)
 
   // Only what happens from now on can undo this order.
-  for edit entry in @entries { entry.trend = Trend.new() }
-  totals = branch_totals(@entries, entry => entry.usage.amount(measure))
-  var families = group_by_parent(@entries)
-  spec before = families
-  for _, edit siblings in families { siblings.sort_by(entry => -totals[entry.id()]) }
-  proof reordering_keeps_groups(before, families, @entries)
-  arrange(edit @entries, families)
+  forget_trends(edit @entries)
 }
 
 // A process keeps its last command line if `read_command` has none for it.

@@ -155,3 +155,29 @@ proof fn pair_is_fair(before: [Entry], after: [Entry], order: [Size], i: Int, j:
     prove if upper < lower { is_above(before, after[i].id(), after[j].id()) }
   }
 }
+
+proof fn sorted_families_stay_sorted(
+  before: [Entry],
+  totals: Map<ProcessId, Tenths>,
+  groups: Families,
+  sorted: Families,
+  after: [Entry],
+  measure: Measure,
+) {
+  require has_no_repeats(before) and follows(after, sorted) and is_grouped(sorted, before)
+  require every entry in before {
+    totals.get(entry.id()) is some(total)
+      and total == branch_total(before, entry, measure, :lingering_too)
+  }
+
+  require every parent, siblings in sorted {
+    groups.get(parent) is some(group)
+      and is_in_same_order(group, before)
+      and is_sorted_by(totals, group, siblings)
+  }
+
+  claim is_sorted_from(before, after, measure)
+
+  prove every _, siblings in sorted { is_sorted_by(totals, before, siblings) }
+  prove every _, siblings in sorted { is_sorted_from(before, siblings, measure) }
+}
