@@ -1,6 +1,7 @@
 // The state of the interface, and what the user can do to it. This module knows nothing about the
 // terminal.
-import ./rows { Row, visible_rows }
+import ./entry { Entry }
+import ./rows { Row, is_hidden, reordering_hides_nothing, visible_rows }
 import ./sample { ProcessId, Sample }
 import ./search { Direction, Query }
 import ./tree { Tree }
@@ -29,10 +30,16 @@ pub fn App.new(take tree: Tree) -> App {
 
 pub fn App.rows(self) -> List<Row> { visible_rows(@tree.entries) }
 
+// True if the process is in the tree, and no fold hides it.
+spec fn is_shown(entries: [Entry], id: ProcessId?) -> Bool {
+  any at in 0..entries.size { entries[at].id() == id and not is_hidden(entries, at) }
+}
+
 // Returns the row to highlight.
 pub fn App.selected_row(self) -> Size? {
   claim if result is some(row) { @tree.entries[@rows()[row].start].id() == @selected }
   claim (result is none) == @rows().all(row => @tree.entries[row.start].id() != @selected)
+  claim (result is not none) == is_shown(@tree.entries, @selected)
 
   @row_of(try @selected)
 }
@@ -69,7 +76,11 @@ pub fn App.miss_sample(edit self, reason: Str) {
 pub fn App.sort(edit self, measure: Measure) {
   claim @selected == old @selected
 
+  // If the selected process had a row, it still has one.
+  claim if is_shown((old self).tree.entries, @selected) { is_shown(@tree.entries, @selected) }
+
   @tree.sort(measure)
+  proof reordering_hides_nothing((old self).tree.entries, @tree.entries)
   @follow_selection()
 }
 

@@ -1,5 +1,6 @@
 // The rows that a tree shows once its folded branches are combined.
 import ./entry { Entry }
+import ./outline { has_no_repeats, has_parents_first, is_outline }
 import ./usage { Usage }
 
 // A row stands for the entries in `start..end`. That's one entry, or the whole of a folded branch.
@@ -23,7 +24,36 @@ spec fn is_right(entries: [Entry], row: Row) -> Bool {
     and row.usage.memory == entries[row.start..row.end].sum(entry => entry.usage.memory)
 }
 
+// True if, going by the parents and not the depths, the row has its head's descendants and no
+// others.
+pub spec fn has_just_descendants(entries: [Entry], row: Row) -> Bool {
+  row.start < row.end <= entries.size and every at, entry in entries {
+    (row.start < at < row.end)
+      == any above in row.start..row.end { entries[above].id() == entry.parent }
+  }
+}
+
+// True if one of the entry's ancestors is folded.
+pub spec fn is_hidden(entries: [Entry], at: Int) -> Bool {
+  decreases at
+
+  entry = entries.get(at) else return false
+  parent = entries[..at].find_where(above => above.id() == entry.parent) else return false
+  entries[parent].is_folded or is_hidden(entries, parent)
+}
+
 pub fn visible_rows(entries: [Entry]) -> List<Row> {
+  proved require has_no_repeats(entries) and is_outline(entries)
+
+  // A fold hides just its process's descendants, and any other process has a row of its own.
+  claim every row in result {
+    not entries[row.start].is_folded or has_just_descendants(entries, row)
+  }
+
+  claim every at in 0..entries.size {
+    is_hidden(entries, at) != any row in result { row.start == at }
+  }
+
   // A folded row shows the sum of its branch, and any other row shows its own usage.
   claim every row in result { is_right(entries, row) }
 
@@ -38,7 +68,33 @@ pub fn visible_rows(entries: [Entry]) -> List<Row> {
 
   var rows = List<Row>(), start = 0
   while start < entries.size {
+    invariant every row in rows {
+      row.start < start
+        and is_right(entries, row)
+        and (not entries[row.start].is_folded or has_just_descendants(entries, row))
+    }
+
+    invariant every at in 0..start {
+      is_hidden(entries, at) != any row in rows { row.start == at }
+    }
+
+    invariant every at in start..entries.size {
+      every above in 0..start {
+        if entries[above].id() == entries[at].parent {
+          not entries[above].is_folded and not is_hidden(entries, above)
+        }
+      }
+    }
+
     end = if entries[start].is_folded { branch_end(entries, start) } else { start + 1 }
+    prove not is_hidden(entries, start)
+    prove if entries[start].is_folded {
+      has_just_descendants(entries, Row { start, end, usage: Usage {} })
+    } by {
+      branch_has_descendants(entries, start, end)
+    }
+
+    prove every at in start + 1..end { is_hidden(entries, at) }
     rows.push(Row { start, end, usage: total_usage(entries[start..end]) })
     start = end
   }
@@ -60,5 +116,34 @@ pub fn total_usage(entries: [Entry]) -> Usage {
   Usage {
     cpu: entries.sum(entry => entry.usage.cpu),
     memory: entries.sum(entry => entry.usage.memory),
+  }
+}
+
+proof fn branch_has_descendants(entries: [Entry], start: Int, end: Int) {
+  require has_no_repeats(entries) and is_outline(entries) and is_branch(entries, start, end)
+  claim every at, entry in entries {
+    (start < at < end) == any above in start..end { entries[above].id() == entry.parent }
+  }
+}
+
+pub proof fn reordering_hides_nothing(before: [Entry], after: [Entry]) {
+  require has_no_repeats(before) and has_parents_first(before)
+  require has_no_repeats(after) and has_parents_first(after)
+  require every was in before {
+    any now in after {
+      now.id() == was.id() and now.parent == was.parent and now.is_folded == was.is_folded
+    }
+  }
+
+  claim every i in 0..before.size {
+    every j in 0..after.size {
+      if before[i].id() == after[j].id() { is_hidden(before, i) == is_hidden(after, j) }
+    }
+  }
+
+  prove every i in 0..before.size {
+    every j in 0..after.size {
+      if before[i].id() == after[j].id() { is_hidden(before, i) == is_hidden(after, j) }
+    }
   }
 }
