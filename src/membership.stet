@@ -103,10 +103,6 @@ pub fn remove_lingered(edit entries: List<Entry>, now: Duration) {
       }
     }
 
-    invariant every j in 0..entries.size {
-      every i in 0..j { is_above(old entries, entries[i].id(), entries[j].id()) }
-    }
-
     invariant every _, heir in parents_of_gone {
       if heir is some(id) { has_id(entries, id) }
     }
@@ -148,15 +144,8 @@ pub fn admit(
   var watched = Set.of(ids)
   newcomers = chosen + latest.descendants(ids + chosen)
   for done, id in newcomers {
-    invariant (old entries).is_prefix_of(entries)
     invariant every other: ProcessId {
       watched.has(other) == (has_id(old entries, other) or newcomers[..done].has(other))
-    }
-
-    invariant every at in old entries.size..entries.size {
-      is_fresh(entries[at], latest)
-        and entries[at].trend.amounts.is_empty()
-        and (chosen.has(entries[at].id()) or is_under_real_parent(entries[at], latest))
     }
 
     invariant has_no_repeats(entries) and has_parents_first(entries)

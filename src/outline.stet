@@ -123,6 +123,7 @@ pub fn arrange(edit entries: List<Entry>, take families: Families) {
   push_family(edit pending, families.swap_remove(none) else [], 0)
   entries.clear()
   while pending.pop() is some(entry) {
+    // A family is handed out whole, once its parent is placed, so none is lost or repeated.
     invariant every parent, siblings in families { all.get(parent) == siblings }
     invariant not families.has(none)
     invariant every placed in entries { not families.has(placed.id()) }
@@ -140,12 +141,14 @@ pub fn arrange(edit entries: List<Entry>, take families: Families) {
         or has_id(pending, original.id())
     }
 
+    // Each pending entry could go next, and still can after a deeper one or a sibling has.
     invariant is_outline(entries)
     invariant every next in pending { fits(entries, entries.size, next) }
     invariant every j in 0..pending.size {
       every i in 0..j { pending[i].depth <= pending[j].depth }
     }
 
+    // Siblings keep their family's order, through the stack and out of it.
     invariant every j in 0..entries.size {
       every i in 0..j { is_in_order(all, entries[i], entries[j]) }
     }
@@ -162,6 +165,7 @@ pub fn arrange(edit entries: List<Entry>, take families: Families) {
     entries.push(entry)
   }
 
+  // By induction from the top, each entry's parent was placed, and so it was.
   prove every at in 0..before.size { has_id(entries, before[at].id()) }
 }
 

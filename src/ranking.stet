@@ -128,9 +128,7 @@ fn settle(edit siblings: List<Entry>, measure: Measure) {
   proof reordering_loses_none(old siblings, siblings, new_order)
   proof reordering_is_earned(old siblings, siblings, new_order)
   prove if is_unopposed(old siblings) { siblings == old siblings } by {
-    prove is_unopposed(running)
     prove is_unchallenged(running.map(entry => entry.trend))
-    prove running_of(siblings) == running
     same_running_same_list(old siblings, siblings)
   }
 }

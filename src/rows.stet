@@ -140,10 +140,4 @@ pub proof fn reordering_hides_nothing(before: [Entry], after: [Entry]) {
       if before[i].id() == after[j].id() { is_hidden(before, i) == is_hidden(after, j) }
     }
   }
-
-  prove every i in 0..before.size {
-    every j in 0..after.size {
-      if before[i].id() == after[j].id() { is_hidden(before, i) == is_hidden(after, j) }
-    }
-  }
 }

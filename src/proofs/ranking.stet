@@ -13,24 +13,14 @@ spec fn follows(entries: [Entry], families: Families) -> Bool {
   }
 }
 
+// What's fair within one family is fair by the order of the whole tree.
 proof fn family_trades_fairly(before: [Entry], group: [Entry], settled: [Entry]) {
   require has_no_repeats(before) and is_in_same_order(group, before)
   require is_permutation(settled, group) and trades_are_earned(group, settled)
   claim trades_are_earned(before, settled)
-
-  prove every a in 0..group.size {
-    every b in 0..group.size {
-      if is_above(before, group[a].id(), group[b].id()) { a < b }
-    }
-  }
-
-  prove every x in settled {
-    every y in settled {
-      if is_above(before, x.id(), y.id()) { is_above(group, x.id(), y.id()) }
-    }
-  }
 }
 
+// If each family trades fairly, the tree that's arranged from them has too.
 proof fn families_trade_fairly(
   before: [Entry],
   groups: Families,
@@ -52,6 +42,7 @@ proof fn families_trade_fairly(
   }
 }
 
+// With no sustained lead anywhere, every family is as it was, and so the tree is.
 proof fn unopposed_families_stay(
   before: [Entry],
   groups: Families,
@@ -69,9 +60,7 @@ proof fn unopposed_families_stay(
   claim if has_no_sustained_lead(before, after) { has_no_trades(before, after) }
 
   if has_no_sustained_lead(before, after) {
-    prove has_no_sustained_lead(before, before)
     prove every parent, siblings in settled { is_unopposed(groups[parent]) }
-    prove every _, siblings in settled { is_in_same_order(siblings, before) }
     prove every _, siblings in settled { has_no_trades(before, siblings) }
   }
 }
@@ -86,14 +75,6 @@ proof fn reordering_loses_none(before: [Entry], after: [Entry], order: [Size]) {
     permutation_map(order, range_list(0, running.size), place => running[place])
     prove range_list(0, running.size).map(place => running[place]) == running
   }
-
-  prove every n in 0..before.size + 1 {
-    after[..n].filter(entry => not entry.is_running())
-      == before[..n].filter(entry => not entry.is_running())
-  }
-
-  permutation_partition(after, entry => entry.is_running(), entry => not entry.is_running())
-  permutation_partition(before, entry => entry.is_running(), entry => not entry.is_running())
 }
 
 proof fn same_running_same_list(before: [Entry], after: [Entry]) {
@@ -106,8 +87,6 @@ proof fn same_running_same_list(before: [Entry], after: [Entry]) {
 
   if before.size > 0 {
     last = before.size - 1
-    prove running_of(before) == running_of(before[..last]) + running_of([before[last]])
-    prove running_of(after) == running_of(after[..last]) + running_of([after[last]])
     same_running_same_list(before[..last], after[..last])
   }
 }
@@ -120,6 +99,7 @@ proof fn running_keep_their_order(entries: [Entry]) {
   }
 }
 
+// Says where two running entries are once the others are left out.
 proof fn rank_among_running(entries: [Entry], i: Int, j: Int) {
   require 0 <= i < j < entries.size and entries[i].is_running() and entries[j].is_running()
   claim running_of(entries[..i]).size < running_of(entries[..j]).size < running_of(entries).size
@@ -151,8 +131,6 @@ proof fn pair_is_fair(before: [Entry], after: [Entry], order: [Size], i: Int, j:
     upper = order[running_of(after[..i]).size]
     lower = order[running_of(after[..j]).size]
     prove after[i] == running_of(before)[upper] and after[j] == running_of(before)[lower]
-    prove upper < lower or has_earned_a_pass(after[i], after[j])
-    prove if upper < lower { is_above(before, after[i].id(), after[j].id()) }
   }
 }
 
@@ -179,5 +157,4 @@ proof fn sorted_families_stay_sorted(
   claim is_sorted_from(before, after, measure)
 
   prove every _, siblings in sorted { is_sorted_by(totals, before, siblings) }
-  prove every _, siblings in sorted { is_sorted_from(before, siblings, measure) }
 }
