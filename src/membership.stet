@@ -130,6 +130,7 @@ pub fn admit(
   missed: Times,
 ) {
   proved require has_no_repeats(entries) and has_parents_first(entries)
+  proved require every id in chosen { latest.find(id) is not none }
   claim has_no_repeats(entries) and has_parents_first(entries)
   claim (old entries).is_prefix_of(entries)
   claim every id in chosen { has_id(entries, id) }

@@ -215,6 +215,12 @@ fn own_amount(entry: Entry, measure: Measure, counted: Counted) -> Tenths {
   if entry.is_running() or counted is :lingering_too { entry.usage.amount(measure) } else { 0 }
 }
 
+// What one entry adds to a total. This is the claims' own version of `own_amount`.
+spec fn share_of(entry: Entry, measure: Measure, counted: Counted) -> Int {
+  if counted is :running_only and entry.status is not :running { return 0 }
+  if measure is :cpu { entry.usage.cpu } else { entry.usage.memory }
+}
+
 // What the children of `id` use, and theirs, of the entries at `from` and after.
 spec fn used_below(
   entries: [Entry],
@@ -229,12 +235,12 @@ spec fn used_below(
   rest = used_below(entries, from + 1, id, measure, counted)
   if entry.parent != id { return rest }
   rest
-    + own_amount(entry, measure, counted)
+    + share_of(entry, measure, counted)
     + used_below(entries, from + 1, entry.id(), measure, counted)
 }
 
 spec fn branch_total(entries: [Entry], head: Entry, measure: Measure, counted: Counted) -> Int {
-  own_amount(head, measure, counted) + used_below(entries, 0, head.id(), measure, counted)
+  share_of(head, measure, counted) + used_below(entries, 0, head.id(), measure, counted)
 }
 
 fn branch_totals(entries: [Entry], measure: Measure, counted: Counted) -> Map<ProcessId, Tenths> {
@@ -249,7 +255,7 @@ fn branch_totals(entries: [Entry], measure: Measure, counted: Counted) -> Map<Pr
     invariant every done in at..entries.size {
       totals.get(entries[done].id()) is some(total)
         and total
-          == own_amount(entries[done], measure, counted)
+          == share_of(entries[done], measure, counted)
             + used_below(entries, at, entries[done].id(), measure, counted)
     }
 

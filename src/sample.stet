@@ -58,6 +58,14 @@ pub fn Sample.find_unreaped(self, id: ProcessId) -> read Reading? {
 // Processes are read one after another, so a parent's number may have been reused since its child
 // was read. Whoever has it then is younger than the child.
 pub fn Sample.parent_of(self, child: Reading) -> ProcessId? {
+  claim if result is some(parent) {
+    child.parent == parent.pid and @find(parent) is not none and parent.started <= child.id.started
+  }
+
+  claim every _, other in @running {
+    if child.parent == other.id.pid and other.id.started <= child.id.started { result == other.id }
+  }
+
   parent = try @running.get(try child.parent)
   if parent.id.started <= child.id.started { parent.id } else { none }
 }
