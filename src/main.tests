@@ -40,6 +40,20 @@ fn screen_text() -> Text {
   pane.frame(0).text()
 }
 
+test "the first screen has a real figure, a command line and memory in the machine's own pages" {
+  run_as_written()
+  sim.set_max_delay(0s)
+  Machine.memory_info.page = 16384
+  Fs.files["/proc/10/cmdline"] = concat(["editor\0notes.txt\0"])
+  Stdin.after(1s, "q")
+  _ = tasks.all(main, () => {
+    _ = tasks.sleep(250ms)
+    Fs.write_file("/proc/10/stat", stat_line(10, "editor", ticks: 20))
+    _ = tasks.sleep(500ms)
+    expect screen_shows("40.0        4.0    editor notes.txt")
+  })
+}
+
 fn screen_shows(text: Str) -> Bool { screen_text().contains(text) }
 
 // The sample that starts at this time is slow, and may then fail.

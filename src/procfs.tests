@@ -68,9 +68,10 @@ test "a sample tells running, exited and unreadable processes apart" {
 
 test "a process that's reaped during a sample is left out of it" {
   Fs.files["/proc/1/stat"] = stat_line(1, "init")
-  Fs.read.answer_next(:ok(stat_line(7, "cc")))
+  Fs.read.answer_next(:ok(stat_line(7, "cc", state: each("S", "Z"))))
   Fs.list.answer_next(:ok(["7"]))
-  expect take_sample(4096).running.is_empty()
+  found = take_sample(4096)
+  expect found.running.is_empty() and found.zombies.is_empty()
 }
 
 test "one failed read doesn't make a process unreadable" {
@@ -92,4 +93,10 @@ test "a command line is never taken from a newcomer with the same number" {
   Fs.files["/proc/7/cmdline"] = concat(["cc\0main.c\0"])
   expect read_command(ProcessId { pid: 7, started: 0s }, 4096) == "main.c"
   expect read_command(ProcessId { pid: 7, started: 10ms }, 4096) is none
+}
+
+test "a process that exits as its command line is read has none" {
+  Fs.files["/proc/7/stat"] = stat_line(7, "cc", state: "Z")
+  Fs.files["/proc/7/cmdline"] = concat(["cc\0main.c\0"])
+  expect read_command(ProcessId { pid: 7, started: 0s }, 4096) is none
 }

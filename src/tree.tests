@@ -195,3 +195,18 @@ test "a chosen process is shown even if a sample makes it its own ancestor" {
   first = world.next([Job { ..editor, parent: each(editor.pid, cc.pid) }, make, cc])
   expect Tree.new([10], first).outline() == "editor .make ..cc"
 }
+
+test "the size of a clear lead is that of the measure that the tree is sorted by" {
+  var world = World.new()
+  var tree = Tree.new([10, 50], world.next([editor, stranger]))
+  (measure, outline) = each((Measure.cpu, "editor stranger"), (Measure.memory, "stranger editor"))
+  tree.sort(measure)
+  tree.wait(edit world, 4, [editor, Job { ..stranger, cpu: 2, mib: 3 }])
+  expect tree.outline() == outline
+}
+
+test "siblings that are found together start oldest first, whatever their numbers" {
+  var world = World.new()
+  _ = world.next([editor, tests])
+  expect Tree.new([10], world.next([editor, make, tests])).outline() == "editor .tests .make"
+}
