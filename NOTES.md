@@ -7,8 +7,8 @@
   among the rows that it hides. In a busy build that can make the total several times what's in
   use, so the row also says what's live. Old readings count in a sort that the user asks for, but
   never move a row by themselves.
-- **How long are "sustained" and "briefly"?** Here they're four samples in a row, a second apart,
-  and five seconds. So a spike of up to two seconds moves nothing, wherever it falls.
+- **How long are "sustained" and "briefly"?** Here they're four samples in a row, at least a second
+  apart, and five seconds. So a spike of up to two seconds moves nothing, wherever it falls.
 - **Where does the selection go when its process has gone?** Here it goes nowhere. No row is
   selected until the user moves, and she carries on from where the row was.
 
@@ -27,7 +27,9 @@
 - A process that leaves its branch before any sample sees it there, as a daemon can, isn't found.
 - A process that's chosen twice, or is below another chosen one, is shown once.
 - A thread's number is refused, as is a zombie's. A process counts as exited once it's a zombie.
-- A process that can no longer be read is marked, and keeps its place and its last readings.
+- A process that can no longer be read is marked, and keeps its place and its last readings. So is
+  a departed one whose number passes straight to a process that can't be read.
+- A new process below one that can't be read isn't found until that one can be.
 - If a whole sample fails, the screen says so and keeps its readings.
 - A newcomer starts below its siblings.
 - A lead counts only if it's over a twentieth, and over 2 points of CPU or 1 MiB.

@@ -25,9 +25,9 @@ combined usage, and rows stay put long enough to read.
 | n, N, Esc | Goes to the next or previous match, or clears the search |
 | q | Quits |
 
-It samples /proc once a second. Siblings are ranked by what their whole branches use, and one passes
-another only after a clear lead in four samples in a row. A departed process lingers for five
-seconds.
+It waits a second between samples of /proc. Siblings are ranked by what their whole branches use, and
+one passes another only after a clear lead in four samples in a row. A departed process lingers for
+five seconds.
 
 100% is one processor. A row's CPU includes what its children used without a sample seeing it, so a
 build of many brief jobs shows its cost. Memory is resident memory, so a page that several processes
@@ -37,31 +37,56 @@ It exits with 0 after q, 130 after Ctrl-C, 1 if it can't start and 2 for a wrong
 NOTES.md has the finer rules.
 
 ## What's proved
-- **Totals.** A folded row's CPU and memory are exactly the sums over its branch. However the tree
-  is folded, each process is counted in exactly one row. Building the tree and drawing the rows are
-  only tested.
+The proofs start at a sample and end at the list of rows. Reading /proc and drawing the screen are
+only tested, as is that the command passes each sample and key along.
+
+- **Who's in the tree.** It starts with the chosen processes and their descendants. Each sample adds
+  every new descendant that it can trace through readable parents, and no other process. None is
+  there twice, and no sort or sample drops one that's running or unreadable.
+- **Its shape.** The order and the indentation always match the parents. A newcomer goes under the
+  parent that the sample gives, and a process keeps its parent for as long as that has a row. Where
+  an orphan goes then, and that a chosen process goes under a chosen ancestor, are only tested.
+- **Totals.** A fold hides exactly its process's descendants, and its CPU and memory are exactly the
+  sums over that branch. However the tree is folded, each process is counted in exactly one row.
 - **The selection.** Neither a sort nor a sample changes which process is selected. The row picked
-  for the highlight has that process's number and start time, so it's never a newcomer's, and one is
-  picked whenever the process has a row. That a sort leaves it a row is only tested.
-- **Spikes.** When siblings are reranked, none is lost, and none passes another unless it was ahead
-  in each of its last four recorded amounts. Working out those amounts, and moving the branches to
-  match, are only tested.
-- **Departures.** Refreshing a process from a sample that lacks it keeps its last CPU and memory,
-  even if another process has its number. How long it lingers is only tested.
+  for the highlight has that process's number and start time, so it's never a newcomer's. One is
+  picked whenever the process is in the tree and no fold hides it, and a sort can't hide it. That a
+  sample can't is only tested.
+- **Reused numbers.** A newcomer starts unfolded, with its own reading and none of another's history.
+  The old process's row isn't refreshed from it.
+- **Spikes.** In a sample, a running process passes a running sibling only if it was ahead in each of
+  its last four amounts, and each sample records just one amount, its branch's live total. If nobody
+  has such a lead, no siblings change order. A departed or unreadable row keeps its place among its
+  siblings, so others may cross it as they trade. That samples are a second apart, that they record
+  the chosen measure, and that a sustained lead does reach the screen are only tested.
+- **Sorts.** A sort puts siblings in order of their branches' totals, and leaves ties as they were.
+  It changes no process's parent, fold or readings, and starts the four samples again.
+- **Departures.** A departed process keeps its last readings. It stays until the first sample that's
+  five seconds after the one that found it gone, and then it goes.
 
 ## What's only tested
-Everything else is, including reading /proc, the CPU figures, the size of a clear lead, searching
-and the keys. src/rules.tests checks the screen against a model, over random keys and random lives
-of processes whose numbers are often reused. The scripts in test/ run the built program on real
-processes. Indexes and arithmetic that aren't proved safe are checked at run time.
+Everything else is, including the CPU figures, the size of a clear lead, searching and the keys.
+Indexes and arithmetic that aren't proved safe are checked at run time.
 
-Watching 1,000 processes took 3% of a processor and 4 MiB, and 10,000 took 24% and 18 MiB.
+| Test | What it checks |
+|-|-|
+| src/rules.tests | The screen against a model, over random keys and random lives of processes whose numbers are often reused |
+| src/accounting.tests | The CPU figures against a model of the kernel, with zombies, orphans, unreadable processes and reaping during a sample. They never add up to more than was used, and add up to exactly that while it's clear who reaped each process |
+| src/main.tests | The whole program on a simulated clock. Samples stay a second apart through keys, resizing and slow or failed samples. A spike of two seconds moves nothing, and a lead of four does |
+| test/real_build.py | A real build's figures add up to within 5% of the kernel's count |
+| test/reused_number.py | The real kernel gives a watched number to a newcomer. It's skipped if `pid_max` is over 131,072 |
+| test/real_processes.py, test/many_processes.py | The built program on real processes, and on 1,200 of them |
+
+Unreadable processes are tested only on fakes.
+
+Watching 1,000 processes took 3% of a processor and 5 MiB, and 10,000 took 20% and 17 MiB.
 
 ## The code
 | In src/ | What it has |
 |-|-|
 | procfs, sample | Reading /proc, and what one sample holds |
 | usage, reaping | The units, and the processor time that samples miss |
-| tree, order | The watched processes, and when rows trade places |
+| tree, entry, membership, outline | The watched processes, who joins and leaves, and their shape |
+| ranking, order | Sorting, and when rows trade places. proofs/ranking has the lemmas |
 | rows, search, viewport | Folded totals, matching and scrolling |
 | app, view, main | The interface's state, the screen and its keys, and the command |
