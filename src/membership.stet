@@ -149,7 +149,6 @@ pub fn admit(
       watched.has(other) == (has_id(old entries, other) or newcomers[..done].has(other))
     }
 
-    invariant has_no_repeats(entries) and has_parents_first(entries)
     invariant every other: ProcessId { watched.has(other) == has_id(entries, other) }
 
     if watched.has(id) { continue }

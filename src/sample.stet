@@ -91,10 +91,6 @@ fn Sample.children_by_parent(self) -> Map<ProcessId, List<ProcessId>> {
 
   var children = Map<ProcessId, List<ProcessId>>()
   for _, reading in @running {
-    invariant every parent, ids in children {
-      every id in ids { @parent_by_id(id) == parent }
-    }
-
     invariant every id: ProcessId {
       if not _rest.has(id.pid) and @parent_by_id(id) is some(parent) {
         children.get(parent) is some(ids) and ids.has(id)

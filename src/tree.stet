@@ -61,9 +61,8 @@ pub fn Tree.new(chosen: [Pid], first: Sample) -> Tree {
     not (first.parent_of(first.running[id.pid]) is some(parent) and everyone.has(parent))
   })
 
-  // The search for the claims below is much shorter with these two.
+  // The search for the claims below is much shorter with this.
   prove every id in roots.keys() { first.find(id) is not none and chosen.has(id.pid) }
-  prove every id in tops { first.find(id) is not none and chosen.has(id.pid) }
   var entries = List<Entry>()
   admit(edit entries, tops, first, first.time, Times())
 
