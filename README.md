@@ -42,7 +42,7 @@ only tested, as is that the command passes each sample and key along.
 
 - **Who's in the tree.** It starts with the chosen processes and their descendants. Each sample adds
   every new descendant that it can trace through readable parents, and no other process. None is
-  there twice, and no sort or sample drops one that's running or unreadable.
+  there twice, and no sort, fold or sample drops one that's running or unreadable.
 - **Its shape.** The order and the indentation always match the parents. A newcomer goes under the
   parent that the sample gives, and a process keeps its parent for as long as that has a row. Where
   an orphan goes then, and that a chosen process goes under a chosen ancestor, are only tested.
@@ -55,14 +55,14 @@ only tested, as is that the command passes each sample and key along.
 - **Reused numbers.** A newcomer starts unfolded, with its own reading and none of another's history.
   The old process's row isn't refreshed from it.
 - **Spikes.** In a sample, a running process passes a running sibling only if it was ahead in each of
-  its last four amounts, and each sample records just one amount, its branch's live total. If nobody
-  has such a lead, no siblings change order. A departed or unreadable row keeps its place among its
-  siblings, so others may cross it as they trade. That samples are a second apart, that they record
-  the chosen measure, and that a sustained lead does reach the screen are only tested.
+  its last four amounts, and each sample records just one amount. As they trade, they may cross a
+  departed or unreadable row. If nobody has such a lead, no siblings change order at all. Adding up a
+  branch's live total for an amount is proved. That it's given the latest figures in the chosen
+  measure, that samples are a second apart and that a sustained lead does move a row are only tested.
 - **Sorts.** A sort puts siblings in order of their branches' totals, and leaves ties as they were.
   It changes no process's parent, fold or readings, and starts the four samples again.
 - **Departures.** A departed process keeps its last readings. It stays until the first sample that's
-  five seconds after the one that found it gone, and then it goes.
+  at least five seconds after the one that found it gone, and then it goes.
 
 ## What's only tested
 Everything else is, including the CPU figures, the size of a clear lead, searching and the keys.

@@ -149,6 +149,11 @@ pub fn Tree.sort(edit self, measure: Measure) {
 
 // A process keeps its last command line if `read_command` has none for it.
 pub fn Tree.update_commands(edit self, read_command: fn(ProcessId) -> Text?) {
+  claim @entries.size == old @entries.size
+  claim every at, was in old @entries {
+    @entries[at] == Entry { ..was, command: @entries[at].command }
+  }
+
   for edit entry in @entries {
     if entry.is_running() and read_command(entry.id()) is some(command) { entry.command = command }
   }
@@ -158,13 +163,23 @@ pub fn Tree.has_children(self, at: Size) -> Bool {
   @entries.get(at + 1) is some(next) and next.depth > @entries[at].depth
 }
 
+spec fn differ_only_in_folds(entries: [Entry], before: [Entry]) -> Bool {
+  entries.size == before.size and every at, was in before {
+    entries[at] == Entry { ..was, is_folded: entries[at].is_folded }
+  }
+}
+
 // A branch stays folded while it's empty, as a build's is between two jobs.
 pub fn Tree.set_folded(edit self, at: Size, is_folded: Bool) {
+  claim differ_only_in_folds(@entries, old @entries)
+
   @entries[at].is_folded = is_folded and @has_children(at)
 }
 
 // Unfolds the branches that hide this entry, and no others.
 pub fn Tree.unfold_above(edit self, at: Size) {
+  claim differ_only_in_folds(@entries, old @entries)
+
   var ancestor = @entries[at].parent
   for above in reverse 0..at {
     edit entry = @entries[above]
