@@ -47,6 +47,16 @@ test "a child that goes with its parent isn't counted again, whoever reaps it" {
   expect missed_percents([before, [reaping(init, 105), below_init]]) == [[(2, 5)]]
 }
 
+test "a parent's brief jobs count while, further down, a child goes with its parent" {
+  assembler = Job { pid: 31, name: "as", parent: 30, cpu: 100 }
+  seconds: List<List<Job>> = [
+    [editor, make, cc, assembler],
+    [reaping(editor, 80), reaping(make, 110)],
+    [reaping(editor, 80), make],
+  ]
+  expect missed_percents(seconds) == [[(10, 80), (20, 10)], [(10, 80)]]
+}
+
 test "a child whose time never reaches its parent doesn't hide later ones" {
   expect missed_percents([[make, busy_cc], [make], [make], [reaping(make, 40)]])
     == [[], [], [(20, 40)]]
