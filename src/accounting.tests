@@ -28,7 +28,7 @@ type Task {
 const init = 0
 const chosen = 1
 
-// In an orderly build it's always clear who reaped a process.
+// In an orderly build each process is reaped by the parent that started it.
 type Build = orderly | with_orphans | with_unreadable
 
 type Kernel {
@@ -39,6 +39,8 @@ type Kernel {
   // Whether it's unclear who reaped some process. That lasts until a second in which none is
   // reaped, since its time could be mistaken for another's.
   is_unclear: Bool = false,
+  // Since the last sample, a task has exited just after it reaped a child that a sample had listed.
+  has_nested_exit: Bool = false,
 }
 
 fn Kernel.new(build: Build) -> Kernel {
@@ -79,12 +81,12 @@ fn Kernel.fork(edit self, parent: Int, pid: Pid, adopts: Bool) {
 }
 
 fn Kernel.exit(edit self, at: Int) {
-  // Samples can't tell a child that was reaped just before its parent exited from an orphan.
-  if @tasks[at].has_just_reaped or not @children(at).is_empty() {
+  if not @children(at).is_empty() {
     if @build is :orderly { return }
     @is_unclear = true
   }
 
+  if @tasks[at].has_just_reaped { @has_nested_exit = true }
   var adopter = @tasks[at].parent
   while not @tasks[adopter].adopts { adopter = @tasks[adopter].parent }
   for child in @children(at) {
@@ -139,6 +141,7 @@ fn Kernel.live_a_second(edit self, edit rng: random.Rng) -> (Sample, Bool) {
   // An unreadable process may have taken another's number, which only shows once it's been read.
   @is_unclear =
     @tasks.any(task => task.stage is not :reaped and (task.is_orphan or task.is_unreadable))
+  @has_nested_exit = false
   for _ in 0..rng.below(20) { @step(edit rng) }
 
   @now = end
@@ -157,6 +160,8 @@ fn Kernel.live_a_second(edit self, edit rng: random.Rng) -> (Sample, Bool) {
     none
   }
 
+  // If the child's time hasn't reached its grandparent yet, it may as well have been an orphan.
+  if racer is not none and @has_nested_exit { @is_unclear = true }
   latest = @sample(racer)
   if was_unclear and @tasks.count(task => task.stage is :reaped) > reaped_before {
     @is_unclear = true
