@@ -37,7 +37,8 @@
 - A departed row keeps its place while others trade around it.
 - After a sort, nothing trades places for four samples. The first screen is sorted by CPU.
 - Where it's unclear who reaped a process, time is left out, and not counted twice. It's unclear for
-  an orphan, for a child that goes in the same second as its parent, and while one can't be read.
+  an orphan, for a parent and child that go together just as a sample is taken, and while one can't
+  be read. An orphan's time can also put an ancestor's brief jobs on the row that adopted it.
 - A child that could never be read is counted all at once, on its parent's row, when it's reaped.
 - Each sample starts a second after the last one ended, however long that took.
 - A branch stays folded while it has no children.

@@ -81,8 +81,8 @@ fn Ledger.unexplained(self, reading: Reading, counted: Times) -> Duration {
 
 // Returns the time that's been counted for the processes that may have been reaped since the last
 // sample, by who may have reaped them. That's the parent. But if it isn't running, or the child
-// couldn't be read, any ancestor may have adopted the child. Then the time goes down against each,
-// and so is never counted twice.
+// couldn't be read, any ancestor may have adopted the child. Then the time goes down against each
+// in turn, until they've reaped enough to cover it, and so is never counted twice.
 fn Ledger.counted_by_reaper(self, latest: Sample) -> Times {
   var counted = Times(), from_orphans = Times()
   for reading in @previous.running.values() + @previous.zombies.values() {
@@ -97,7 +97,12 @@ fn Ledger.counted_by_reaper(self, latest: Sample) -> Times {
 
   if from_orphans.is_empty() { return counted }
   for (child, parent) in reverse @previous.lineage() {
-    time = from_orphans.get(child) else continue
+    var time = from_orphans.get(child) else continue
+    if latest.find_unreaped(child) is some(reading) {
+      shortfall = max(-@unexplained(reading, counted), 0s)
+      time = min(time, shortfall)
+    }
+
     from_orphans.get_or_insert(parent, 0s) += time
     counted.get_or_insert(parent, 0s) += time
   }
