@@ -57,6 +57,13 @@ test "a parent's brief jobs count while, further down, a child goes with its par
   expect missed_percents(seconds) == [[(10, 80), (20, 10)], [(10, 80)]]
 }
 
+test "an orphan isn't counted again if its parent exited during its last sample" {
+  // cc was read first, so it still names make as its parent.
+  during: List<Job> = each([editor, cc], [editor, Job { ..make, is_zombie: true }, cc])
+  expect missed_percents([[editor, make, busy_cc], during, [reaping(editor, 105)]])
+    == [[], [(10, 5)]]
+}
+
 test "a child whose time never reaches its parent doesn't hide later ones" {
   expect missed_percents([[make, busy_cc], [make], [make], [reaping(make, 40)]])
     == [[], [], [(20, 40)]]
