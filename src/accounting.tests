@@ -43,10 +43,10 @@ type Kernel {
   has_nested_exit: Bool = false,
 }
 
-fn Kernel.new(build: Build) -> Kernel {
+fn Kernel.new(build: Build, chosen_adopts: Bool) -> Kernel {
   tasks: List<Task> = [
     Task { id: ProcessId { pid: 1, started: 0s }, parent: init, adopts: true },
-    Task { id: ProcessId { pid: 2, started: 1s }, parent: init },
+    Task { id: ProcessId { pid: 2, started: 1s }, parent: init, adopts: chosen_adopts },
   ]
   Kernel { build, tasks }
 }
@@ -104,20 +104,24 @@ fn Kernel.reap(edit self, at: Int) {
   parent.has_just_reaped = parent.has_just_reaped or child.was_sampled
 }
 
+fn Kernel.reading(self, at: Int) -> Reading {
+  task = @tasks[at]
+  Reading {
+    id: task.id,
+    parent: if at == init { none } else { @tasks[task.parent].id.pid },
+    name: "{at}",
+    cpu_time: task.own_time,
+    reaped_time: task.reaped_time,
+    resident_bytes: 0,
+  }
+}
+
 // If `racer` is a zombie, it's reaped during the sample, just after its parent has been read.
 fn Kernel.sample(edit self, racer: Int? = none) -> Sample {
   var found = Sample.new(@now)
   for at, task in @tasks {
     if task.stage is :reaped or at == racer { continue }
-    reading = Reading {
-      id: task.id,
-      parent: if at == init { none } else { @tasks[task.parent].id.pid },
-      name: "{at}",
-      cpu_time: task.own_time,
-      reaped_time: task.reaped_time,
-      resident_bytes: 0,
-    }
-
+    reading = @reading(at)
     if task.is_unreadable {
       found.unreadable.add(task.id.pid)
     } else if task.stage is :zombie {
@@ -130,6 +134,16 @@ fn Kernel.sample(edit self, racer: Int? = none) -> Sample {
   for edit task in @tasks { (task.was_sampled, task.has_just_reaped) = (true, false) }
   if racer is some(at) { @reap(at) }
   found
+}
+
+// Has a task exit during this sample, after its children have been read and before it is.
+fn Kernel.exit_during(edit self, edit latest: Sample, at: Int, is_reaped: Bool) {
+  pid = @tasks[at].id.pid
+  if not latest.running.has(pid) { return }
+  latest.keep_only(Set.of((latest.running.keys() + latest.zombies.keys()).filter(it => it != pid)))
+  @exit(at)
+  if is_reaped { @reap(at) } else { latest.zombies[pid] = @reading(at) }
+  @is_unclear = true
 }
 
 // Lets a second pass, and returns its sample and whether that raced with a reaping.
@@ -162,7 +176,12 @@ fn Kernel.live_a_second(edit self, edit rng: random.Rng) -> (Sample, Bool) {
 
   // If the child's time hasn't reached its grandparent yet, it may as well have been an orphan.
   if racer is not none and @has_nested_exit { @is_unclear = true }
-  latest = @sample(racer)
+  var latest = @sample(racer)
+  if @build is not :orderly and rng.below(3) == 0 {
+    leaver = rng.choice(@positions_where(task => task.stage is :running))
+    if leaver is some(at) and at != chosen { @exit_during(edit latest, at, rng.below(2) == 0) }
+  }
+
   if was_unclear and @tasks.count(task => task.stage is :reaped) > reaped_before {
     @is_unclear = true
   }
@@ -183,23 +202,23 @@ fn time_shown(tree: Tree, now: Duration, edit read_at: Map<ProcessId, Duration>)
 }
 
 fn expect_right_times(build: Build, edit rng: random.Rng) {
-  var kernel = Kernel.new(build)
+  var kernel = Kernel.new(build, chosen_adopts: rng.below(2) == 0)
   var tree = Tree.new([2], kernel.sample()), shown = 0s
   var read_at = Map.of_pairs([(kernel.tasks[chosen].id, kernel.now)])
 
-  // All the time that's been left out, or none while that may still grow.
-  var left_out: Duration? = 0s
+  // The time that's been left out for good, which mustn't make room for any to be counted twice.
+  var left_out = 0s, may_be_more = false
   for _ in 0..12 {
     (latest, has_raced) = kernel.live_a_second(edit rng)
     tree.update(latest)
     shown += time_shown(tree, kernel.now, edit read_at)
-    expect shown <= kernel.used
+    expect shown <= kernel.used - left_out
 
     if kernel.is_unclear {
-      left_out = none
+      may_be_more = true
     } else if not has_raced {
-      if left_out is some(time) { expect shown == kernel.used - time }
-      left_out = kernel.used - shown
+      if not may_be_more { expect shown == kernel.used - left_out }
+      (left_out, may_be_more) = (kernel.used - shown, false)
     }
   }
 }
