@@ -12,6 +12,9 @@ pub type Ledger {
   // The last sample. It also has the last reading, if there's been one, of each that it couldn't
   // read.
   previous: Sample,
+  // The processes whose real parents that sample doesn't tell. Each is down as the child of its
+  // nearest ancestor that may still be running.
+  adrift: Set<ProcessId> = Set(),
   // Counted time that didn't show up in a parent's `reaped_time` when it was expected. The parent
   // may have been read just before it reaped, so this gets one more sample to appear. After that
   // it's forgotten, since someone else may have reaped the child.
@@ -41,16 +44,45 @@ pub fn Ledger.update(edit self, latest: Sample) -> Times {
   }
 
   // What's been counted for an unreadable process is remembered until it's read again or has gone.
-  var remembered = copy latest
   for pid in latest.unreadable {
-    last = (@previous.running.get(pid) else @previous.zombies.get(pid)) else continue
-    remembered.add_running(Reading { ..last, parent: @surviving_ancestor(last, latest) })
+    last = @last_reading(pid) else continue
     overdue[last.id] = time_in(@overdue, last.id) + time_in(counted, last.id)
   }
 
-  @previous = remembered
   @overdue = overdue
+  @remember(latest)
   missed
+}
+
+// Makes this the last sample, with its gaps filled in from the one before.
+fn Ledger.remember(edit self, latest: Sample) {
+  var remembered = copy latest, adrift = Set<ProcessId>()
+  for pid in latest.unreadable {
+    last = @last_reading(pid) else continue
+    remembered.add_running(Reading { ..last, parent: @surviving_ancestor(last, latest) })
+    adrift.add(last.id)
+  }
+
+  // A parent that exited during the sample is still named by the children that were read first.
+  for reading in latest.running.values() + latest.zombies.values() {
+    if remembered.parent_of(reading) is not none { continue }
+    last = @previous.find_unreaped(reading.id) else continue
+    orphan = Reading { ..reading, parent: @surviving_ancestor(last, latest) }
+    if latest.zombies.has(orphan.id.pid) {
+      remembered.zombies[orphan.id.pid] = orphan
+    } else {
+      remembered.add_running(orphan)
+    }
+
+    adrift.add(reading.id)
+  }
+
+  @previous = remembered
+  @adrift = adrift
+}
+
+fn Ledger.last_reading(self, pid: Pid) -> read Reading? {
+  @previous.running.get(pid) else @previous.zombies.get(pid)
 }
 
 fn Ledger.was_never_read(self, id: ProcessId) -> Bool {
@@ -81,7 +113,7 @@ fn Ledger.unexplained(self, reading: Reading, counted: Times) -> Duration {
 
 // Returns the time that's been counted for the processes that may have been reaped since the last
 // sample, by who may have reaped them. That's the parent. But if it isn't running, or the child
-// couldn't be read, any ancestor may have adopted the child. Then the time goes down against each
+// is adrift, any ancestor may have adopted the child. Then the time goes down against each
 // in turn, until they've reaped enough to cover it, and so is never counted twice.
 fn Ledger.counted_by_reaper(self, latest: Sample) -> Times {
   var counted = Times(), from_orphans = Times()
@@ -90,7 +122,7 @@ fn Ledger.counted_by_reaper(self, latest: Sample) -> Times {
     parent = @previous.parent_of(reading) else continue
     time = reading.cpu_time + reading.reaped_time + time_in(@overdue, reading.id)
     counted.get_or_insert(parent, 0s) += time
-    if latest.find(parent) is none or @previous.unreadable.has(reading.id.pid) {
+    if latest.find(parent) is none or @adrift.has(reading.id) {
       from_orphans.get_or_insert(parent, 0s) += time
     }
   }
