@@ -41,6 +41,27 @@ test "a zombie has exited, unless its other threads are running" {
   expect name_in(stat_line(7, "a", state: "Z", threads: 2)) == "a"
 }
 
+test "a process whose first thread has ended has the memory and command line of its others" {
+  Fs.files["/proc/7/stat"] = stat_line(7, "server", pages: 0, state: "Z", threads: 2)
+  Fs.files["/proc/7/cmdline"] = []
+  Fs.files["/proc/7/task/7/stat"] = copy Fs.files["/proc/7/stat"]
+  Fs.files["/proc/7/task/8/stat"] = stat_line(8, "worker", pages: 100, threads: 2)
+  Fs.files["/proc/7/task/8/cmdline"] = concat(["server\0--fast\0"])
+  reading = take_sample(4096).running[7]
+  expect reading.name == "server" and reading.resident_bytes == 100 * 4096
+  expect read_command(reading.id, 4096) == "--fast"
+}
+
+// This real line is of a process that had 2 GiB, and was killed 20 ms before.
+test "a process that's freeing its memory has exited, so that 0 isn't its last reading" {
+  Fs.files["/proc/20866/stat"] = concat([
+    "20866 (python3) R 20825 17698 1559 0 -1 4195340 526215 0 0 0 22 145 0 0 20 0 1 0 87412 0 0 ",
+    "18446744073709551615 0 0 0 0 0 0 0 16781312 2 0 0 0 17 0 0 0 0 0 0 0 0 0 0 0 0 0 9\n",
+  ])
+  found = take_sample(4096)
+  expect found.running.is_empty() and found.zombies.keys() == [20866]
+}
+
 test "a number out of range is refused" {
   expect parse_stat(7, stat_line(7, "a", pages: each(-1, 1 << 55)), 4096) is none
   expect parse_stat(7, stat_line(7, "a", ticks: each(-1, Int.max_value())), 4096) is none

@@ -12,6 +12,7 @@ from screen import Screen, rows_in
 WAITER = "import sys; block = b'x' * ({} << 20); print(flush=True); sys.stdin.read()"
 SPINNER = "import select; print(flush=True)\nwhile not select.select([0], [], [], 0)[0]: pass"
 THREADED = """import ctypes, sys, threading
+block = b'x' * (50 << 20)
 threading.Thread(target=sys.stdin.read).start()
 print(flush=True)
 ctypes.CDLL(None).pthread_exit(None)"""
@@ -38,6 +39,8 @@ def test_tree():
         lines = screen.wait_for("the children", lambda lines: row_of(large, lines))
         assert 2000 <= row_of(large, lines).memory <= 2500, lines
         assert row_of(threaded, lines) and "exited" not in row_of(threaded, lines).text, lines
+        assert 500 <= row_of(threaded, lines).memory <= 1000, lines
+        assert "import ctypes" in row_of(threaded, lines).text, lines
 
         busy = start(SPINNER)
         lines = screen.wait_for("the newcomer", lambda lines: row_of(busy, lines))
