@@ -64,9 +64,10 @@ pub fn stat_line(
   pages: Int = 256,
   state: Str = "S",
   threads: Int = 1,
+  flags: Int = 0x400000,
 ) -> List<u8> {
   concat([
-    "{pid} ({name}) {state} {parent} 7 7 0 -1 4194304 100 0 0 0 {ticks} 0 0 0 20 0 {threads} 0 ",
+    "{pid} ({name}) {state} {parent} 7 7 0 -1 {flags} 100 0 0 0 {ticks} 0 0 0 20 0 {threads} 0 ",
     "0 3133440 {pages} 18446744073709551615 0 0 0 0 0 0 0 0 0 0 0 0 17 0 0 0 0 0 0\n",
   ])
 }

@@ -62,6 +62,36 @@ test "a process that's freeing its memory has exited, so that 0 isn't its last r
   expect found.running.is_empty() and found.zombies.keys() == [20866]
 }
 
+// What /proc shows of a thread at each stage of its life.
+table Stage | state: Str | flags: Int | has_memory: Bool {
+  working   | "S"        | 0x400000   | true
+  exiting   | "R"        | 0x400004   | true
+  freeing   | "R"        | 0x400004   | false
+  ended     | "Z"        | 0x400004   | false
+}
+
+fn write_thread(folder: Str, id: Int, stage: Stage, threads: Int, ticks: Int) {
+  pages = if stage.has_memory { 100 } else { 0 }
+  Fs.files["{folder}/stat"] =
+    stat_line(id, "t{id}", 1, ticks, pages, stage.state, threads, stage.flags)
+  Fs.files["{folder}/cmdline"] = concat([if stage.has_memory { "t7\0--fast\0" } else { "" }])
+}
+
+test "a process runs, with its real memory and command line, for as long as any thread works" {
+  stages = List.filled_by(each(1..=3), _ => each(Stage.all))
+  write_thread("/proc/7", 7, stages[0], stages.size, ticks: 30)
+  for at, stage in stages {
+    write_thread("/proc/7/task/{7 + at}", 7 + at, stage, stages.size, ticks: 10)
+  }
+
+  found = take_sample(4096)
+  expect found.running.has(7) == stages.has(:working)
+    and found.zombies.has(7) != stages.has(:working)
+  reading = found.running.get(7) else return
+  expect (reading.name, reading.cpu_time, reading.resident_bytes) == ("t7", 300ms, 100 * 4096)
+  expect read_command(reading.id, 4096) == "--fast"
+}
+
 test "a number out of range is refused" {
   expect parse_stat(7, stat_line(7, "a", pages: each(-1, 1 << 55)), 4096) is none
   expect parse_stat(7, stat_line(7, "a", ticks: each(-1, Int.max_value())), 4096) is none
