@@ -26,7 +26,8 @@
 - An orphan stays in its branch. When its parent's row goes, it takes that row's place.
 - A process that leaves its branch before any sample sees it there, as a daemon can, isn't found.
 - A process that's chosen twice, or is below another chosen one, is shown once.
-- A thread's number is refused, as is a zombie's. A process counts as exited once it's a zombie.
+- A thread's number is refused, as is a zombie's. A process counts as exited once all of its threads
+  have begun to exit, so its last reading is from before it freed its memory.
 - A process that can no longer be read is marked, and keeps its place and its last readings. So is
   a departed one whose number passes straight to a process that can't be read.
 - A new process below one that can't be read isn't found until that one can be.

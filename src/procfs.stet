@@ -6,6 +6,10 @@ import ./sample { Pid, ProcessId, Reading, Sample }
 // The unit of the times in /proc. It's part of Linux's interface, whatever rate the kernel runs at.
 const tick = 10ms
 
+// PF_EXITING, which a thread sets in its flags before it lets go of the process's memory.
+const exiting_flag = 0x4
+
+// What's found of a process or a thread. It's a zombie from when it begins to exit.
 type Finding = running(Reading) | zombie(Reading) | gone | unreadable
 
 // Returns the bytes in a page, which is the unit of the memory sizes in /proc.
@@ -35,11 +39,40 @@ fn list_pids() -> List<Pid> {
   io.list_names("/proc").filter_map(name => Pid.of(try name.parse_digits(10)))
 }
 
+// /proc/PID has the times of all threads, but the state and the memory are as the first one sees
+// them. The others can run on after that has ended.
 fn read_process(pid: Pid, page_bytes: Int) -> Finding {
+  first = read_stat("/proc/{pid}", pid, page_bytes)
+  :zombie(reading) = first else return first
+
+  var finding = copy first
+  for folder in thread_folders(pid) else return :unreadable {
+    match read_stat(folder, pid, page_bytes) {
+      :running(thread) =>
+        return :running(Reading { ..reading, resident_bytes: thread.resident_bytes })
+      :zombie(_) => {}
+      // One that has just gone may have started another first.
+      :gone | :unreadable => finding = :unreadable
+    }
+  }
+
+  finding
+}
+
+// Returns none if they can't be listed. A process that has gone has no threads.
+fn thread_folders(pid: Pid) -> List<Path>? {
+  names = io.list_names("/proc/{pid}/task") catch e {
+    return if e.reason is :missing { [] } else { none }
+  }
+
+  names.map(name => "/proc/{pid}/task/{name}")
+}
+
+fn read_stat(folder: Path, pid: Pid, page_bytes: Int) -> Finding {
   // If a process is reaped while its file is open, the read fails with an error that has no name
   // here. A second try then finds that the file is missing.
   for _ in 0..2 {
-    stat = io.read("/proc/{pid}/stat") catch e {
+    stat = io.read("{folder}/stat") catch e {
       if e.reason is :missing { return :gone }
       continue
     }
@@ -52,12 +85,26 @@ fn read_process(pid: Pid, page_bytes: Int) -> Finding {
 
 // Returns a process's command line, or none if it has exited or is hiding that.
 pub fn read_command(id: ProcessId, page_bytes: Int) -> Text? {
-  cmdline = io.read("/proc/{id.pid}/cmdline") catch _ { return none }
+  cmdline = try (read_cmdline("/proc/{id.pid}") else read_thread_cmdline(id.pid))
 
   // If it has the number now, then it had it during that read.
   :running(reading) = read_process(id.pid, page_bytes) else return none
-  if reading.id != id or cmdline.is_empty() { return none }
+  if reading.id != id { return none }
   format_command(cmdline, reading.name)
+}
+
+// It's in the process's memory, so a thread that has let go of that has none.
+fn read_cmdline(folder: Path) -> List<u8>? {
+  cmdline = io.read("{folder}/cmdline") catch _ { return none }
+  if cmdline.is_empty() { none } else { cmdline }
+}
+
+fn read_thread_cmdline(pid: Pid) -> List<u8>? {
+  for folder in try thread_folders(pid) {
+    if read_cmdline(folder) is some(cmdline) { return cmdline }
+  }
+
+  none
 }
 
 // Joins the words of /proc/PID/cmdline, without a first one that only repeats the process's name.
@@ -68,7 +115,7 @@ fn format_command(cmdline: [u8], name: Str) -> Text {
   words[if repeats_name { 1 } else { 0 }..].join(" ")
 }
 
-// Parses /proc/PID/stat. The fields are numbered as in proc_pid_stat(5).
+// Parses a process's or a thread's stat. The fields are numbered as in proc_pid_stat(5).
 fn parse_stat(pid: Pid, stat: [u8], page_bytes: Int) -> Finding? {
   // A process picks its own name, which may hold any byte, including spaces and parentheses.
   (head, some(tail)) = stat.cut_last(')') else return none
@@ -88,9 +135,9 @@ fn parse_stat(pid: Pid, stat: [u8], page_bytes: Int) -> Finding? {
     resident_bytes: try Size.of(try resident_pages.checked_mul(page_bytes)),
   }
 
-  // A process whose first thread has ended shows as a zombie while its other threads run on.
-  threads = try number_in(fields, 20)
-  if state == "Z" and threads <= 1 { :zombie(reading) } else { :running(reading) }
+  // Freeing a large process's memory takes a while, and its size reads as 0 from the start.
+  is_exiting = (try number_in(fields, 9)) & exiting_flag != 0
+  if state == "Z" or is_exiting { :zombie(reading) } else { :running(reading) }
 }
 
 fn time_in(fields: [[u8]], field_number: Int) -> Duration? {

@@ -35,10 +35,9 @@ test "a name that was cut in the middle of a character is still shown" {
   expect name_in(line) == "caf\u{fffd}"
 }
 
-test "a zombie has exited, unless its other threads are running" {
+test "a zombie has exited, and a dead process has gone" {
   expect parse_stat(7, stat_line(7, "a", state: "Z"), 4096) is some(:zombie(_))
   expect parse_stat(7, stat_line(7, "a", state: "X"), 4096) == :gone
-  expect name_in(stat_line(7, "a", state: "Z", threads: 2)) == "a"
 }
 
 test "a process whose first thread has ended has the memory and command line of its others" {
@@ -90,6 +89,14 @@ test "a process runs, with its real memory and command line, for as long as any 
   reading = found.running.get(7) else return
   expect (reading.name, reading.cpu_time, reading.resident_bytes) == ("t7", 300ms, 100 * 4096)
   expect read_command(reading.id, 4096) == "--fast"
+}
+
+test "a process isn't taken to have exited unless all of its threads can be read" {
+  write_thread("/proc/7", 7, :ended, 2, ticks: 0)
+  write_thread("/proc/7/task/7", 7, :ended, 2, ticks: 0)
+  Fs.folders["/proc/7/task/8"] = true  // It ended after it was listed.
+  if each(false, true) { Fs.denied.push("/proc/7/task") }
+  expect take_sample(4096).unreadable.keys() == [7]
 }
 
 test "a number out of range is refused" {

@@ -23,7 +23,7 @@ pub data Reading {
 pub type Sample {
   pub readonly time: Duration,  // since the machine booted
   pub readonly running: Map<Pid, Reading> = Map(),
-  // The processes that have exited, but haven't been reaped by their parents.
+  // The processes that are exiting or have exited, but haven't been reaped by their parents.
   pub zombies: Map<Pid, Reading> = Map(),
   // The processes that were listed but couldn't be read, and so may or may not be running.
   pub unreadable: Set<Pid> = Set(),
