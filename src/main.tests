@@ -177,6 +177,20 @@ test "the sample after a slow or failed one still waits a whole second" {
   expect gaps_between_samples(until: 5s + delay, trouble: trouble) == [1s, 1s, 1s + delay, 1s]
 }
 
+test "a process that keeps one processor busy shows 100% through a slow sample" {
+  while_running(
+    () => {
+      _ = tasks.sleep(10ms)
+      for step in 1..=120 {
+        _ = tasks.sleep(50ms)
+        Fs.write_file("/proc/10/stat", stat_line(10, "editor", ticks: 5 * step))
+        if step > 30 { expect screen_text().lines()[1].words().get(1) == "100.0" }
+      }
+    },
+    Trouble { at: 5500ms, delay: 700ms },
+  )
+}
+
 // Has the lower of two idle children use a whole processor for a while, and expects `top` to be the
 // upper one afterward. The work starts `offset` after a moment that's halfway between two samples.
 fn expect_after_work(offset: Duration, length: Duration, top: Str, trouble: Trouble? = none) {
