@@ -110,6 +110,7 @@ fn Kernel.reading(self, at: Int) -> Reading {
     id: task.id,
     parent: if at == init { none } else { @tasks[task.parent].id.pid },
     name: "{at}",
+    taken_at: @now,
     cpu_time: task.own_time,
     reaped_time: task.reaped_time,
     resident_bytes: 0,

@@ -14,9 +14,8 @@ pub type Status =
 
 pub data Entry {
   status: Status = :running,
-  // These three are from the last sample in which the process was running.
+  // These two are from the last sample in which the process was running.
   reading: Reading,
-  read_at: Duration,
   usage: Usage,
   // Its command line, which tells processes of one name apart.
   command: Text = "",
@@ -48,15 +47,16 @@ pub fn Entry.refresh(edit self, latest: Sample, missed: Duration) {
   }
 
   @status = :running
-  @usage = usage_of(reading, reading.cpu_time - @reading.cpu_time + missed, latest.time - @read_at)
+  @usage =
+    usage_of(reading, reading.cpu_time - @reading.cpu_time + missed, since: @reading.taken_at)
   @reading = reading
-  @read_at = latest.time
 }
 
 pub fn Entry.has_lingered(self, now: Duration) -> Bool {
   @status is :exited(noticed) and now - noticed >= linger_time
 }
 
-pub fn usage_of(reading: Reading, used: Duration, elapsed: Duration) -> Usage {
+pub fn usage_of(reading: Reading, used: Duration, since: Duration) -> Usage {
+  elapsed = reading.taken_at - since
   Usage { cpu: cpu_share(used, elapsed), memory: in_mebibytes(reading.resident_bytes) }
 }

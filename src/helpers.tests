@@ -34,6 +34,7 @@ pub fn World.next(edit self, jobs: [Job]) -> Sample {
       id: ProcessId { pid: job.pid, started: @latest.time },
       parent: job.parent,
       name: job.name,
+      taken_at: next.time,
       cpu_time: 10ms * job.cpu,
       reaped_time: 10ms * job.reaped,
       resident_bytes: job.mib << 20,

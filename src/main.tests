@@ -10,6 +10,7 @@ import ./helpers { stat_line }
 
 with Env = FakeEnv { vars: Map(), arguments: ["10"] },
   Fs, Disk = disk_with_editor(),
+  Listings = ListingLog {},
   Log = FakeLog.new(),
   Machine = FakeMachine.new(),
   Process = FakeProcess.new(),
@@ -59,6 +60,18 @@ fn screen_shows(text: Str) -> Bool { screen_text().contains(text) }
 // The sample that starts at this time is slow, and may then fail.
 data Trouble { at: Duration, delay: Duration, is_failing: Bool = false }
 
+// A sample lists /proc as it starts, and again as it ends unless that failed.
+shared port Listings = ListingLog { record, sample_starts }
+
+type ListingLog { starts: List<MonotonicTime> = [], is_in_sample: Bool = false }
+
+fn ListingLog.record(edit self, time: MonotonicTime, is_failing: Bool) {
+  if not @is_in_sample { @starts.push(time) }
+  @is_in_sample = not @is_in_sample and not is_failing
+}
+
+fn ListingLog.sample_starts(self) -> List<MonotonicTime> { @starts }
+
 type TroubledProc { began: MonotonicTime, trouble: Trouble? }
 
 TroubledProc is Fs {
@@ -74,7 +87,13 @@ TroubledProc is Fs {
     remove
 
   fn list(self, at: system.At) -> Fs.list {
-    if @trouble is some(trouble) and Clock.monotonic() - @began == trouble.at {
+    now = Clock.monotonic()
+    due = if @trouble?.at == now - @began { @trouble } else { none }
+    if at is :path(path) and path.display() == "/proc" {
+      Listings.record(now, due?.is_failing else false)
+    }
+
+    if due is some(trouble) {
       _ = tasks.sleep(trouble.delay)
       if trouble.is_failing { return :failed(:too_many) }
     }
@@ -148,8 +167,8 @@ fn gaps_between_samples(until: Duration, trouble: Trouble? = none) -> List<Durat
   Stdin.after(until, "\rq")  // Enter ends a search, in which q would only be a letter.
   expect run_main(trouble) == 0
 
-  times = Process.read_clock.calls[1..].filter_map(call => call.result).map(ns => ns / 1000 * 1us)
-  List.filled_by(times.size - 1, at => times[at + 1] - times[at])
+  times = Listings.sample_starts()
+  List.filled_by(times.size - 2, at => times[at + 2] - times[at + 1])
 }
 
 test "samples are a second apart, however long it runs" {

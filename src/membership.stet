@@ -157,11 +157,10 @@ pub fn admit(
 
     // One that started since the last sample has used all of its time since then. For an older
     // one, the average over its life is all that's known.
-    elapsed = latest.time - min(last_sampled, id.started)
+    since = min(last_sampled, id.started)
     entries.push(Entry {
       reading,
-      read_at: latest.time,
-      usage: usage_of(reading, reading.cpu_time + time_in(missed, id), elapsed),
+      usage: usage_of(reading, reading.cpu_time + time_in(missed, id), since),
       parent: if parent is some(known) and watched.has(known) { known } else { none },
     })
 

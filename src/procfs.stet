@@ -20,7 +20,7 @@ pub fn page_size() -> Int? {
 
 // Reads every process, since /proc tells who a process's parent is, but not who its children are.
 pub fn take_sample(page_bytes: Int) -> Sample {
-  var found = Sample.new(Process.read_clock(:since_boot) / 1000 * 1us)
+  var found = Sample.new(now())
   for pid in list_pids() {
     match read_process(pid, page_bytes) {
       :running(reading) => found.add_running(reading)
@@ -34,6 +34,8 @@ pub fn take_sample(page_bytes: Int) -> Sample {
   found.keep_only(Set.of(list_pids()))
   found
 }
+
+fn now() -> Duration { Process.read_clock(:since_boot) / 1000 * 1us }
 
 fn list_pids() -> List<Pid> {
   io.list_names("/proc").filter_map(name => Pid.of(try name.parse_digits(10)))
@@ -72,15 +74,23 @@ fn read_stat(folder: Path, pid: Pid, page_bytes: Int) -> Finding {
   // If a process is reaped while its file is open, the read fails with an error that has no name
   // here. A second try then finds that the file is missing.
   for _ in 0..2 {
-    stat = io.read("{folder}/stat") catch e {
+    (stat, taken_at) = read_with_time("{folder}/stat") catch e {
       if e.reason is :missing { return :gone }
       continue
     }
 
-    return parse_stat(pid, stat, page_bytes) else :unreadable
+    return parse_stat(pid, stat, taken_at, page_bytes) else :unreadable
   }
 
   :unreadable
+}
+
+// If the program is held up during a read, there's no telling when the kernel answered. So then it
+// reads the file once more.
+fn read_with_time(path: Path) -> (List<u8>, Duration) {
+  began = now()
+  contents = io.read(path)
+  if now() - began < tick { (contents, began) } else { (io.read(path), now()) }
 }
 
 // Returns a process's command line, or none if it has exited or is hiding that.
@@ -116,7 +126,7 @@ fn format_command(cmdline: [u8], name: Str) -> Text {
 }
 
 // Parses a process's or a thread's stat. The fields are numbered as in proc_pid_stat(5).
-fn parse_stat(pid: Pid, stat: [u8], page_bytes: Int) -> Finding? {
+fn parse_stat(pid: Pid, stat: [u8], taken_at: Duration, page_bytes: Int) -> Finding? {
   // A process picks its own name, which may hold any byte, including spaces and parentheses.
   (head, some(tail)) = stat.cut_last(')') else return none
   name = try head.cut('(').1
@@ -130,6 +140,7 @@ fn parse_stat(pid: Pid, stat: [u8], page_bytes: Int) -> Finding? {
     id: ProcessId { pid, started: try time_in(fields, 22) },
     parent: Pid.of(try number_in(fields, 4)),
     name: name.utf8_lossy(),
+    taken_at,
     cpu_time: (try time_in(fields, 14)) + (try time_in(fields, 15)),
     reaped_time: (try time_in(fields, 16)) + (try time_in(fields, 17)),
     resident_bytes: try Size.of(try resident_pages.checked_mul(page_bytes)),

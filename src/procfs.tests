@@ -5,7 +5,7 @@ import ./helpers { stat_line }
 with Fs, Disk = FakeDisk.new(), Process = FakeProcess.new()
 
 fn name_in(stat: [u8]) -> Text? {
-  some(:running(reading)) = parse_stat(7, stat, 4096) else return none
+  some(:running(reading)) = parse_stat(7, stat, 1h, 4096) else return none
   reading.name
 }
 
@@ -16,12 +16,13 @@ test "a real line gives the parent, the start, the process's times and its memor
     id: ProcessId { pid: 2188, started: 59170ms },
     parent: 2184,
     name: "cat",
+    taken_at: 1h,
     cpu_time: 430ms,
     reaped_time: 11s,
     resident_bytes: 411 * 16384,
   }
 
-  expect parse_stat(2188, line, 16384) == :running(expected)
+  expect parse_stat(2188, line, 1h, 16384) == :running(expected)
 }
 
 test "a name can't pass for other fields" {
@@ -36,8 +37,8 @@ test "a name that was cut in the middle of a character is still shown" {
 }
 
 test "a zombie has exited, and a dead process has gone" {
-  expect parse_stat(7, stat_line(7, "a", state: "Z"), 4096) is some(:zombie(_))
-  expect parse_stat(7, stat_line(7, "a", state: "X"), 4096) == :gone
+  expect parse_stat(7, stat_line(7, "a", state: "Z"), 1h, 4096) is some(:zombie(_))
+  expect parse_stat(7, stat_line(7, "a", state: "X"), 1h, 4096) == :gone
 }
 
 test "a process whose first thread has ended has the memory and command line of its others" {
@@ -100,14 +101,14 @@ test "a process isn't taken to have exited unless all of its threads can be read
 }
 
 test "a number out of range is refused" {
-  expect parse_stat(7, stat_line(7, "a", pages: each(-1, 1 << 55)), 4096) is none
-  expect parse_stat(7, stat_line(7, "a", ticks: each(-1, Int.max_value())), 4096) is none
+  expect parse_stat(7, stat_line(7, "a", pages: each(-1, 1 << 55)), 1h, 4096) is none
+  expect parse_stat(7, stat_line(7, "a", ticks: each(-1, Int.max_value())), 1h, 4096) is none
 }
 
 test "a line that ends before its memory field is refused" {
   line = stat_line(7, "a")
   end = line.find_bytes(" 256 ") else panic("the line has that field")
-  for size in 0..=end { expect parse_stat(7, line[..size], 4096) is none }
+  for size in 0..=end { expect parse_stat(7, line[..size], 1h, 4096) is none }
 }
 
 test "a sample tells running, exited and unreadable processes apart" {

@@ -13,6 +13,8 @@ pub data Reading {
   id: ProcessId,
   parent: Pid?,
   name: Text,
+  // Since the machine booted. On a busy one, that can be well after its sample began.
+  taken_at: Duration,
   // All the processor time that its threads have used since it started.
   cpu_time: Duration,
   // All that was used by the children that it has reaped, and by theirs.
@@ -21,7 +23,7 @@ pub data Reading {
 }
 
 pub type Sample {
-  pub readonly time: Duration,  // since the machine booted
+  pub readonly time: Duration,  // when it began, since the machine booted
   pub readonly running: Map<Pid, Reading> = Map(),
   // The processes that are exiting or have exited, but haven't been reaped by their parents.
   pub zombies: Map<Pid, Reading> = Map(),

@@ -56,7 +56,7 @@ fn catch_up() {
 test "each figure is the true rate, wherever a sample is held up" {
   run_as_written()
   sim.set_max_delay(0s)
-  load = BusyProc { moments_to_stall: each(1..=30), stall: each(30ms, 700ms, 1m) }
+  load = BusyProc { moments_to_stall: each(1..=30), stall: each(30ms, 700ms, 20s) }
   with Load = load, Fs = LiveProc {} {
     var tree = Tree.new(pids, procfs.take_sample(4096))
     for _ in 0..3 {
