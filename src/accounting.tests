@@ -141,7 +141,7 @@ fn Kernel.sample(edit self, racer: Int? = none) -> Sample {
 fn Kernel.exit_during(edit self, edit latest: Sample, at: Int, is_reaped: Bool) {
   pid = @tasks[at].id.pid
   if not latest.running.has(pid) { return }
-  latest.keep_only(Set.of((latest.running.keys() + latest.zombies.keys()).filter(it => it != pid)))
+  latest.keep_only(Set.of(@tasks.map(task => task.id.pid).filter(other => other != pid)))
   @exit(at)
   if is_reaped { @reap(at) } else { latest.zombies[pid] = @reading(at) }
   @is_unclear = true

@@ -51,8 +51,8 @@ pub fn World.next(edit self, jobs: [Job]) -> Sample {
   }
 
   @latest = next
-  next.unreadable = Set.of(jobs.filter(job => job.is_unreadable).map(job => job.pid))
   next.keep_only(Set.of(jobs.filter(job => not job.is_unreadable).map(job => job.pid)))
+  next.unreadable = Set.of(jobs.filter(job => job.is_unreadable).map(job => job.pid))
   next
 }
 

@@ -133,6 +133,13 @@ test "a process that's reaped during a sample is left out of it" {
   expect found.running.is_empty() and found.zombies.is_empty()
 }
 
+test "a zombie that's reaped as its threads are read isn't left as unreadable" {
+  Fs.files["/proc/1/stat"] = stat_line(1, "init")
+  Fs.read.answer_next(:ok(stat_line(7, "cc", state: "Z")))
+  for _ in 0..2 { Fs.list.answer_next(:ok(["7"])) }
+  expect take_sample(4096).unreadable.is_empty()
+}
+
 test "one failed read doesn't make a process unreadable" {
   Fs.files["/proc/1/stat"] = stat_line(1, "init")
   Fs.read.answer_next(:failed(:other))

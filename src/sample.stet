@@ -36,10 +36,11 @@ pub fn Sample.new(time: Duration) -> Sample { Sample { time } }
 
 pub fn Sample.add_running(edit self, take reading: Reading) { @running[reading.id.pid] = reading }
 
-// Leaves out the readings of any other processes.
+// Leaves out any other processes.
 pub fn Sample.keep_only(edit self, pids: Set<Pid>) {
   @running.retain((pid, _) => pids.has(pid))
   @zombies.retain((pid, _) => pids.has(pid))
+  @unreadable.retain(pid => pids.has(pid))
 }
 
 // Returns this very process's reading, and never that of another with its number.
