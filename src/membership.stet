@@ -22,11 +22,16 @@ pub spec fn is_due_to_go(entry: Entry, latest: Sample) -> Bool {
     and latest.time - noticed >= 5s
 }
 
-// True if `now` is what a sample should make of `was`, apart from its place and its new figures.
+// True if the entry's memory is that of its own reading, to the nearest tenth of a MiB.
+spec fn shows_own_memory(entry: Entry) -> Bool {
+  -(1 << 19) <= entry.usage.memory * (1 << 20) - entry.reading.resident_bytes * 10 <= 1 << 19
+}
+
+// True if `now` is what a sample should make of `was`, apart from its place and its new CPU figure.
 pub spec fn is_refreshed(now: Entry, was: Entry, latest: Sample) -> Bool {
   now.is_folded == was.is_folded
     and if latest.find(was.id()) is some(reading) {
-      now.status is :running and now.reading == reading
+      now.status is :running and now.reading == reading and shows_own_memory(now)
     } else {
       now.usage == was.usage
         and now.reading == was.reading
@@ -45,10 +50,11 @@ pub spec fn keeps_parent(now: Entry, was: Entry, entries: [Entry]) -> Bool {
   now.parent == was.parent or (was.parent is some(parent) and not has_id(entries, parent))
 }
 
-// True if `entry` has nothing but what this sample says of it.
+// True if `entry` has nothing but what this sample says of it. Its CPU figure isn't covered.
 pub spec fn is_fresh(entry: Entry, latest: Sample) -> Bool {
   entry.status is :running
     and entry.reading == latest.find(entry.id())
+    and shows_own_memory(entry)
     and not entry.is_folded
     and entry.command == ""
 }
