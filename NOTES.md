@@ -10,7 +10,19 @@
 - **How long are "sustained" and "briefly"?** Here they're four samples in a row, at least a second
   apart, and five seconds. So a spike of up to two seconds moves nothing, wherever it falls.
 - **Where does the selection go when its process has gone?** Here it goes nowhere. No row is
-  selected until the user moves, and she carries on from where the row was.
+  selected until the user moves. The arrows carry on from the row's position in the list, so ↓ skips
+  a row for each one above it that has gone too. A search starts again from the top.
+- **May the screen wait for a command line?** Here it does, as `ps` does. Linux holds that read while
+  the process's memory map is locked, so one that was mapping 8 GiB froze the screen and its keys for
+  five seconds. Reading them on another thread took ten times the processor time. Reading each just
+  once would make it rarer, but would miss a process that changes its title.
+- **Should a row pass a neighbor that it hasn't beaten, to get above one that it has?** Here it
+  doesn't, until the user sorts. So it can wait behind a neighbor that keeps spiking, and rows that
+  rise from 0% to 38% in steps of 2 stay upside down.
+- **Is it enough to see what /proc shows each second?** Here it is, so two kinds of work are missed
+  with no warning: a process that leaves its branch before any sample sees it there, as a daemon can,
+  and the brief children of a parent that ignores SIGCHLD. Seeing them would take a cgroup or the
+  kernel's process events.
 
 ## Rules that must always hold
 1. A folded branch's totals equal the sum of the rows it hides, to the last digit on the screen.
@@ -24,7 +36,6 @@
 
 ## Other rules
 - An orphan stays in its branch. When its parent's row goes, it takes that row's place.
-- A process that leaves its branch before any sample sees it there, as a daemon can, isn't found.
 - A process that's chosen twice, or is below another chosen one, is shown once.
 - A thread's number is refused, as is a zombie's. A process counts as exited once all of its threads
   have begun to exit, so its last reading is from before it freed its memory.
@@ -34,7 +45,6 @@
 - If a whole sample fails, the screen says so and keeps its readings.
 - A newcomer starts below its siblings.
 - A lead counts only if it's over a twentieth, and over 2 points of CPU or 1 MiB.
-- A row never passes one that it hasn't beaten, so it can wait behind a neighbor that keeps spiking.
 - A departed row keeps its place while others trade around it.
 - After a sort, nothing trades places for four samples. The first screen is sorted by CPU.
 - Where it's unclear who reaped a process, time is left out, and not counted twice. It's unclear for

@@ -29,9 +29,9 @@ It waits a second between samples of /proc. Siblings are ranked by what their wh
 one passes another only after a clear lead in four samples in a row. A departed process lingers for
 five seconds.
 
-100% is one processor. A row's CPU includes what its children used without a sample seeing it, so a
-build of many brief jobs shows its cost. Memory is resident memory, so a page that several processes
-share counts for each of them.
+100% is one processor. A row's CPU includes what the children that it waited for used without a
+sample seeing it, so a build of many brief jobs shows its cost. Memory is resident memory, so a page
+that several processes share counts for each of them.
 
 It exits with 0 after q, 130 after Ctrl-C, 1 if it can't start and 2 for a wrong command line.
 NOTES.md has the finer rules.
@@ -52,8 +52,10 @@ only tested, as is that the command passes each sample and key along.
   for the highlight has that process's number and start time, so it's never a newcomer's. One is
   picked whenever the process is in the tree and no fold hides it, and a sort can't hide it. That a
   sample can't is only tested.
-- **Reused numbers.** A newcomer starts unfolded, with its own reading and none of another's history.
-  The old process's row isn't refreshed from it.
+- **Memory.** After each sample, a running process's memory is that of its own latest reading.
+- **Reused numbers.** A newcomer starts unfolded, without another's command line or lead in the
+  ranking. The old process's row isn't refreshed from it. That the newcomer's CPU figure is its own
+  is only tested.
 - **Spikes.** In a sample, a running process passes a running sibling only if it was ahead in each of
   its last four amounts, and each sample records just one amount. As they trade, they may cross a
   departed or unreadable row. If nobody has such a lead, no siblings change order at all. Adding up a
@@ -71,7 +73,9 @@ Indexes and arithmetic that aren't proved safe are checked at run time.
 | Test | What it checks |
 |-|-|
 | src/rules.tests | The screen against a model, over random keys and random lives of processes whose numbers are often reused |
-| src/accounting.tests | The CPU figures against a model of the kernel, with zombies, orphans, unreadable processes and reaping during a sample. They never add up to more than was used, and add up to exactly that while it's clear who reaped each process |
+| src/accounting.tests | The CPU figures against a model of the kernel, with nested jobs, zombies, orphans, unreadable processes, and exits and reaping during a sample. They never add up to more than was used, and add up to exactly that while it's clear who reaped each process |
+| src/timing.tests | Each CPU figure is the true rate, wherever a busy machine holds a sample up once |
+| src/procfs.tests | A process's state, memory and command line at every stage of its threads' exits |
 | src/main.tests | The whole program on a simulated clock. Samples stay a second apart through keys, resizing and slow or failed samples. A spike of two seconds moves nothing, and a lead of four does |
 | test/real_build.py | A real build's figures add up to within 5% of the kernel's count |
 | test/reused_number.py | The real kernel gives a watched number to a newcomer. It's skipped if `pid_max` is over 131,072 |
@@ -79,7 +83,7 @@ Indexes and arithmetic that aren't proved safe are checked at run time.
 
 Unreadable processes are tested only on fakes.
 
-Watching 1,000 processes took 3% of a processor and 5 MiB, and 10,000 took 20% and 17 MiB.
+Watching 1,000 processes took 3% of a processor and 5 MiB, and 10,000 took 22% and 17 MiB.
 
 ## The code
 | In src/ | What it has |
