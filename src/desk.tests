@@ -15,13 +15,13 @@ pub const end = "\x1b[F"
 pub const page_up = "\x1b[5~"
 pub const page_down = "\x1b[6~"
 
-// The program on a screen of 80 columns, as it watches the editor.
+// The program on a screen, as it watches the editor.
 pub type Desk { world: World, pub app: App, pub session: ui.Session }
 
-pub fn Desk.new(jobs: [Job], height: Int = 10) -> Desk {
+pub fn Desk.new(jobs: [Job], height: Int = 10, width: Int = 80) -> Desk {
   var world = World.new()
   app = App.new(Tree.new([editor.pid], world.next(jobs)))
-  Desk { world, app, session: ui.Session.new((80, height)) }
+  Desk { world, app, session: ui.Session.new((width, height)) }
 }
 
 pub fn Desk.frame(edit self) -> tui.Frame {
@@ -47,4 +47,9 @@ pub fn Desk.shows(edit self, text: Str) -> Bool { @frame().text().contains(text)
 pub fn Desk.highlighted(edit self) -> Int? {
   text = ui.highlighted_text(@frame())
   (try text.words().first()).to_int()
+}
+
+// Returns the numbers of the processes on the screen, from the top down.
+pub fn Desk.pids(edit self) -> List<Int> {
+  @lines().filter_map(line => (try line.words().first()).to_int())
 }

@@ -10,6 +10,8 @@ pub data Job {
   cpu: Size = 0,
   reaped: Size = 0,
   mib: Size = 1,
+  // Tenths to add to `cpu` and `mib`, for figures that aren't whole.
+  tenths: (Size, Size) = (0, 0),
   is_zombie: Bool = false,
   is_unreadable: Bool = false,
 }
@@ -35,9 +37,9 @@ pub fn World.next(edit self, jobs: [Job]) -> Sample {
       parent: job.parent,
       name: job.name,
       taken_at: next.time,
-      cpu_time: 10ms * job.cpu,
+      cpu_time: 10ms * job.cpu + 1ms * job.tenths.0,
       reaped_time: 10ms * job.reaped,
-      resident_bytes: job.mib << 20,
+      resident_bytes: (job.mib << 20) + (job.tenths.1 << 20) / 10,
     }
 
     same_number = @latest.running.get(job.pid) else @latest.zombies.get(job.pid)

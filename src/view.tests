@@ -1,5 +1,6 @@
 import ./desk { Desk, down, end, home, left, page_down, page_up, right, up }
 import ./helpers { Job, cc, editor, make, tests }
+import ./sample { Pid }
 
 fn workers(count: Int) -> List<Job> {
   List.filled_by(count, i => Job { pid: 100 + i, name: "worker", parent: editor.pid })
@@ -82,6 +83,74 @@ test "a folded total includes a departed process while it lingers, and says what
   expect desk.shows("54.0       12.0  ▸ editor [3 processes, 2 live: 4.0% 2.0 MiB]")
   desk.wait(1, [editor, Job { ..tests, cpu: 4 }])
   expect desk.shows(" 4.0        2.0  ▸ editor [2 processes]")
+}
+
+const builder = Job { ..editor, name: "make", cpu: 10, mib: 2 }
+
+fn child(pid: Pid, name: Str, cpu: Size = 0, mib: Size = 1) -> Job {
+  Job { pid, name, parent: editor.pid, cpu, mib }
+}
+
+test "an exited process uses nothing, and its last readings follow its name until it goes" {
+  a = Job { ..child(11, "a", cpu: 99, mib: 47), tenths: (1, 3) }
+  b = child(12, "b", cpu: 50, mib: 30)
+  var desk = Desk.new([builder, a, b])
+  for _ in 0..5 {
+    desk.wait(1, [builder, b])
+    expect desk.lines()[2] == "     11      0.0        0.0      a (exited, was 99.1% 47.3 MiB)"
+    desk.press(left)
+    expect desk.lines()[1] == "     10     60.0       32.0  ▸ make [3 processes, 2 live]"
+    desk.press(right)
+  }
+
+  desk.press(left)
+  desk.wait(1, [builder, b])
+  expect desk.lines()[1] == "     10     60.0       32.0  ▸ make [2 processes]"
+}
+
+test "the last readings of a fold's head are its own" {
+  b = child(12, "b", cpu: 50, mib: 1200)
+  var desk = Desk.new([builder, b], width: 100)
+  desk.press(left)
+  head = "▸ make (exited, was 10.0% 2.0 MiB)"
+  desk.wait(1, [Job { ..b, parent: 1 }])
+  expect desk.lines()[1] == "     10     50.0    1,200.0  {head} [2 processes, 1 live]"
+  desk.wait(1, [])
+  expect desk.lines()[1] == "     10      0.0        0.0  {head} [2 processes, 0 live]"
+  desk.press(right)
+  expect desk.lines()[2] == "     12      0.0        0.0      b (exited, was 50.0% 1,200.0 MiB)"
+}
+
+test "exited processes add nothing to a sort" {
+  x = Job { ..child(11, "x"), tenths: (0, 5) }
+  y = child(12, "y", mib: 200)
+  jobs = List.filled_by(10, i => Job { pid: 100 + i, name: "job", parent: x.pid, mib: 40 })
+  var desk = Desk.new([editor, x, y] + jobs, height: 20)
+  desk.wait(1, [editor, x, y])
+  expect desk.pids() == [10, 11] + jobs.map(job => Int(job.pid)) + [12]
+  desk.press("m")
+  expect desk.pids() == [10, 12, 11] + jobs.map(job => Int(job.pid))
+}
+
+test "an unreadable process's last readings count, until it's found to have exited" {
+  (a, b) = (child(11, "a", cpu: 20, mib: 5), child(12, "b", cpu: 30, mib: 7))
+  var desk = Desk.new([builder, a, b])
+  desk.wait(1, [builder, Job { ..b, is_unreadable: true }])
+  expect desk.shows("30.0        7.0      b (unreadable)")
+  desk.press(left)
+  expect desk.lines()[1] == "     10     40.0        9.0  ▸ make [3 processes, 1 live]"
+  desk.press(right)
+  desk.wait(1, [builder])
+  expect desk.shows(" 0.0        0.0      b (exited, was 30.0% 7.0 MiB)")
+}
+
+test "a sort counts an unreadable process, and not an exited one" {
+  (a, b, c) = (child(11, "a", 90, 90), child(12, "b", 60, 60), child(13, "c", 30, 30))
+  var desk = Desk.new([editor, a, b, c])
+  desk.wait(1, [editor, Job { ..b, is_unreadable: true }, c])
+  expect desk.pids() == [10, 11, 12, 13]
+  desk.press(each("c", "m"))
+  expect desk.pids() == [10, 12, 13, 11]
 }
 
 test "a row is dimmed only if nothing that it stands for is running" {
