@@ -44,6 +44,22 @@ fn Model.branch(self, at: Int) -> List<Int> {
   @positions().filter(other => @is_listed(other) and @line(other).has(at))
 }
 
+// Returns what these processes are using now, in tenths.
+fn Model.in_use(self, group: [Int]) -> (Int, Int) {
+  living = group.filter(at => @lives[at].is_alive).map(at => @lives[at].last_seen)
+  (living.sum(pair => pair.0), living.sum(pair => pair.1))
+}
+
+// Returns what should follow the name on the row for this group, whose head is its first.
+fn Model.notes(self, group: [Int]) -> Text {
+  head = @lives[group[0]]
+  (cpu, memory) = head.last_seen
+  own = if head.is_alive { "" } else { " (exited, was {cpu / 10}.0% {memory / 10}.0 MiB)" }
+  if group.size == 1 { return own }
+  live = group.count(at => @lives[at].is_alive)
+  own + " [{group.size} processes" + if live == group.size { "]" } else { ", {live} live]" }
+}
+
 // Lets a second pass. There are only eight numbers, so they're soon reused.
 fn Model.live_a_second(edit self, edit rng: random.Rng) {
   for at in @positions() {
@@ -78,18 +94,20 @@ fn Model.kill(edit self, at: Int) {
   }
 }
 
-data Line { life: Int, usage: (Int, Int), depth: Int, is_folded: Bool }
+data Line { life: Int, usage: (Int, Int), depth: Int, is_folded: Bool, notes: Text }
 
 fn parse_line(text: Str) -> Line? {
   [_, cpu, memory, ..] = text.words().list() else return none
   usage = (try cpu.replace(".", "").to_int(), try memory.replace(".", "").to_int())
   tree_part = text[29..].replace("▸", " ").replace("▾", " ")
-  name = tree_part.trim_start()
+  label = tree_part.trim_start()
+  name = try label.words().first()
   Line {
-    life: try (try name.words().first()).to_int(),
+    life: try name.to_int(),
     usage,
-    depth: (tree_part.size - name.size) / 2 - 1,
+    depth: (tree_part.size - label.size) / 2 - 1,
     is_folded: text.contains("▸"),
+    notes: label[name.size..].trim_end(),
   }
 }
 
@@ -121,8 +139,25 @@ fn expect_right_rows(screen: Screen, model: Model) {
     path.push(line.life)
 
     covered: List<Int> = if line.is_folded { model.branch(line.life) } else { [line.life] }
-    readings = covered.map(at => model.lives[at].last_seen)
-    expect line.usage == (readings.sum(pair => pair.0), readings.sum(pair => pair.1))
+    expect line.usage == model.in_use(covered)
+    expect line.notes == model.notes(covered)
+  }
+}
+
+// Siblings are in order of what their branches are using, and ties are as they were.
+fn expect_sorted(before: Screen, after: Screen, model: Model) {
+  ranks = after.lines.map(line => {
+    (cpu, memory) = model.in_use(model.branch(line.life))
+    place = before.lines.find_where(was => was.life == line.life) else panic("a sort adds no row")
+    (if model.is_by_memory { -memory } else { -cpu }, place)
+  })
+
+  for lower_place, lower in after.lines {
+    for upper_place, upper in after.lines[..lower_place] {
+      if model.listed_above(upper.life) == model.listed_above(lower.life) {
+        expect ranks[upper_place] < ranks[lower_place]
+      }
+    }
   }
 }
 
@@ -150,7 +185,7 @@ fn expect_steady(before: Screen, after: Screen, model: Model) {
 test "the rules hold whatever the processes and the user do" (seed: u32) {
   set_time_limit(120s)
   var rng = random.new(seed), model = Model.new()
-  var desk = Desk.new(model.jobs(), height: 24)
+  var desk = Desk.new(model.jobs(), height: 24, width: 120)
   for _ in 0..40 {
     before = read_screen(edit desk)
     model.live_a_second(edit rng)
@@ -162,7 +197,9 @@ test "the rules hold whatever the processes and the user do" (seed: u32) {
     if rng.below(10) == 0 {
       model.is_by_memory = rng.below(2) == 0
       desk.press(if model.is_by_memory { "m" } else { "c" })
-      expect read_screen(edit desk).selected == sampled.selected
+      sorted = read_screen(edit desk)
+      expect sorted.selected == sampled.selected
+      expect_sorted(sampled, sorted, model)
     } else {
       keys = [up, down, down, left, right, right, " ", "/1\r", "n"]
       desk.press(keys[rng.below(keys.size)])

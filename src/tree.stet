@@ -29,6 +29,11 @@ pub type Tree {
   // The order and the depths, which folded totals go by, match the parents.
   claim is_outline(@entries)
 
+  // A process that has exited uses nothing, so it can't add to any total or sort.
+  claim every entry in @entries {
+    if entry.status is :exited(_) { entry.usage.cpu == 0 and entry.usage.memory == 0 }
+  }
+
 pub type ChoiceError = not_running(Pid) | unreadable(Pid)
 
 pub fn Tree.new(chosen: [Pid], first: Sample) -> Tree {

@@ -33,7 +33,7 @@ sys.stdin.read()"""
 
 
 def processors_in_use(lines):
-    return sum(row.cpu for row in rows_in(lines) if "(exited)" not in row.text) / 1000
+    return sum(row.cpu for row in rows_in(lines)) / 1000
 
 
 pipe = subprocess.PIPE
