@@ -3,10 +3,6 @@
 ## Open questions about the spec
 - **Does a folded branch's total include the process at its head?** Here it does. Folding replaces
   the head's own row and all the rows below it with one row, which shows their sum.
-- **Do departed processes count in a folded total?** Here they do while they linger, since they're
-  among the rows that it hides. In a busy build that can make the total several times what's in
-  use, so the row also says what's live. Old readings count in a sort that the user asks for, but
-  never move a row by themselves.
 - **How long are "sustained" and "briefly"?** Here they're four samples in a row, at least a second
   apart, and five seconds. So a spike of up to two seconds moves nothing, wherever it falls.
 - **Where does the selection go when its process has gone?** Here it goes nowhere. No row is
@@ -25,13 +21,14 @@
   kernel's process events.
 
 ## Rules that must always hold
-1. A folded branch's totals equal the sum of the rows it hides, to the last digit on the screen.
+1. A folded branch's totals equal the sum of the rows it hides, to the last digit on the screen. An
+   exited process adds nothing to a total or a sort.
 2. The selection stays with the same process through every sort and every sample.
 3. A newcomer with a reused number gets nothing of the old process: not its selection, its fold, its
    readings or its place on the watch list.
 4. One brief spike never reorders the list. Rows trade places only after a sustained difference, or
    when I ask for a sort.
-5. A departed process lingers briefly with its last readings, and then goes.
+5. A departed process lingers briefly with its last readings, unchanged, and then goes.
 6. I see each process that I chose, and each of its descendants, exactly once, and no others.
 
 ## Other rules
@@ -41,11 +38,13 @@
   have begun to exit, so its last reading is from before it freed its memory.
 - A process that can no longer be read is marked, and keeps its place and its last readings. So is
   a departed one whose number passes straight to a process that can't be read.
+- An unreadable process's last readings count in a fold's totals and in a sort that the user asks
+  for, but never move a row by themselves. A fold's note doesn't count it as live.
 - A new process below one that can't be read isn't found until that one can be.
 - If a whole sample fails, the screen says so and keeps its readings.
 - A newcomer starts below its siblings.
 - A lead counts only if it's over a twentieth, and over 2 points of CPU or 1 MiB.
-- A departed row keeps its place while others trade around it.
+- A departed row keeps its place while others trade around it, until the user sorts.
 - After a sort, nothing trades places for four samples. The first screen is sorted by CPU.
 - Where it's unclear who reaped a process, time is left out, and not counted twice. It's unclear for
   an orphan, for a parent and child that go together just as a sample is taken, and while one can't

@@ -10,9 +10,9 @@ combined usage, and rows stay put long enough to read.
 ```text
     PID   ↓CPU %    MEM MiB    PROCESS
    3826      1.0      412.9  ▾ editor notes.txt
-   3831    298.0      904.4    ▸ make [7 processes] -j3
+   3831    298.0      904.4    ▸ make [28 processes, 7 live] -j3
    3829      0.0       21.7    ▾ pytest -x
-   3833     64.0      299.1        python3 (exited) worker.py
+   3833      0.0        0.0        python3 (exited, was 64.0% 299.1 MiB) worker.py
 ```
 
 | Key | What it does |
@@ -27,7 +27,8 @@ combined usage, and rows stay put long enough to read.
 
 It waits a second between samples of /proc. Siblings are ranked by what their whole branches use, and
 one passes another only after a clear lead in four samples in a row. A departed process lingers for
-five seconds.
+five seconds, with its last readings after its name. It uses nothing, so its columns show 0.0 and it
+adds nothing to a fold or a sort.
 
 100% is one processor. A row's CPU includes what the children that it waited for used without a
 sample seeing it, so a build of many brief jobs shows its cost. Memory is resident memory, so a page
@@ -47,7 +48,8 @@ only tested, as is that the command passes each sample and key along.
   parent that the sample gives, and a process keeps its parent for as long as that has a row. Where
   an orphan goes then, and that a chosen process goes under a chosen ancestor, are only tested.
 - **Totals.** A fold hides exactly its process's descendants, and its CPU and memory are exactly the
-  sums over that branch. However the tree is folded, each process is counted in exactly one row.
+  sums over that branch. However the tree is folded, each process is counted in exactly one row. An
+  exited process's figures are zero, there and in a sort.
 - **The selection.** Neither a sort nor a sample changes which process is selected. The row picked
   for the highlight has that process's number and start time, so it's never a newcomer's. One is
   picked whenever the process is in the tree and no fold hides it, and a sort can't hide it. That a
@@ -63,8 +65,8 @@ only tested, as is that the command passes each sample and key along.
   measure, that samples are a second apart and that a sustained lead does move a row are only tested.
 - **Sorts.** A sort puts siblings in order of their branches' totals, and leaves ties as they were.
   It changes no process's parent, fold or readings, and starts the four samples again.
-- **Departures.** A departed process keeps its last readings. It stays until the first sample that's
-  at least five seconds after the one that found it gone, and then it goes.
+- **Departures.** A departed process keeps its last readings, unchanged. It stays until the first
+  sample that's at least five seconds after the one that found it gone, and then it goes.
 
 ## What's only tested
 Everything else is, including the CPU figures, the size of a clear lead, searching and the keys.

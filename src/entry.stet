@@ -9,13 +9,21 @@ pub type Status =
   | running
   // Something has its number, but couldn't be read.
   | unreadable
-  // It has the time of the first sample that the process was missing from.
-  | exited(Duration)
+  | exited(Exit)
+
+pub data Exit {
+  // The time of the first sample that the process was missing from.
+  noticed: Duration,
+  // What it used in the last sample in which it was running.
+  last_usage: Usage,
+}
 
 pub data Entry {
   status: Status = :running,
-  // These two are from the last sample in which the process was running.
+  // From the last sample in which the process was running.
   reading: Reading,
+  // What its columns show, and what it adds to a total. That's nothing once it has exited. An
+  // unreadable process may still be running, so it keeps its last figures.
   usage: Usage,
   // Its command line, which tells processes of one name apart.
   command: Text = "",
@@ -32,17 +40,29 @@ pub fn Entry.id(self) -> ProcessId { @reading.id }
 
 pub fn Entry.is_running(self) -> Bool { @status is :running }
 
+spec fn Entry.last_usage(self) -> Usage {
+  if @status is :exited(exit) { exit.last_usage } else { @usage }
+}
+
 // `missed` is the time that its children used without a sample seeing it, which counts as its own.
 pub fn Entry.refresh(edit self, latest: Sample, missed: Duration) {
   // An entry is about one process for good, whoever else gets its number.
   claim @id() == (old self).id()
 
   // A process that isn't in the sample keeps its last readings.
-  claim if latest.find(@id()) is none { @usage == old @usage and @status is not :running }
+  claim if latest.find(@id()) is none {
+    @last_usage() == (old self).last_usage() and @status is not :running
+  }
 
   reading = latest.find(@id()) else {
     if @status is :exited(_) { return }
-    @status = if latest.unreadable.has(@id().pid) { :unreadable } else { :exited(latest.time) }
+    if latest.unreadable.has(@id().pid) {
+      @status = :unreadable
+    } else {
+      @status = :exited(Exit { noticed: latest.time, last_usage: @usage })
+      @usage = Usage {}
+    }
+
     return
   }
 
@@ -53,7 +73,7 @@ pub fn Entry.refresh(edit self, latest: Sample, missed: Duration) {
 }
 
 pub fn Entry.has_lingered(self, now: Duration) -> Bool {
-  @status is :exited(noticed) and now - noticed >= linger_time
+  @status is :exited(exit) and now - exit.noticed >= linger_time
 }
 
 pub fn usage_of(reading: Reading, used: Duration, since: Duration) -> Usage {

@@ -135,7 +135,7 @@ test "it says when the last process has exited, and waits for q" {
   while_running(() => {
     Fs.write_file("/proc/10/stat", stat_line(10, "editor", state: "Z"))
     _ = tasks.sleep(5s)
-    expect screen_shows("editor (exited)")
+    expect screen_shows("editor (exited, was 0.0% 1.0 MiB)")
     _ = tasks.sleep(1s)
     expect screen_shows("Every watched process has exited")
   })

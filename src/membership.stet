@@ -1,8 +1,9 @@
 // Which processes are watched: who joins the tree, and who leaves it.
-import ./entry { Entry, Status, usage_of }
+import ./entry { Entry, Exit, usage_of }
 import ./outline { has_id, has_no_repeats, has_parents_first, has_same_shape, is_above }
 import ./reaping { Times, time_in }
 import ./sample { ProcessId, Sample }
+import ./usage { Usage }
 
 // True if each running child of an entry is an entry too, and so each descendant is.
 pub spec fn has_every_child(entries: [Entry], latest: Sample) -> Bool {
@@ -18,8 +19,8 @@ pub spec fn is_under_real_parent(entry: Entry, latest: Sample) -> Bool {
 // True if the process was first found missing at least five seconds before this sample.
 pub spec fn is_due_to_go(entry: Entry, latest: Sample) -> Bool {
   latest.find(entry.id()) is none
-    and entry.status is :exited(noticed)
-    and latest.time - noticed >= 5s
+    and entry.status is :exited(exit)
+    and latest.time - exit.noticed >= 5s
 }
 
 // True if the entry's memory is that of its own reading, to the nearest tenth of a MiB.
@@ -33,16 +34,15 @@ pub spec fn is_refreshed(now: Entry, was: Entry, latest: Sample) -> Bool {
     and if latest.find(was.id()) is some(reading) {
       now.status is :running and now.reading == reading and shows_own_memory(now)
     } else {
-      now.usage == was.usage
-        and now.reading == was.reading
-        and now.status
-          == if was.status is :exited(_) {
-            was.status
-          } else if latest.unreadable.has(was.id().pid) {
-            Status.unreadable
-          } else {
-            Status.exited(latest.time)
-          }
+      now.reading == was.reading
+        and if was.status is :exited(_) {
+          now.status == was.status and now.usage == was.usage
+        } else if latest.unreadable.has(was.id().pid) {
+          now.status is :unreadable and now.usage == was.usage
+        } else {
+          now.status == :exited(Exit { noticed: latest.time, last_usage: was.usage })
+            and now.usage == Usage { cpu: 0, memory: 0 }
+        }
     }
 }
 

@@ -22,7 +22,7 @@ pub fn record_trends(edit entries: List<Entry>, measure: Measure) {
       and amount == branch_total(old entries, was, measure, :running_only)
   }
 
-  // Old readings don't count, or a spike just before an exit would look sustained as it lingered.
+  // An unreadable process doesn't count, or a spike in its last reading would look sustained.
   totals = branch_totals(entries, measure, :running_only)
   for edit entry in entries { entry.trend.record(totals[entry.id()]) }
 }
@@ -165,7 +165,7 @@ pub fn sort_branches(edit entries: List<Entry>, measure: Measure) {
   claim every entry in entries { has_at_any_depth(old entries, entry) }
   claim is_sorted_from(old entries, entries, measure)
 
-  totals = branch_totals(entries, measure, :lingering_too)
+  totals = branch_totals(entries, measure, :unreadable_too)
   var families = group_by_parent(entries)
   spec groups = families
   for _, edit siblings in families { sort_family(edit siblings, totals) }
@@ -203,16 +203,16 @@ pub spec fn is_sorted_from(before: [Entry], after: [Entry], measure: Measure) ->
 }
 
 spec fn ranks_above(before: [Entry], upper: Entry, lower: Entry, measure: Measure) -> Bool {
-  lead = branch_total(before, upper, measure, :lingering_too)
-    - branch_total(before, lower, measure, :lingering_too)
+  lead = branch_total(before, upper, measure, :unreadable_too)
+    - branch_total(before, lower, measure, :unreadable_too)
   lead > 0 or (lead == 0 and is_above(before, upper.id(), lower.id()))
 }
 
-// Whose readings count in a total.
-type Counted = running_only | lingering_too
+// Whose usage counts in a total. An exited process has none.
+type Counted = running_only | unreadable_too
 
 fn own_amount(entry: Entry, measure: Measure, counted: Counted) -> Tenths {
-  if entry.is_running() or counted is :lingering_too { entry.usage.amount(measure) } else { 0 }
+  if entry.is_running() or counted is :unreadable_too { entry.usage.amount(measure) } else { 0 }
 }
 
 // What one entry adds to a total. This is the claims' own version of `own_amount`.

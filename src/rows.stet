@@ -112,7 +112,7 @@ pub fn branch_end(entries: [Entry], start: Size) -> Size {
   end
 }
 
-pub fn total_usage(entries: [Entry]) -> Usage {
+fn total_usage(entries: [Entry]) -> Usage {
   Usage {
     cpu: entries.sum(entry => entry.usage.cpu),
     memory: entries.sum(entry => entry.usage.memory),

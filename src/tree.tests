@@ -10,6 +10,12 @@ fn Tree.usage(self, name: Str) -> Usage? {
   @entries.first_where(entry => entry.reading.name == name)?.usage
 }
 
+// Returns the last readings of a process that has exited.
+fn Tree.last_usage(self, name: Str) -> Usage? {
+  entry = try @entries.first_where(entry => entry.reading.name == name)
+  if entry.status is :exited(exit) { exit.last_usage } else { none }
+}
+
 test "the tree has the chosen processes and their descendants, and no others" {
   var world = World.new()
   first = world.next([cc, editor, make, stranger, tests])
@@ -99,7 +105,7 @@ test "a departed process keeps its place and its last readings for five seconds"
   for _ in 0..5 {
     tree.update(world.next([editor, tests]))
     expect tree.outline() == "editor .make .tests" and tree.entries[1].status is :exited(_)
-    expect tree.usage("make") == Usage { cpu: 700, memory: 80 }
+    expect tree.last_usage("make") == Usage { cpu: 700, memory: 80 }
   }
 
   tree.update(world.next([editor, tests]))
@@ -111,7 +117,7 @@ test "a reused number gets a row of its own, beside the one that lingers" {
   var tree = Tree.new([10], world.next([editor, Job { ..make, cpu: 99, mib: 8 }]))
   tree.update(world.next([editor, Job { pid: 20, name: "git", parent: 10, cpu: 3 }, cc]))
   expect tree.outline() == "editor .make .git ..cc"
-  expect tree.usage("make") == Usage { cpu: 990, memory: 80 }
+  expect tree.last_usage("make") == Usage { cpu: 990, memory: 80 }
   expect tree.usage("git") == Usage { cpu: 30, memory: 10 }
 }
 
@@ -172,6 +178,15 @@ test "a spike moves nothing, even if the process exits and its last reading ling
     tree.update(world.next(afterward))
     expect tree.outline().starts_with("editor .tests")
   }
+}
+
+test "a spike moves nothing, even if the process becomes unreadable and keeps that reading" {
+  var world = World.new()
+  var tree = Tree.new([10], world.next([editor, tests]))
+  tree.wait(edit world, 10, [editor, tests, make, cc])
+  tree.wait(edit world, 1, [editor, tests, make, Job { ..cc, cpu: 400 }])
+  tree.wait(edit world, 10, [editor, tests, make, Job { ..cc, is_unreadable: true }])
+  expect tree.outline() == "editor .tests .make ..cc"
 }
 
 test "a departed row keeps its place while others trade around it" {

@@ -3,7 +3,7 @@ import extra/term_ui as ui
 import extra/tui { Style }
 import ./app { App }
 import ./entry { Entry, Status }
-import ./rows { Row, total_usage }
+import ./rows { Row }
 import ./usage { Measure, format_tenths }
 
 // Rows deeper than this show their depth as a number, which leaves room for their names.
@@ -105,26 +105,26 @@ fn indent(depth: Size) -> Text {
   if depth <= max_indent { "  ".repeat(depth) } else { "{depth} ".pad_start(2 * max_indent + 2) }
 }
 
-// A total includes the last readings of the departed, which in a busy build can be most of it. So
-// this also says what's still running.
 fn fold_note(entries: [Entry]) -> Text {
   if entries.size == 1 { return "" }
-  live = entries.filter(entry => entry.is_running())
-  if live.size == entries.size { return " [{entries.size.with_commas()} processes]" }
-
-  total = total_usage(live)
-  cost = "{format_tenths(total.cpu)}% {format_tenths(total.memory)} MiB"
-  " [{entries.size.with_commas()} processes, {live.size.with_commas()} live: {cost}]"
+  live = entries.count(entry => entry.is_running())
+  if live == entries.size { return " [{entries.size.with_commas()} processes]" }
+  " [{entries.size.with_commas()} processes, {live.with_commas()} live]"
 }
 
 fn columns(pid: Str, cpu: Str, memory: Str) -> Text {
   "{pid.pad_start(7)} {cpu.pad_start(8)} {memory.pad_start(10)}  "
 }
 
-table status_note(status: Status) -> Str {
-  :running    => ""
-  :unreadable => " (unreadable)"
-  :exited(_)  => " (exited)"
+fn status_note(status: Status) -> Text {
+  match status {
+    :running => ""
+    :unreadable => " (unreadable)"
+    :exited(exit) => {
+      last = exit.last_usage
+      " (exited, was {format_tenths(last.cpu)}% {format_tenths(last.memory)} MiB)"
+    }
+  }
 }
 
 // It always takes a line, so that a message doesn't move the list.

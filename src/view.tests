@@ -13,7 +13,7 @@ test "the screen shows the tree, with the first row selected" {
     "    PID   ↓CPU %    MEM MiB    PROCESS",
     "     10     12.0    1,500.0  ▾ editor",
     "     20      0.0        1.0    ▾ make",
-    "     30      0.0        1.0        cc (exited)",
+    "     30      0.0        0.0        cc (exited, was 0.0% 1.0 MiB)",
   ]
   expect desk.highlighted() == 10
 }
@@ -45,7 +45,7 @@ test "the selection never passes to a newcomer with the same number" {
   desk.press(down)
   jobs = [editor, Job { ..make, name: "git" }]
   desk.wait(5, jobs)
-  expect ui.highlighted_text(desk.frame()).contains("make (exited)")
+  expect ui.highlighted_text(desk.frame()).contains("make (exited, was 0.0% 1.0 MiB)")
   desk.wait(1, jobs)
   expect desk.shows("git") and desk.highlighted() is none
   expect desk.shows("The selected process has exited")
@@ -76,11 +76,11 @@ test "a folded branch shows its combined usage, and hides the rest of its rows" 
   expect desk.lines() == unfolded
 }
 
-test "a folded total includes a departed process while it lingers, and says what's live" {
+test "a fold counts a departed process while it lingers, but not in its totals" {
   var desk = Desk.new([editor, Job { ..make, cpu: 50, mib: 10 }, tests])
   desk.press(" ")
   desk.wait(5, [editor, Job { ..tests, cpu: 4 }])
-  expect desk.shows("54.0       12.0  ▸ editor [3 processes, 2 live: 4.0% 2.0 MiB]")
+  expect desk.shows(" 4.0        2.0  ▸ editor [3 processes, 2 live]")
   desk.wait(1, [editor, Job { ..tests, cpu: 4 }])
   expect desk.shows(" 4.0        2.0  ▸ editor [2 processes]")
 }
@@ -262,5 +262,5 @@ test "a command line is shown safely, can be searched, and lingers with its proc
   expect desk.highlighted() == 30
   desk.wait(1, [editor, make])
   desk.app.update_commands(_ => "")
-  expect desk.shows("cc (exited) -c main.c?[2J")
+  expect desk.shows("cc (exited, was 0.0% 1.0 MiB) -c main.c?[2J")
 }

@@ -6,7 +6,7 @@ import subprocess
 import sys
 
 sys.dont_write_bytecode = True
-from screen import Screen, rows_in
+from screen import Screen, last_memory, rows_in
 
 # It waits for its input to end, so that it can't outlive this script.
 WAITER = "import sys; block = b'x' * ({} << 20); print(flush=True); sys.stdin.read()"
@@ -51,7 +51,10 @@ def test_tree():
 
         # It isn't reaped yet, so it's a zombie.
         large.send_signal(signal.SIGKILL)
-        screen.wait_for("the exit", lambda lines: "(exited)" in row_of(large, lines).text)
+        lines = screen.wait_for("the exit", lambda lines: "(exited" in row_of(large, lines).text)
+        departed = row_of(large, lines)
+        assert departed.cpu == departed.memory == 0, lines
+        assert 2000 <= last_memory(departed) <= 2500, lines
         screen.wait_for("the row going", lambda lines: not row_of(large, lines))
         screen.quit()
     for child in small, large, threaded, busy:

@@ -9,7 +9,7 @@ import sys
 import threading
 
 sys.dont_write_bytecode = True
-from screen import Screen, rows_in
+from screen import Screen, last_memory, rows_in
 
 with open("/proc/sys/kernel/pid_max") as file:
     PID_MAX = int(file.read())
@@ -101,7 +101,7 @@ def try_reuse():
         lines = branch.wait_for("the newcomer", shows_newcomers)
         departed, newcomer = row_named("old-one", lines), row_named("new", lines)
         assert departed.pid == newcomer.pid == old, lines
-        assert "▸ old-one (exited)" in departed.text and departed.memory > 1000, lines
+        assert "▸ old-one (exited, " in departed.text and last_memory(departed) > 1000, lines
         assert "▾ new" in newcomer.text and newcomer.memory < 500, lines
 
         lines = branch.wait_for("the old row going", lambda lines: not row_named("old-one", lines))

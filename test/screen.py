@@ -24,6 +24,12 @@ def rows_in(lines):
     return [Row(*(int(re.sub("[,.]", "", m[i])) for i in (1, 2, 3)), m[4]) for m in matches]
 
 
+def last_memory(row):
+    """Returns the memory in an exited row's note, in tenths."""
+    note = re.search(r"\(exited, was [\d,.]+% ([\d,.]+) MiB\)", row.text)
+    return int(re.sub("[,.]", "", note[1]))
+
+
 class Screen:
     def __init__(self, *pids):
         self.keyboard, terminal = pty.openpty()

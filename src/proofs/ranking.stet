@@ -145,7 +145,7 @@ proof fn sorted_families_stay_sorted(
   require has_no_repeats(before) and follows(after, sorted) and is_grouped(sorted, before)
   require every entry in before {
     totals.get(entry.id()) is some(total)
-      and total == branch_total(before, entry, measure, :lingering_too)
+      and total == branch_total(before, entry, measure, :unreadable_too)
   }
 
   require every parent, siblings in sorted {
