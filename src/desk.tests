@@ -51,5 +51,6 @@ pub fn Desk.highlighted(edit self) -> Int? {
 
 // Returns the numbers of the processes on the screen, from the top down.
 pub fn Desk.pids(edit self) -> List<Int> {
-  @lines().filter_map(line => (try line.words().first()).to_int())
+  rows = @lines().filter(line => line.starts_with(" "))
+  rows.filter_map(row => (try row.words().first()).to_int())
 }
