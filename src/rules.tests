@@ -2,7 +2,7 @@
 // text on the screen. The model is written from those rules, and uses none of the program's code.
 import random
 import extra/term_ui as ui
-import ./desk { Desk, down, left, right, up }
+import ./desk { Desk, down, left, page_down, page_up, right, up }
 import ./helpers { Job, editor }
 
 // A process is known by its position in `Model.lives`, which is also its name.
@@ -96,6 +96,11 @@ fn Model.kill(edit self, at: Int) {
 
 data Line { life: Int, usage: (Int, Int), depth: Int, is_folded: Bool, notes: Text }
 
+// Returns the processes that a row stands for.
+fn Model.covered(self, line: Line) -> List<Int> {
+  if line.is_folded { @branch(line.life) } else { [line.life] }
+}
+
 fn parse_line(text: Str) -> Line? {
   [_, cpu, memory, ..] = text.words().list() else return none
   usage = (try cpu.replace(".", "").to_int(), try memory.replace(".", "").to_int())
@@ -112,6 +117,8 @@ fn parse_line(text: Str) -> Line? {
 }
 
 data Screen { lines: List<Line>, selected: Int? }
+
+fn Screen.row_of(self, life: Int?) -> Size? { @lines.find_where(line => line.life == life) }
 
 fn read_screen(edit desk: Desk) -> Screen {
   frame = desk.frame()
@@ -138,7 +145,7 @@ fn expect_right_rows(screen: Screen, model: Model) {
     expect path == model.listed_above(line.life) and path.size == line.depth
     path.push(line.life)
 
-    covered: List<Int> = if line.is_folded { model.branch(line.life) } else { [line.life] }
+    covered = model.covered(line)
     expect line.usage == model.in_use(covered)
     expect line.notes == model.notes(covered)
   }
@@ -148,7 +155,7 @@ fn expect_right_rows(screen: Screen, model: Model) {
 fn expect_sorted(before: Screen, after: Screen, model: Model) {
   ranks = after.lines.map(line => {
     (cpu, memory) = model.in_use(model.branch(line.life))
-    place = before.lines.find_where(was => was.life == line.life) else panic("a sort adds no row")
+    place = before.row_of(line.life) else panic("a sort adds no row")
     (if model.is_by_memory { -memory } else { -cpu }, place)
   })
 
@@ -206,6 +213,67 @@ test "the rules hold whatever the processes and the user do" (seed: u32) {
     }
 
     expect_right_rows(read_screen(edit desk), model)
+  }
+}
+
+// Returns the process that the user's place is just above after a sample, or none for the end of
+// the list. `place` is what that was before, which only matters if no row was selected then.
+fn place_after(before: Screen, after: Screen, place: Int?) -> Int? {
+  first = before.row_of(before.selected).map(row => row + 1) else try before.row_of(place)
+  before.lines[first..].first_where(line => after.row_of(line.life) is not none)?.life
+}
+
+// Returns what these keys would select, with a page of three rows.
+fn selected_by(desk: Desk, keys: Str) -> Int? {
+  var trial = copy desk
+  trial.session.resize((120, 6))
+  trial.press(keys)
+  read_screen(edit trial).selected
+}
+
+// The search is for "1", which is in some of the names and isn't a whole number of any process.
+fn expect_keys_carry_on(desk: Desk, screen: Screen, place: Int?, model: Model) {
+  row = screen.row_of(place) else screen.lines.size
+  for (key, wanted) in [(down, row), (up, row - 1), (page_down, row + 2), (page_up, row - 3)] {
+    expect selected_by(desk, key) == screen.lines[wanted.clamp(0, screen.lines.size - 1)].life
+  }
+
+  matches_by_row = (screen.lines[row..] + screen.lines[..row])
+    .map(line => model.covered(line).filter(at => "{at}".contains("1")))
+    .filter(matches => not matches.is_empty())
+  (first, last) = (matches_by_row.first(), matches_by_row.last())
+  for (keys, wanted) in [("n", first), ("/1\r", first), ("N", last)] {
+    found = selected_by(desk, keys)
+    expect if wanted is some(matches) { matches.any(at => at == found) } else { found is none }
+  }
+}
+
+test "once the selected row has gone, the keys carry on from its place" (seed: u32) {
+  set_time_limit(120s)
+  var rng = random.new(seed), model = Model.new(), place: Int? = none
+  var desk = Desk.new(model.jobs(), height: 24, width: 120)
+  desk.press("/1\r")
+  for _ in 0..40 {
+    before = read_screen(edit desk)
+    model.live_a_second(edit rng)
+    desk.wait(1, model.jobs())
+    place = place_after(before, read_screen(edit desk), place)
+    if rng.below(4) == 0 {
+      desk.press(if rng.below(2) == 0 { "m" } else { "c" })
+    }
+
+    screen = read_screen(edit desk)
+    if screen.lines.is_empty() { return }
+    if screen.selected is none { expect_keys_carry_on(desk, screen, place, model) }
+
+    // The user stays on a departed row until it goes, and is then slow to move.
+    keys: List<Str> = match screen.selected {
+      some(at) if model.lives[at].is_alive => [up, down, down, down, " "]
+      some(_) => [" ", "", ""]
+      none => [up, down, "", "", "", "", ""]
+    }
+
+    desk.press(keys[rng.below(keys.size)])
   }
 }
 
