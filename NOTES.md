@@ -5,9 +5,9 @@
   the head's own row and all the rows below it with one row, which shows their sum.
 - **How long are "sustained" and "briefly"?** Here they're four samples in a row, at least a second
   apart, and five seconds. So a spike of up to two seconds moves nothing, wherever it falls.
-- **Where does the selection go when its process has gone?** Here it goes nowhere. No row is
-  selected until the user moves. The arrows carry on from the row's position in the list, so ↓ skips
-  a row for each one above it that has gone too. A search starts again from the top.
+- **Should my place pass to the rows that a departed fold was hiding?** Here it doesn't, since they
+  weren't on the last screen. If the row below my place is a folded one, and it goes while its
+  children run on, they appear above the place. So ↑ reaches them, and ↓ doesn't.
 - **May the screen wait for a command line?** Here it does, as `ps` does. Linux holds that read while
   the process's memory map is locked, so one that was mapping 8 GiB froze the screen and its keys for
   five seconds. Reading them on another thread took ten times the processor time. Reading each just
@@ -30,6 +30,7 @@
    when I ask for a sort.
 5. A departed process lingers briefly with its last readings, unchanged, and then goes.
 6. I see each process that I chose, and each of its descendants, exactly once, and no others.
+7. After the selected row has gone, one press of ↑ or ↓ never skips a row.
 
 ## Other rules
 - An orphan stays in its branch. When its parent's row goes, it takes that row's place.
@@ -55,4 +56,10 @@
 - A search matches a whole number, or part of a name and command line in capitals or not. Going to a
   match unfolds what hides it.
 - Once the list is scrolled, the selected row keeps its line on the screen as others come and go.
+- When the selected row goes, my place is just above the row that followed it on the last screen. It
+  stays with that process through samples and sorts. If that row goes too, it passes to the next one
+  below that's left. With none, it's the end of the list, and stays there as rows are added.
+- ↑, ↓ and the page keys count their rows from that place, and stop at the ends of the list. `n` and
+  Enter find the first match after it, and `N` the last before it. They wrap.
+- The list doesn't scroll to follow the place while no row is selected.
 - When every watched process has gone, the program says so and waits for q.

@@ -30,6 +30,9 @@ one passes another only after a clear lead in four samples in a row. A departed 
 five seconds, with its last readings after its name. It uses nothing, so its columns show 0.0 and it
 adds nothing to a fold or a sort.
 
+When the selected row goes, nothing is selected until you move. Your place is kept, and the arrows,
+the page keys and a search carry on from there.
+
 100% is one processor. A row's CPU includes what the children that it waited for used without a
 sample seeing it, so a build of many brief jobs shows its cost. Memory is resident memory, so a page
 that several processes share counts for each of them.
@@ -74,7 +77,7 @@ Indexes and arithmetic that aren't proved safe are checked at run time.
 
 | Test | What it checks |
 |-|-|
-| src/rules.tests | The screen against a model, over random keys and random lives of processes whose numbers are often reused |
+| src/rules.tests | The screen against a model, over random keys and random lives of processes whose numbers are often reused. That includes each row's notes, and where each key goes once the selected row has gone |
 | src/accounting.tests | The CPU figures against a model of the kernel, with nested jobs, zombies, orphans, unreadable processes, and exits and reaping during a sample. They never add up to more than was used, and add up to exactly that while it's clear who reaped each process |
 | src/timing.tests | Each CPU figure is the true rate, wherever a busy machine holds a sample up once |
 | src/procfs.tests | A process's state, memory and command line at every stage of its threads' exits |

@@ -12,6 +12,9 @@ pub type App {
   pub readonly tree: Tree,
   // A process and not a row, so that nothing but the user can move it. It outlasts the process.
   pub readonly selected: ProcessId? = none,
+  // Once the selected row has gone, the user's place is just above this process's row, or at the
+  // end of the list if it's none.
+  below_place: ProcessId? = none,
   // Its cursor is the selected process's row, or where that last was.
   pub readonly viewport: Viewport = Viewport {},
   pub search_text: Text = "",
@@ -50,12 +53,24 @@ fn App.row_of(self, id: ProcessId) -> Size? {
 
 fn App.selected_entry(self) -> Size? { @tree.entries.find_where(entry => entry.id() == @selected) }
 
+fn App.row_ids(self) -> List<ProcessId> { @rows().map(row => @tree.entries[row.start].id()) }
+
+// Returns the first row below the user's place, or the number of rows if there's none.
+fn App.row_below_place(self) -> Size {
+  if @selected_row() is some(row) { return row + 1 }
+  id = @below_place else return @rows().size
+  @row_of(id) else panic("nothing can be folded while no row is selected")
+}
+
 pub fn App.add_sample(edit self, latest: Sample) {
   claim @selected == old @selected
 
   @samples_tried += 1
   @sample_error = none
+  were_below = @row_ids().split_off(@row_below_place())
   @tree.update(latest)
+  shown = Set.of(@row_ids())
+  @below_place = were_below.first_where(id => shown.has(id))
   @follow_selection()
 }
 
@@ -99,9 +114,10 @@ pub fn App.select_row(edit self, wanted: Int) {
 
 // Moves the selection down by so many rows, or up if the number is negative.
 pub fn App.move_selection(edit self, distance: Int) {
-  // If the selected row has gone, the one below it has moved up to the cursor.
-  is_one_ahead = @selected_row() is none and distance > 0
-  @select_row(@viewport.cursor + distance - if is_one_ahead { 1 } else { 0 })
+  if @selected_row() is some(row) { return @select_row(row + distance) }
+
+  // The place is between two rows, and each of them is one step away.
+  @select_row(@row_below_place() + if distance > 0 { distance - 1 } else { distance })
 }
 
 pub fn App.fit_to_height(edit self, height: Size) { @viewport.fit(@rows().size, height) }
@@ -134,17 +150,21 @@ pub fn App.clear_search(edit self) { (@search_text, @is_typing) = ("", false) }
 // The selection stays where it is if that's a match.
 pub fn App.accept_search(edit self) {
   @is_typing = false
-  @select_match(@selected_entry() else 0, :forward)
+  @select_match(@selected_entry() else @entry_below_place(), :forward)
 }
 
 pub fn App.next_match(edit self, direction: Direction) {
   current = @selected_entry()
   start = match direction {
-    :forward => current.map(at => at + 1) else 0
-    :backward => (current else 0) - 1
+    :forward => current.map(at => at + 1) else @entry_below_place()
+    :backward => (current else @entry_below_place()) - 1
   }
 
   @select_match(start, direction)
+}
+
+fn App.entry_below_place(self) -> Size {
+  @rows().get(@row_below_place())?.start else @tree.entries.size
 }
 
 fn App.select_match(edit self, start: Int, direction: Direction) {
