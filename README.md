@@ -57,6 +57,10 @@ only tested, as is that the command passes each sample and key along.
   for the highlight has that process's number and start time, so it's never a newcomer's. One is
   picked whenever the process is in the tree and no fold hides it, and a sort can't hide it. That a
   sample can't is only tested.
+- **Your place.** A sort leaves it with the same process, and a sample passes it to the first of the
+  rows below it that's left. Once the selected row has gone, ↓ or ↑ selects the row on that side of
+  it, or the nearest. Finding the rows below it for a sample, the page keys and searching from it
+  are only tested. That no fold hides it is checked each time it's used.
 - **Memory.** After each sample, a running process's memory is that of its own latest reading.
 - **Reused numbers.** A newcomer starts unfolded, without another's command line or lead in the
   ranking. The old process's row isn't refreshed from it. That the newcomer's CPU figure is its own
@@ -72,7 +76,8 @@ only tested, as is that the command passes each sample and key along.
   sample that's at least five seconds after the one that found it gone, and then it goes.
 
 ## What's only tested
-Everything else is, including the CPU figures, the size of a clear lead, searching and the keys.
+Everything else is, including the CPU figures, the size of a clear lead, searching and the
+other keys.
 Indexes and arithmetic that aren't proved safe are checked at run time.
 
 | Test | What it checks |

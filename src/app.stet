@@ -65,6 +65,10 @@ fn App.row_below_place(self) -> Size {
 pub fn App.add_sample(edit self, latest: Sample) {
   claim @selected == old @selected
 
+  // The place passes over no row that's left, and never to a newcomer.
+  claim @below_place
+    == (old self).row_ids()[(old self).row_below_place()..].first_where(id => @row_ids().has(id))
+
   @samples_tried += 1
   @sample_error = none
   were_below = @row_ids().split_off(@row_below_place())
@@ -89,7 +93,7 @@ pub fn App.miss_sample(edit self, reason: Str) {
 }
 
 pub fn App.sort(edit self, measure: Measure) {
-  claim @selected == old @selected
+  claim @selected == old @selected and @below_place == old @below_place
 
   // If the selected process had a row, it still has one.
   claim if is_shown((old self).tree.entries, @selected) { is_shown(@tree.entries, @selected) }
@@ -114,6 +118,15 @@ pub fn App.select_row(edit self, wanted: Int) {
 
 // Moves the selection down by so many rows, or up if the number is negative.
 pub fn App.move_selection(edit self, distance: Int) {
+  // Once the selected row has gone, one step selects the row on that side of the place, or the
+  // nearest if there's none.
+  spec ids = (old self).row_ids()
+  spec below = ids.find_where(id => id == old @below_place) else ids.size
+  claim if (old self).selected_row() is none and not ids.is_empty() {
+    (distance != 1 or @selected == ids[min(below, ids.size - 1)])
+      and (distance != -1 or @selected == ids[max(below - 1, 0)])
+  }
+
   if @selected_row() is some(row) { return @select_row(row + distance) }
 
   // The place is between two rows, and each of them is one step away.
