@@ -1,24 +1,9 @@
 # Notes
 
 ## Open questions about the spec
-- **Does a folded branch's total include the process at its head?** Here it does. Folding replaces
-  the head's own row and all the rows below it with one row, which shows their sum.
-- **How long are "sustained" and "briefly"?** Here they're four samples in a row, at least a second
-  apart, and five seconds. So a spike of up to two seconds moves nothing, wherever it falls.
 - **Should my place pass to the rows that a departed fold was hiding?** Here it doesn't, since they
   weren't on the last screen. If the row below my place is a folded one, and it goes while its
   children run on, they appear above the place. So ↑ reaches them, and ↓ doesn't.
-- **May the screen wait for a command line?** Here it does, as `ps` does. Linux holds that read while
-  the process's memory map is locked, so one that was mapping 8 GiB froze the screen and its keys for
-  five seconds. Reading them on another thread took ten times the processor time. Reading each just
-  once would make it rarer, but would miss a process that changes its title.
-- **Should a row pass a neighbor that it hasn't beaten, to get above one that it has?** Here it
-  doesn't, until the user sorts. So it can wait behind a neighbor that keeps spiking, and rows that
-  rise from 0% to 38% in steps of 2 stay upside down.
-- **Is it enough to see what /proc shows each second?** Here it is, so two kinds of work are missed
-  with no warning: a process that leaves its branch before any sample sees it there, as a daemon can,
-  and the brief children of a parent that ignores SIGCHLD. Seeing them would take a cgroup or the
-  kernel's process events.
 
 ## Rules that must always hold
 1. A folded branch's totals equal the sum of the rows it hides, to the last digit on the screen. An

@@ -25,10 +25,11 @@ combined usage, and rows stay put long enough to read.
 | n, N, Esc | Goes to the next or previous match, or clears the search |
 | q | Quits |
 
-It waits a second between samples of /proc. Siblings are ranked by what their whole branches use, and
-one passes another only after a clear lead in four samples in a row. A departed process lingers for
-five seconds, with its last readings after its name. It uses nothing, so its columns show 0.0 and it
-adds nothing to a fold or a sort.
+It waits a second between samples of /proc. A folded row shows the sum of its own process and all
+that it hides. Siblings are ranked by what their whole branches use, and one passes another only
+after a clear lead in four samples in a row. A departed process lingers for five seconds, with its
+last readings after its name. It uses nothing, so its columns show 0.0 and it adds nothing to a fold
+or a sort.
 
 When the selected row goes, nothing is selected until you move. Your place is kept, and the arrows,
 the page keys and a search carry on from there.
@@ -39,6 +40,18 @@ that several processes share counts for each of them.
 
 It exits with 0 after q, 130 after Ctrl-C, 1 if it can't start and 2 for a wrong command line.
 NOTES.md has the finer rules.
+
+## Limits
+- **Rows can stay out of order until you sort.** A row never passes a running sibling that it hasn't
+  beaten. So a busy row can wait below an idle one, if a neighbor between them keeps spiking, and
+  rows that rise from 0% to 38% in steps of 2 stay upside down. `c` or `m` puts them in order.
+- **The screen may wait for a command line,** as `ps` does. Linux holds that read while the process's
+  memory map is locked. The figures stop and the keys don't respond until it's done, which took five
+  seconds for a process that was mapping 8 GiB.
+- **It sees only what /proc shows each second,** so it misses two kinds of work, with no warning. A
+  daemon that leaves its branch before any sample sees it there never gets a row, and adds nothing
+  to a total. The brief children of a parent that ignores SIGCHLD get no rows, and their time isn't
+  added to the parent's, so a busy branch can look idle.
 
 ## What's proved
 The proofs start at a sample and end at the list of rows. Reading /proc and drawing the screen are
