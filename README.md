@@ -65,7 +65,7 @@ only tested, as is that the command passes each sample and key along.
   an orphan goes then, and that a chosen process goes under a chosen ancestor, are only tested.
 - **Totals.** A fold hides exactly its process's descendants, and its CPU and memory are exactly the
   sums over that branch. However the tree is folded, each process is counted in exactly one row. An
-  exited process's figures are zero, there and in a sort.
+  exited process adds nothing to a total or a sort.
 - **The selection.** Neither a sort nor a sample changes which process is selected. The row picked
   for the highlight has that process's number and start time, so it's never a newcomer's. One is
   picked whenever the process is in the tree and no fold hides it, and a sort can't hide it. That a
@@ -89,9 +89,8 @@ only tested, as is that the command passes each sample and key along.
   sample that's at least five seconds after the one that found it gone, and then it goes.
 
 ## What's only tested
-Everything else is, including the CPU figures, the size of a clear lead, searching and the
-other keys.
-Indexes and arithmetic that aren't proved safe are checked at run time.
+Everything else is, including the CPU figures, the size of a clear lead, searching and the other
+keys. Indexes and arithmetic that aren't proved safe are checked at run time.
 
 | Test | What it checks |
 |-|-|
