@@ -1,21 +1,26 @@
 # Notes
 
 ## Open questions about the spec
-- **Should my place pass to the rows that a departed fold was hiding?** Here it doesn't, since they
-  weren't on the last screen. If the row below my place is a folded one, and it goes while its
-  children run on, they appear above the place. So ↑ reaches them, and ↓ doesn't.
+- **Should `steady PID > costs.txt` save the report?** Here standard output still has to be the
+  terminal, so that command is refused, and the report has to be copied from the terminal.
+- **What's the time of a process that was running at the first sample, but couldn't be read?**
+  Nothing tells how much of it came before. Here it counts from its first reading. If it's never
+  read while it runs, all of its time may count for the parent that reaps it, as for CPU %.
 
 ## Rules that must always hold
-1. A folded branch's totals equal the sum of the rows it hides, to the last digit on the screen. An
-   exited process adds nothing to a total or a sort.
+1. A folded branch's totals equal the sum of the rows it hides, in all three columns, to the last
+   digit on the screen. An exited process adds its time to a total or a sort, but no CPU % or memory.
 2. The selection stays with the same process through every sort and every sample.
 3. A newcomer with a reused number gets nothing of the old process: not its selection, its fold, its
-   readings or its place on the watch list.
+   readings, its time, its peak or its place on the watch list.
 4. One brief spike never reorders the list. Rows trade places only after a sustained difference, or
-   when I ask for a sort.
+   when I ask for a sort. While sorted by time, they never do by themselves.
 5. A departed process lingers briefly with its last readings, unchanged, and then goes.
 6. I see each process that I chose, and each of its descendants, exactly once, and no others.
 7. After the selected row has gone, one press of ↑ or ↓ never skips a row.
+8. No time is counted twice in a total, and none is lost when a row goes. Only `z` lowers a cost's
+   time or peak.
+9. The program's own memory doesn't grow with the number of processes that have come and gone.
 
 ## Other rules
 - An orphan stays in its branch. When its parent's row goes, it takes that row's place.
@@ -43,8 +48,18 @@
 - Once the list is scrolled, the selected row keeps its line on the screen as others come and go.
 - When the selected row goes, my place is just above the row that followed it on the last screen. It
   stays with that process through samples and sorts. If that row goes too, it passes to the next one
-  below that's left. With none, it's the end of the list, and stays there as rows are added.
+  below that's left. With none, it's the end of the list, and stays there as rows are added. A
+  folded row that goes counts as if it had been unfolded.
 - ↑, ↓ and the page keys count their rows from that place, and stop at the ends of the list. `n` and
   Enter find the first match after it, and `N` the last before it. They wrap.
 - The list doesn't scroll to follow the place while no row is selected.
 - When every watched process has gone, the program says so and waits for q.
+- A process that's found late brings the time that it has itself used since the first sample, even
+  if some of that was before a `z`.
+- If the kernel's count for a process slips back, its time stands still until the count catches up.
+- When a row with no ancestor goes, its time leaves the columns, and stays in the costs.
+- What an orphan starts also adds to the costs that the orphan adds to.
+- A cost doesn't mark a process as unreadable.
+- A chosen process that's a child of another has its own line in the report, and can also be among
+  that one's five.
+- A signal such as SIGTERM ends the program with no report.
