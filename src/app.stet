@@ -62,16 +62,26 @@ fn App.row_below_place(self) -> Size {
   @row_of(id) else panic("nothing can be folded while no row is selected")
 }
 
+// Like `row_below_place`, but it counts the entries that folds hide too.
+fn App.entry_below_place(self) -> Size {
+  if @selected_entry() is some(at) { return at + 1 }
+  @rows().get(@row_below_place())?.start else @tree.entries.size
+}
+
+// Hidden processes are among them, since they get rows if the head of their fold goes.
+fn App.ids_below_place(self) -> List<ProcessId> {
+  @tree.entries[@entry_below_place()..].map(entry => entry.id())
+}
+
 pub fn App.add_sample(edit self, latest: Sample) {
   claim @selected == old @selected
 
-  // The place passes over no row that's left, and never to a newcomer.
-  claim @below_place
-    == (old self).row_ids()[(old self).row_below_place()..].first_where(id => @row_ids().has(id))
+  // The place passes over no row that's left, even one that was hidden, and never to a newcomer.
+  claim @below_place == (old self).ids_below_place().first_where(id => @row_ids().has(id))
 
   @samples_tried += 1
   @sample_error = none
-  were_below = @row_ids().split_off(@row_below_place())
+  were_below = @ids_below_place()
   @tree.update(latest)
   shown = Set.of(@row_ids())
   @below_place = were_below.first_where(id => shown.has(id))
@@ -167,17 +177,12 @@ pub fn App.accept_search(edit self) {
 }
 
 pub fn App.next_match(edit self, direction: Direction) {
-  current = @selected_entry()
   start = match direction {
-    :forward => current.map(at => at + 1) else @entry_below_place()
-    :backward => (current else @entry_below_place()) - 1
+    :forward => @entry_below_place()
+    :backward => (@selected_entry() else @entry_below_place()) - 1
   }
 
   @select_match(start, direction)
-}
-
-fn App.entry_below_place(self) -> Size {
-  @rows().get(@row_below_place())?.start else @tree.entries.size
 }
 
 fn App.select_match(edit self, start: Int, direction: Direction) {

@@ -2,7 +2,7 @@
 // text on the screen. The model is written from those rules, and uses none of the program's code.
 import random
 import extra/term_ui as ui
-import ./desk { Desk, down, left, page_down, page_up, right, up }
+import ./desk { Desk, down, home, left, page_down, page_up, right, up }
 import ./helpers { Job, editor }
 
 // A process is known by its position in `Model.lives`, which is also its name.
@@ -223,6 +223,19 @@ fn place_after(before: Screen, after: Screen, place: Int?) -> Int? {
   before.lines[first..].first_where(line => after.row_of(line.life) is not none)?.life
 }
 
+// Returns the screen as it would be if the rows that go at the next sample were unfolded.
+fn with_leavers_unfolded(desk: Desk, model: Model) -> Screen {
+  var trial = copy desk
+  var screen = read_screen(edit trial)
+  leavers = model.positions().filter(at => model.lives[at].samples_missed == 5)
+  while screen.lines.find_where(line => line.is_folded and leavers.has(line.life)) is some(row) {
+    trial.press(home + down.repeat(row) + right)
+    screen.lines = read_screen(edit trial).lines
+  }
+
+  screen
+}
+
 // Returns what these keys would select, with a page of three rows.
 fn selected_by(desk: Desk, keys: Str) -> Int? {
   var trial = copy desk
@@ -254,7 +267,7 @@ test "once the selected row has gone, the keys carry on from its place" (seed: u
   var desk = Desk.new(model.jobs(), height: 24, width: 120)
   desk.press("/1\r")
   for _ in 0..40 {
-    before = read_screen(edit desk)
+    before = with_leavers_unfolded(desk, model)
     model.live_a_second(edit rng)
     desk.wait(1, model.jobs())
     place = place_after(before, read_screen(edit desk), place)

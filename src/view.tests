@@ -349,3 +349,16 @@ test "a search from the place finds a match in the fold on either side of it" {
   desk.press(key)
   expect desk.highlighted() == pid
 }
+
+test "when a folded row goes, the place passes to the rows that it hid" {
+  hidden = [4, 5].map(number => Job { pid: 100 + number, name: "p{number}", parent: 102 })
+  var desk = Desk.new(shell_with([1, 2, 3]) + hidden)
+  desk.press(down.repeat(2) + " " + each(up, ""))
+  expect desk.pids() == [10, 101, 102, 103]
+  desk.wait(each(0, 2), shell_with([2, 3]) + hidden)
+  desk.wait(6, shell_with([3]) + hidden.map(job => Job { ..job, parent: 1 }))
+  expect desk.pids() == [10, 104, 105, 103] and desk.highlighted() is none
+  (key, pid) = each((down, 104), (up, 10))
+  desk.press(key)
+  expect desk.highlighted() == pid
+}
