@@ -214,6 +214,7 @@ fn expect_right_times(build: Build, edit rng: random.Rng) {
     tree.update(latest)
     shown += time_shown(tree, kernel.now, edit read_at)
     expect shown <= kernel.used - left_out
+    expect 10ms * tree.entries.sum(entry => entry.time.total) == shown
 
     if kernel.is_unclear {
       may_be_more = true

@@ -54,3 +54,9 @@ pub fn Desk.pids(edit self) -> List<Int> {
   rows = @lines().filter(line => line.starts_with(" "))
   rows.filter_map(row => (try row.words().first()).to_int())
 }
+
+// Returns the time column, from the top down.
+pub fn Desk.times(edit self) -> Text {
+  rows = @lines()[1..].filter(line => line.starts_with(" "))
+  rows.filter_map(row => row.words().get(3)).join(" ")
+}

@@ -1,6 +1,7 @@
 // One watched process, and how a sample changes it.
 import ./order { Trend }
 import ./sample { ProcessId, Reading, Sample }
+import ./tally { Tally }
 import ./usage { Usage, cpu_share, in_mebibytes }
 
 const linger_time = 5s
@@ -22,9 +23,10 @@ pub data Entry {
   status: Status = :running,
   // From the last sample in which the process was running.
   reading: Reading,
-  // What its columns show, and what it adds to a total. That's nothing once it has exited. An
+  // The CPU and memory that it shows, and adds to a total. That's nothing once it has exited. An
   // unreadable process may still be running, so it keeps its last figures.
   usage: Usage,
+  time: Tally,
   // Its command line, which tells processes of one name apart.
   command: Text = "",
   // The nearest ancestor that's in the tree. Linux gives an orphan a new parent, but it's still
@@ -55,6 +57,7 @@ pub fn Entry.refresh(edit self, latest: Sample, missed: Duration) {
   }
 
   reading = latest.find(@id()) else {
+    @time.latest = 0
     if @status is :exited(_) { return }
     if latest.unreadable.has(@id().pid) {
       @status = :unreadable
@@ -67,8 +70,9 @@ pub fn Entry.refresh(edit self, latest: Sample, missed: Duration) {
   }
 
   @status = :running
-  @usage =
-    usage_of(reading, reading.cpu_time - @reading.cpu_time + missed, since: @reading.taken_at)
+  used = reading.cpu_time - @reading.cpu_time + missed
+  @usage = usage_of(reading, used, since: @reading.taken_at)
+  @time = @time.after(used)
   @reading = reading
 }
 

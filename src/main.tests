@@ -51,7 +51,7 @@ test "the first screen has a real figure, a command line and memory in the machi
     _ = tasks.sleep(250ms)
     Fs.write_file("/proc/10/stat", stat_line(10, "editor", ticks: 20))
     _ = tasks.sleep(500ms)
-    expect screen_shows("40.0        4.0    editor notes.txt")
+    expect screen_shows("40.0        4.0       0.20    editor notes.txt")
   })
 }
 

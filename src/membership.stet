@@ -2,7 +2,8 @@
 import ./entry { Entry, Exit, usage_of }
 import ./outline { has_id, has_no_repeats, has_parents_first, has_same_shape, is_above }
 import ./reaping { Times, time_in }
-import ./sample { ProcessId, Sample }
+import ./sample { ProcessId, Reading, Sample }
+import ./tally { Tally }
 import ./usage { Usage }
 
 // True if each running child of an entry is an entry too, and so each descendant is.
@@ -28,7 +29,7 @@ spec fn shows_own_memory(entry: Entry) -> Bool {
   -(1 << 19) <= entry.usage.memory * (1 << 20) - entry.reading.resident_bytes * 10 <= 1 << 19
 }
 
-// True if `now` is what a sample should make of `was`, apart from its place and its new CPU figure.
+// True if `now` is what a sample should make of `was`, apart from its place, CPU figure and time.
 pub spec fn is_refreshed(now: Entry, was: Entry, latest: Sample) -> Bool {
   now.is_folded == was.is_folded
     and if latest.find(was.id()) is some(reading) {
@@ -50,7 +51,7 @@ pub spec fn keeps_parent(now: Entry, was: Entry, entries: [Entry]) -> Bool {
   now.parent == was.parent or (was.parent is some(parent) and not has_id(entries, parent))
 }
 
-// True if `entry` has nothing but what this sample says of it. Its CPU figure isn't covered.
+// True if `entry` has nothing but what this sample says of it. Its CPU and time aren't covered.
 pub spec fn is_fresh(entry: Entry, latest: Sample) -> Bool {
   entry.status is :running
     and entry.reading == latest.find(entry.id())
@@ -66,6 +67,17 @@ pub fn refresh_all(edit entries: List<Entry>, latest: Sample, missed: Times) {
   }
 
   for edit entry in entries { entry.refresh(latest, time_in(missed, entry.id())) }
+}
+
+// Moves the time of each entry that's about to be removed to its nearest ancestor that isn't.
+pub fn pass_time_up(edit entries: List<Entry>, now: Duration) {
+  positions = Map.of_pairs(List.filled_by(entries.size, at => (entries[at].id(), at)))
+  for at in reverse 0..entries.size {
+    if entries[at].has_lingered(now) and entries[at].parent is some(parent) {
+      time = replace(edit entries[at].time.total, 0)
+      entries[positions[parent]].time.total += time
+    }
+  }
 }
 
 // The children of an entry that's removed take its place.
@@ -131,6 +143,7 @@ pub fn remove_lingered(edit entries: List<Entry>, now: Duration) {
 pub fn admit(
   edit entries: List<Entry>,
   chosen: [ProcessId],
+  first: Sample,
   latest: Sample,
   last_sampled: Duration,
   missed: Times,
@@ -164,12 +177,24 @@ pub fn admit(
     // One that started since the last sample has used all of its time since then. For an older
     // one, the average over its life is all that's known.
     since = min(last_sampled, id.started)
+    used = reading.cpu_time + time_in(missed, id)
     entries.push(Entry {
       reading,
-      usage: usage_of(reading, reading.cpu_time + time_in(missed, id), since),
+      usage: usage_of(reading, used, since),
+      time: Tally {}.after(used - used_before(first, reading)),
       parent: if parent is some(known) and watched.has(known) { known } else { none },
     })
 
     watched.add(id)
   }
+}
+
+// Returns how much of this reading's time had been used by the first sample. If that couldn't read
+// the process, all of it may have been.
+fn used_before(first: Sample, reading: Reading) -> Duration {
+  if first.unreadable.has(reading.id.pid) and reading.id.started < first.time {
+    return reading.cpu_time
+  }
+
+  first.find(reading.id)?.cpu_time else 0s
 }

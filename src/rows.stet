@@ -1,10 +1,10 @@
 // The rows that a tree shows once its folded branches are combined.
 import ./entry { Entry }
 import ./outline { has_no_repeats, has_parents_first, is_outline }
-import ./usage { Usage }
+import ./usage { Hundredths, Usage }
 
 // A row stands for the entries in `start..end`. That's one entry, or the whole of a folded branch.
-pub data Row { start: Size, end: Size, usage: Usage }
+pub data Row { start: Size, end: Size, usage: Usage, time: Hundredths }
 
 // True if `start..end` is an entry and all of its descendants.
 spec fn is_branch(entries: [Entry], start: Int, end: Int) -> Bool {
@@ -22,6 +22,7 @@ spec fn is_right(entries: [Entry], row: Row) -> Bool {
     })
     and row.usage.cpu == entries[row.start..row.end].sum(entry => entry.usage.cpu)
     and row.usage.memory == entries[row.start..row.end].sum(entry => entry.usage.memory)
+    and row.time == entries[row.start..row.end].sum(entry => entry.time.total)
 }
 
 // True if, going by the parents and not the depths, the row has its head's descendants and no
@@ -65,6 +66,7 @@ pub fn visible_rows(entries: [Entry]) -> List<Row> {
   // However the tree is folded, no cost is lost or counted twice.
   claim result.sum(row => row.usage.cpu) == entries.sum(entry => entry.usage.cpu)
   claim result.sum(row => row.usage.memory) == entries.sum(entry => entry.usage.memory)
+  claim result.sum(row => row.time) == entries.sum(entry => entry.time.total)
 
   var rows = List<Row>(), start = 0
   while start < entries.size {
@@ -89,13 +91,14 @@ pub fn visible_rows(entries: [Entry]) -> List<Row> {
     end = if entries[start].is_folded { branch_end(entries, start) } else { start + 1 }
     prove not is_hidden(entries, start)
     prove if entries[start].is_folded {
-      has_just_descendants(entries, Row { start, end, usage: Usage {} })
+      has_just_descendants(entries, Row { start, end, usage: Usage {}, time: 0 })
     } by {
       branch_has_descendants(entries, start, end)
     }
 
     prove every at in start + 1..end { is_hidden(entries, at) }
-    rows.push(Row { start, end, usage: total_usage(entries[start..end]) })
+    time = entries[start..end].sum(entry => entry.time.total)
+    rows.push(Row { start, end, usage: total_usage(entries[start..end]), time })
     start = end
   }
 

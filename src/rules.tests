@@ -15,6 +15,8 @@ type Life {
   history: List<Int> = [],
   // Its readings in the last sample that saw it, in tenths.
   last_seen: (Int, Int) = (0, 10),
+  // What it has used itself, in hundredths.
+  time: Int = 0,
 }
 
 type Model { lives: List<Life>, is_by_memory: Bool = false }
@@ -50,6 +52,14 @@ fn Model.in_use(self, group: [Int]) -> (Int, Int) {
   (living.sum(pair => pair.0), living.sum(pair => pair.1))
 }
 
+// Returns the time of these rows, and of each departed process that has one as its nearest.
+fn Model.time_on(self, rows: [Int]) -> Int {
+  @positions().sum(at => {
+    nearest = @line(at).last_where(other => @is_listed(other)) else return 0
+    if rows.has(nearest) { @lives[at].time } else { 0 }
+  })
+}
+
 // Returns what should follow the name on the row for this group, whose head is its first.
 fn Model.notes(self, group: [Int]) -> Text {
   head = @lives[group[0]]
@@ -78,7 +88,7 @@ fn Model.live_a_second(edit self, edit rng: random.Rng) {
 
   for edit life in @lives {
     if life.is_alive { life.last_seen = (10 * life.job.cpu, 10 * life.job.mib) }
-    if not life.is_alive { life.samples_missed += 1 }
+    if life.is_alive { life.time += life.job.cpu } else { life.samples_missed += 1 }
   }
 
   for at in @positions() {
@@ -94,7 +104,7 @@ fn Model.kill(edit self, at: Int) {
   }
 }
 
-data Line { life: Int, usage: (Int, Int), depth: Int, is_folded: Bool, notes: Text }
+data Line { life: Int, usage: (Int, Int), time: Int, depth: Int, is_folded: Bool, notes: Text }
 
 // Returns the processes that a row stands for.
 fn Model.covered(self, line: Line) -> List<Int> {
@@ -102,14 +112,15 @@ fn Model.covered(self, line: Line) -> List<Int> {
 }
 
 fn parse_line(text: Str) -> Line? {
-  [_, cpu, memory, ..] = text.words().list() else return none
+  [_, cpu, memory, time, ..] = text.words().list() else return none
   usage = (try cpu.replace(".", "").to_int(), try memory.replace(".", "").to_int())
-  tree_part = text[29..].replace("▸", " ").replace("▾", " ")
+  tree_part = text[40..].replace("▸", " ").replace("▾", " ")
   label = tree_part.trim_start()
   name = try label.words().first()
   Line {
     life: try name.to_int(),
     usage,
+    time: try time.replace(".", "").to_int(),
     depth: (tree_part.size - label.size) / 2 - 1,
     is_folded: text.contains("▸"),
     notes: label[name.size..].trim_end(),
@@ -147,6 +158,7 @@ fn expect_right_rows(screen: Screen, model: Model) {
 
     covered = model.covered(line)
     expect line.usage == model.in_use(covered)
+    expect line.time == model.time_on(covered)
     expect line.notes == model.notes(covered)
   }
 }

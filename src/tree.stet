@@ -2,7 +2,7 @@
 import ./entry { Entry }
 import ./membership {
   admit, has_every_child, is_due_to_go, is_fresh, is_refreshed, is_under_real_parent, keeps_parent,
-  refresh_all, remove_lingered,
+  pass_time_up, refresh_all, remove_lingered,
 }
 import ./order { Trend, has_one_more }
 import ./outline {
@@ -20,6 +20,8 @@ pub type Tree {
   // From the top of the screen down. An entry's descendants are the deeper ones that follow it.
   pub readonly entries: List<Entry> = [],
   pub readonly sorted_by: Measure = :cpu,
+  // Time counts from this sample, even for a process that joins the tree later.
+  first: Sample,
   sampled_at: Duration,
   ledger: Ledger,
 }
@@ -69,12 +71,12 @@ pub fn Tree.new(chosen: [Pid], first: Sample) -> Tree {
   // The search for the claims below is much shorter with this.
   prove every id in roots.keys() { first.find(id) is not none and chosen.has(id.pid) }
   var entries = List<Entry>()
-  admit(edit entries, tops, first, first.time, Times())
+  admit(edit entries, tops, first, first, first.time, Times())
 
   // This finds nobody new, unless reused numbers made a chosen process look like its own ancestor.
-  admit(edit entries, roots.keys(), first, first.time, Times())
+  admit(edit entries, roots.keys(), first, first, first.time, Times())
   arrange(edit entries, group_by_parent(entries))
-  Tree { entries, sampled_at: first.time, ledger: Ledger(first) }
+  Tree { entries, first, sampled_at: first.time, ledger: Ledger(first) }
 }
 
 pub fn Tree.update(edit self, latest: Sample) {
@@ -114,8 +116,9 @@ pub fn Tree.update(edit self, latest: Sample) {
 
   missed = @ledger.update(latest)
   refresh_all(edit @entries, latest, missed)
+  pass_time_up(edit @entries, latest.time)
   remove_lingered(edit @entries, latest.time)
-  admit(edit @entries, [], latest, @sampled_at, missed)
+  admit(edit @entries, [], @first, latest, @sampled_at, missed)
   @sampled_at = latest.time
   record_trends(edit @entries, @sorted_by)
   spec listed = @entries

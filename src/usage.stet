@@ -4,6 +4,9 @@
 // numbers on the screen.
 pub type Tenths = Int where it >= 0
 
+// Of a second of processor time, which is as finely as /proc counts it.
+pub type Hundredths = Int where it >= 0
+
 pub data Usage {
   cpu: Tenths = 0,     // of a percent of one processor
   memory: Tenths = 0,  // of a MiB
@@ -50,4 +53,14 @@ test format_tenths {
   0     => "0.0"
   7     => "0.7"
   12345 => "1,234.5"
+}
+
+pub fn format_seconds(time: Hundredths) -> Text {
+  "{(time / 100).with_commas()}.{(time % 100).zero_pad(2)}"
+}
+
+test format_seconds {
+  0      => "0.00"
+  7      => "0.07"
+  123456 => "1,234.56"
 }

@@ -4,7 +4,7 @@ import extra/tui { Style }
 import ./app { App }
 import ./entry { Entry, Status }
 import ./rows { Row }
-import ./usage { Measure, format_tenths }
+import ./usage { Measure, format_seconds, format_tenths }
 
 // Rows deeper than this show their depth as a number, which leaves room for their names.
 const max_indent = 12
@@ -63,8 +63,8 @@ fn move_keys(edit app: App, page_height: Size) {
 
 fn headings(sorted_by: Measure) {
   titles = match sorted_by {
-    :cpu => columns("PID", "↓CPU %", "MEM MiB")
-    :memory => columns("PID", "CPU %", "↓MEM MiB")
+    :cpu => columns("PID", "↓CPU %", "MEM MiB", "TIME s")
+    :memory => columns("PID", "CPU %", "↓MEM MiB", "TIME s")
   }
 
   ui.label(titles + "  PROCESS", style: Style { bold: true, underline: true })
@@ -81,8 +81,12 @@ fn process_list(app: App, height: Size) {
 fn process_line(app: App, row: Row, is_selected: Bool) {
   entries = app.tree.entries[row.start..row.end]
   head = entries[0]
-  numbers =
-    columns("{head.id().pid}", format_tenths(row.usage.cpu), format_tenths(row.usage.memory))
+  numbers = columns(
+    "{head.id().pid}",
+    format_tenths(row.usage.cpu),
+    format_tenths(row.usage.memory),
+    format_seconds(row.time),
+  )
   marker = if head.is_folded { "▸" } else if app.tree.has_children(row.start) { "▾" } else { " " }
   name = head.reading.name + status_note(head.status) + fold_note(entries)
   query = app.query()
@@ -112,8 +116,8 @@ fn fold_note(entries: [Entry]) -> Text {
   " [{entries.size.with_commas()} processes, {live.with_commas()} live]"
 }
 
-fn columns(pid: Str, cpu: Str, memory: Str) -> Text {
-  "{pid.pad_start(7)} {cpu.pad_start(8)} {memory.pad_start(10)}  "
+fn columns(pid: Str, cpu: Str, memory: Str, time: Str) -> Text {
+  "{pid.pad_start(7)} {cpu.pad_start(8)} {memory.pad_start(10)} {time.pad_start(10)}  "
 }
 
 fn status_note(status: Status) -> Text {

@@ -10,10 +10,10 @@ test "the screen shows the tree, with the first row selected" {
   var desk = Desk.new([editor, make, cc])
   desk.wait(1, [Job { ..editor, cpu: 12, mib: 1500 }, make])
   expect desk.lines()[..4] == [
-    "    PID   ↓CPU %    MEM MiB    PROCESS",
-    "     10     12.0    1,500.0  ▾ editor",
-    "     20      0.0        1.0    ▾ make",
-    "     30      0.0        0.0        cc (exited, was 0.0% 1.0 MiB)",
+    "    PID   ↓CPU %    MEM MiB     TIME s    PROCESS",
+    "     10     12.0    1,500.0       0.12  ▾ editor",
+    "     20      0.0        1.0       0.00    ▾ make",
+    "     30      0.0        0.0       0.00        cc (exited, was 0.0% 1.0 MiB)",
   ]
   expect desk.highlighted() == 10
 }
@@ -66,9 +66,9 @@ test "a folded branch shows its combined usage, and hides the rest of its rows" 
   unfolded = desk.lines()
   desk.press(down + each(" ", left, "h"))
   expect desk.lines()[1..5] == [
-    "     10      0.0        1.0  ▾ editor",
-    "     20     97.0      210.0    ▸ make [2 processes]",
-    "     40      0.0        1.0      tests",
+    "     10      0.0        1.0       0.00  ▾ editor",
+    "     20     97.0      210.0       0.00    ▸ make [2 processes]",
+    "     40      0.0        1.0       0.00      tests",
     "",
   ]
 
@@ -80,9 +80,9 @@ test "a fold counts a departed process while it lingers, but not in its totals" 
   var desk = Desk.new([editor, Job { ..make, cpu: 50, mib: 10 }, tests])
   desk.press(" ")
   desk.wait(5, [editor, Job { ..tests, cpu: 4 }])
-  expect desk.shows(" 4.0        2.0  ▸ editor [3 processes, 2 live]")
+  expect desk.shows(" 4.0        2.0       0.20  ▸ editor [3 processes, 2 live]")
   desk.wait(1, [editor, Job { ..tests, cpu: 4 }])
-  expect desk.shows(" 4.0        2.0  ▸ editor [2 processes]")
+  expect desk.shows(" 4.0        2.0       0.24  ▸ editor [2 processes]")
 }
 
 const builder = Job { ..editor, name: "make", cpu: 10, mib: 2 }
@@ -95,17 +95,19 @@ test "an exited process uses nothing, and its last readings follow its name unti
   a = Job { ..child(11, "a", cpu: 99, mib: 47), tenths: (1, 3) }
   b = child(12, "b", cpu: 50, mib: 30)
   var desk = Desk.new([builder, a, b])
-  for _ in 0..5 {
+  for time in ["0.60", "1.20", "1.80", "2.40", "3.00"] {
     desk.wait(1, [builder, b])
-    expect desk.lines()[2] == "     11      0.0        0.0      a (exited, was 99.1% 47.3 MiB)"
+    expect desk.lines()[2]
+      == "     11      0.0        0.0       0.00      a (exited, was 99.1% 47.3 MiB)"
     desk.press(left)
-    expect desk.lines()[1] == "     10     60.0       32.0  ▸ make [3 processes, 2 live]"
+    expect desk.lines()[1]
+      == "     10     60.0       32.0       {time}  ▸ make [3 processes, 2 live]"
     desk.press(right)
   }
 
   desk.press(left)
   desk.wait(1, [builder, b])
-  expect desk.lines()[1] == "     10     60.0       32.0  ▸ make [2 processes]"
+  expect desk.lines()[1] == "     10     60.0       32.0       3.60  ▸ make [2 processes]"
 }
 
 test "the last readings of a fold's head are its own" {
@@ -114,11 +116,12 @@ test "the last readings of a fold's head are its own" {
   desk.press(left)
   head = "▸ make (exited, was 10.0% 2.0 MiB)"
   desk.wait(1, [Job { ..b, parent: 1 }])
-  expect desk.lines()[1] == "     10     50.0    1,200.0  {head} [2 processes, 1 live]"
+  expect desk.lines()[1] == "     10     50.0    1,200.0       0.50  {head} [2 processes, 1 live]"
   desk.wait(1, [])
-  expect desk.lines()[1] == "     10      0.0        0.0  {head} [2 processes, 0 live]"
+  expect desk.lines()[1] == "     10      0.0        0.0       0.50  {head} [2 processes, 0 live]"
   desk.press(right)
-  expect desk.lines()[2] == "     12      0.0        0.0      b (exited, was 50.0% 1,200.0 MiB)"
+  expect desk.lines()[2]
+    == "     12      0.0        0.0       0.50      b (exited, was 50.0% 1,200.0 MiB)"
 }
 
 test "exited processes add nothing to a sort" {
@@ -136,12 +139,12 @@ test "an unreadable process's last readings count, until it's found to have exit
   (a, b) = (child(11, "a", cpu: 20, mib: 5), child(12, "b", cpu: 30, mib: 7))
   var desk = Desk.new([builder, a, b])
   desk.wait(1, [builder, Job { ..b, is_unreadable: true }])
-  expect desk.shows("30.0        7.0      b (unreadable)")
+  expect desk.shows("30.0        7.0       0.00      b (unreadable)")
   desk.press(left)
-  expect desk.lines()[1] == "     10     40.0        9.0  ▸ make [3 processes, 1 live]"
+  expect desk.lines()[1] == "     10     40.0        9.0       0.10  ▸ make [3 processes, 1 live]"
   desk.press(right)
   desk.wait(1, [builder])
-  expect desk.shows(" 0.0        0.0      b (exited, was 30.0% 7.0 MiB)")
+  expect desk.shows(" 0.0        0.0       0.00      b (exited, was 30.0% 7.0 MiB)")
 }
 
 test "a sort counts an unreadable process, and not an exited one" {
@@ -168,9 +171,9 @@ test "a row is dimmed only if nothing that it stands for is running" {
 test "a fold inside another is counted once, and is kept" {
   var desk = Desk.new([editor, make, cc])
   desk.press(down + left.repeat(3))
-  expect desk.shows("3.0  ▸ editor [3 processes]") and desk.highlighted() == 10
+  expect desk.shows("3.0       0.00  ▸ editor [3 processes]") and desk.highlighted() == 10
   desk.press(right)
-  expect desk.shows("2.0    ▸ make [2 processes]")
+  expect desk.shows("2.0       0.00    ▸ make [2 processes]")
 }
 
 test "a branch stays folded between children, but not for a newcomer with its number" {
@@ -256,7 +259,7 @@ test "a search that's canceled or finds nothing leaves the selection alone" {
 }
 
 test "a command line is shown safely, can be searched, and lingers with its process" {
-  var desk = Desk.new([editor, make, cc])
+  var desk = Desk.new([editor, make, cc], width: 100)
   desk.app.update_commands(id => if id.pid == cc.pid { "-c main.c\x1b[2J" } else { none })
   desk.press("/cc -c MAIN\r")
   expect desk.highlighted() == 30

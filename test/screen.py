@@ -13,15 +13,15 @@ import time
 
 COLUMNS, ROWS = 100, 24
 TOKEN = re.compile(r"\x1b\[([0-?]*)[ -/]*([@-~])|\x1b[^\[]|([^\x1b])")
-ROW = re.compile(r" *(\d+) +([\d,.]+) +([\d,.]+)  (.*)")
+ROW = re.compile(r" *(\d+) +([\d,.]+) +([\d,.]+) +([\d,.]+)  (.*)")
 
-# The amounts are in tenths.
-Row = collections.namedtuple("Row", "pid cpu memory text")
+# The time is in hundredths, and the other amounts are in tenths.
+Row = collections.namedtuple("Row", "pid cpu memory time text")
 
 
 def rows_in(lines):
     matches = filter(None, map(ROW.match, lines))
-    return [Row(*(int(re.sub("[,.]", "", m[i])) for i in (1, 2, 3)), m[4]) for m in matches]
+    return [Row(*(int(re.sub("[,.]", "", m[i])) for i in (1, 2, 3, 4)), m[5]) for m in matches]
 
 
 def last_memory(row):

@@ -1,0 +1,63 @@
+// Watches made-up builds, and reads what they cost.
+import ./desk { Desk, down }
+import ./helpers { Job }
+
+const sh = Job { pid: 10, name: "sh", mib: 2 }
+const make = Job { pid: 11, name: "make", parent: 10, mib: 3 }
+const a = Job { pid: 12, name: "a", parent: 11, mib: 20 }
+const b = Job { pid: 13, name: "b", parent: 11, mib: 80 }
+
+fn unreadable(job: Job) -> Job { Job { ..job, is_unreadable: true } }
+
+// make is selected, and has just waited for a, and for a job that no sample saw.
+fn after_a_has_exited() -> Desk {
+  var desk = Desk.new([sh, make, Job { ..a, mib: 100 }, Job { ..b, mib: 10 }])
+  desk.app.update_commands(id => if id.pid == make.pid { "-j2" } else { none })
+  desk.press(down)
+  desk.wait(1, [sh, Job { ..make, cpu: 20 }, Job { ..a, cpu: 150 }, Job { ..b, cpu: 225 }])
+  expect desk.times() == "0.00 0.20 1.50 2.25"
+  desk.wait(1, [sh, Job { ..make, reaped: 150 + 30 + 40 }, b])
+  desk
+}
+
+test "time counts from the first sample, and every hundredth adds up" {
+  var desk = Desk.new([Job { ..sh, cpu: 50_000 }])
+  expect desk.times() == "0.00"
+  desk.wait(100, [Job { ..sh, cpu: 1 }])
+  expect desk.times() == "1.00"
+}
+
+test "an exited row keeps its time and then passes it up, so its fold's total never changes" {
+  var desk = after_a_has_exited()
+  (seconds, times) =
+    each((0, "0.00 0.90 1.50 2.25"), (4, "0.00 0.90 1.50 2.25"), (5, "0.00 2.40 2.25"))
+  desk.wait(seconds, [sh, make, b])
+  expect desk.times() == times
+  desk.press(" ")
+  expect desk.times() == "0.00 4.65"
+}
+
+test "an unreadable row keeps its time, and the rest counts when it's found" {
+  busy = Job { ..sh, cpu: 40 }
+  var desk = Desk.new([sh])
+  desk.wait(1, [busy])
+  desk.wait(8, [unreadable(busy)])
+  expect desk.times() == "0.40"
+  desk.wait(1, [busy])
+  expect desk.times() == "4.00"
+}
+
+test "a process that's found late brings no time from before the first sample" {
+  var desk = Desk.new([sh, unreadable(Job { ..make, cpu: 900 }), Job { ..a, cpu: 50_000 }])
+  desk.wait(2, [sh, unreadable(make), Job { ..a, cpu: 10 }, Job { ..b, cpu: 30 }])
+  desk.wait(1, [sh, make, a, b])
+  expect desk.times() == "0.00 0.00 0.20 0.60"
+}
+
+test "a newcomer's time is all its own, whoever had its number at the first sample" {
+  stranger = Job { pid: make.pid, name: "stranger", cpu: 900, is_unreadable: each(false, true) }
+  var desk = Desk.new([sh, stranger])
+  desk.wait(1, [sh])
+  desk.wait(1, [sh, Job { ..make, cpu: 30, reaped: 5 }])
+  expect desk.times() == "0.00 0.35"
+}
