@@ -61,3 +61,20 @@ test "a newcomer's time is all its own, whoever had its number at the first samp
   desk.wait(1, [sh, Job { ..make, cpu: 30, reaped: 5 }])
   expect desk.times() == "0.00 0.35"
 }
+
+test "t sorts by time at once, exited rows too, and then no row moves by itself" {
+  (y, x) = (Job { pid: 11, name: "y", parent: 10 }, Job { pid: 12, name: "x", parent: 10 })
+  var desk = Desk.new([sh, y, x])
+  desk.wait(1, [sh, Job { ..y, cpu: 400 }, Job { ..x, cpu: 500 }])
+  expect desk.pids() == [10, y.pid, x.pid]
+  desk.press("t")
+  expect desk.lines()[0] == "    PID    CPU %    MEM MiB    ↓TIME s    PROCESS"
+  expect desk.pids() == [10, x.pid, y.pid]
+
+  desk.wait(1, [sh, Job { ..y, cpu: 200 }, x])
+  desk.wait(10, [sh, y, x])
+  desk.wait(1, [sh, x])
+  expect desk.pids() == [10, x.pid, y.pid]
+  desk.press("t")
+  expect desk.pids() == [10, y.pid, x.pid]
+}

@@ -2,7 +2,7 @@
 import ./order { Trend }
 import ./sample { ProcessId, Reading, Sample }
 import ./tally { Tally }
-import ./usage { Usage, cpu_share, in_mebibytes }
+import ./usage { Amount, Measure, Usage, cpu_share, in_mebibytes }
 
 const linger_time = 5s
 
@@ -41,6 +41,14 @@ pub data Entry {
 pub fn Entry.id(self) -> ProcessId { @reading.id }
 
 pub fn Entry.is_running(self) -> Bool { @status is :running }
+
+pub fn Entry.amount(self, measure: Measure) -> Amount {
+  match measure {
+    :cpu => @usage.cpu
+    :memory => @usage.memory
+    :time => @time.total
+  }
+}
 
 spec fn Entry.last_usage(self) -> Usage {
   if @status is :exited(exit) { exit.last_usage } else { @usage }

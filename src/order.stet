@@ -1,16 +1,16 @@
 // When rows trade places by themselves.
-import ./usage { Measure, Tenths }
+import ./usage { Amount, Measure }
 
 // Samples are at least a second apart, so a spike of up to two seconds shows in at most three.
 const sustained_samples = 4
 
 // A row's latest amounts, with the oldest first.
-pub type Trend { pub readonly amounts: List<Tenths> = [] }
+pub type Trend { pub readonly amounts: List<Amount> = [] }
   claim @amounts.size <= sustained_samples
 
 pub fn Trend.new() -> Trend { Trend {} }
 
-pub fn Trend.record(edit self, amount: Tenths) {
+pub fn Trend.record(edit self, amount: Amount) {
   claim @amounts == (old @amounts).last_items(3) + [amount]
 
   if @amounts.size == sustained_samples { _ = @amounts.remove(0) }
@@ -22,14 +22,16 @@ pub spec fn has_one_more(trend: Trend, earlier: Trend) -> Bool {
   trend.amounts.last() is some(amount) and trend.amounts == earlier.amounts.last_items(3) + [amount]
 }
 
-// Smaller differences are noise. Processor time is only counted to 1% of a second.
-table noise(measure: Measure) -> Tenths {
+// Smaller differences are noise. Processor time is only counted to 1% of a second. No lead in
+// total time is enough, since one spike's would last for good.
+table noise(measure: Measure) -> Amount? {
   :cpu    => 20
   :memory => 10
+  :time   => none
 }
 
-fn is_clearly_more(amount: Tenths, other: Tenths, measure: Measure) -> Bool {
-  amount - other > max(noise(measure), other / 20)
+fn is_clearly_more(amount: Amount, other: Amount, measure: Measure) -> Bool {
+  noise(measure) is some(ignored) and amount - other > max(ignored, other / 20)
 }
 
 fn Trend.outranks(self, other: Trend, measure: Measure) -> Bool {

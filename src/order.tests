@@ -1,5 +1,5 @@
 // Returns the new order of rows that have had these amounts.
-fn order_after(rows: [List<Tenths>], measure: Measure = :cpu) -> List<Size> {
+fn order_after(rows: [List<Amount>], measure: Measure = :cpu) -> List<Size> {
   trends = rows.map(amounts => {
     var trend = Trend.new()
     for amount in amounts { trend.record(amount) }
@@ -9,7 +9,7 @@ fn order_after(rows: [List<Tenths>], measure: Measure = :cpu) -> List<Size> {
   steady_order(trends, measure)
 }
 
-fn steady(amount: Tenths) -> List<Tenths> { List.filled(4, amount) }
+fn steady(amount: Amount) -> List<Amount> { List.filled(4, amount) }
 
 test "a row rises past all that it has beaten, in one step" {
   expect order_after([steady(900), steady(0), steady(0), steady(0), steady(500)]) == [0, 4, 1, 2, 3]

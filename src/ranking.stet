@@ -10,7 +10,7 @@ import ./outline {
   has_same_shape, is_above, is_grouped, is_in_order, is_outline, reordering_keeps_groups,
 }
 import ./sample { ProcessId }
-import ./usage { Measure, Tenths }
+import ./usage { Amount, Measure }
 
 pub fn record_trends(edit entries: List<Entry>, measure: Measure) {
   proved require has_no_repeats(entries) and has_parents_first(entries)
@@ -165,7 +165,7 @@ pub fn sort_branches(edit entries: List<Entry>, measure: Measure) {
   claim every entry in entries { has_at_any_depth(old entries, entry) }
   claim is_sorted_from(old entries, entries, measure)
 
-  totals = branch_totals(entries, measure, :unreadable_too)
+  totals = branch_totals(entries, measure, :everyone)
   var families = group_by_parent(entries)
   spec groups = families
   for _, edit siblings in families { sort_family(edit siblings, totals) }
@@ -175,7 +175,7 @@ pub fn sort_branches(edit entries: List<Entry>, measure: Measure) {
   proof sorted_families_stay_sorted(old entries, totals, groups, sorted, entries, measure)
 }
 
-fn sort_family(edit siblings: List<Entry>, totals: Map<ProcessId, Tenths>) {
+fn sort_family(edit siblings: List<Entry>, totals: Map<ProcessId, Amount>) {
   proved require every entry in siblings { totals.has(entry.id()) }
   claim is_permutation(siblings, old siblings)
   claim is_sorted_by(totals, old siblings, siblings)
@@ -183,7 +183,7 @@ fn sort_family(edit siblings: List<Entry>, totals: Map<ProcessId, Tenths>) {
   siblings.sort_by(entry => -totals[entry.id()])
 }
 
-spec fn is_sorted_by(totals: Map<ProcessId, Tenths>, before: [Entry], after: [Entry]) -> Bool {
+spec fn is_sorted_by(totals: Map<ProcessId, Amount>, before: [Entry], after: [Entry]) -> Bool {
   every j in 0..after.size {
     every i in 0..j {
       lead = (totals.get(after[i].id()) else 0) - (totals.get(after[j].id()) else 0)
@@ -203,22 +203,26 @@ pub spec fn is_sorted_from(before: [Entry], after: [Entry], measure: Measure) ->
 }
 
 spec fn ranks_above(before: [Entry], upper: Entry, lower: Entry, measure: Measure) -> Bool {
-  lead = branch_total(before, upper, measure, :unreadable_too)
-    - branch_total(before, lower, measure, :unreadable_too)
+  lead = branch_total(before, upper, measure, :everyone)
+    - branch_total(before, lower, measure, :everyone)
   lead > 0 or (lead == 0 and is_above(before, upper.id(), lower.id()))
 }
 
-// Whose usage counts in a total. An exited process has none.
-type Counted = running_only | unreadable_too
+// Whose usage counts in a total. An exited process has only its time.
+type Counted = running_only | everyone
 
-fn own_amount(entry: Entry, measure: Measure, counted: Counted) -> Tenths {
-  if entry.is_running() or counted is :unreadable_too { entry.usage.amount(measure) } else { 0 }
+fn own_amount(entry: Entry, measure: Measure, counted: Counted) -> Amount {
+  if entry.is_running() or counted is :everyone { entry.amount(measure) } else { 0 }
 }
 
 // What one entry adds to a total. This is the claims' own version of `own_amount`.
 spec fn share_of(entry: Entry, measure: Measure, counted: Counted) -> Int {
   if counted is :running_only and entry.status is not :running { return 0 }
-  if measure is :cpu { entry.usage.cpu } else { entry.usage.memory }
+  match measure {
+    :cpu => entry.usage.cpu
+    :memory => entry.usage.memory
+    :time => entry.time.total
+  }
 }
 
 // What the children of `id` use, and theirs, of the entries at `from` and after.
@@ -243,14 +247,14 @@ spec fn branch_total(entries: [Entry], head: Entry, measure: Measure, counted: C
   share_of(head, measure, counted) + used_below(entries, 0, head.id(), measure, counted)
 }
 
-fn branch_totals(entries: [Entry], measure: Measure, counted: Counted) -> Map<ProcessId, Tenths> {
+fn branch_totals(entries: [Entry], measure: Measure, counted: Counted) -> Map<ProcessId, Amount> {
   proved require has_no_repeats(entries) and has_parents_first(entries)
   claim every entry in entries {
     result.get(entry.id()) is some(total)
       and total == branch_total(entries, entry, measure, counted)
   }
 
-  var totals = Map<ProcessId, Tenths>()
+  var totals = Map<ProcessId, Amount>()
   for at, entry in reverse entries {
     invariant every done in at..entries.size {
       totals.get(entries[done].id()) is some(total)

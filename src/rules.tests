@@ -19,7 +19,15 @@ type Life {
   time: Int = 0,
 }
 
-type Model { lives: List<Life>, is_by_memory: Bool = false }
+table Sort | key: Str {
+  cpu      | "c"
+  memory   | "m"
+  time     | "t"
+}
+
+fn random_sort(edit rng: random.Rng) -> Sort { Sort.all[rng.below(Sort.all.size)] }
+
+type Model { lives: List<Life>, sort: Sort = :cpu }
 
 fn Model.new() -> Model {
   chosen = Life { job: Job { ..editor, name: "0" }, creator: none }
@@ -93,7 +101,7 @@ fn Model.live_a_second(edit self, edit rng: random.Rng) {
 
   for at in @positions() {
     jobs = @branch(at).filter(other => @lives[other].is_alive).map(other => @lives[other].job)
-    @lives[at].history.push(jobs.sum(job => if @is_by_memory { job.mib } else { job.cpu }))
+    @lives[at].history.push(jobs.sum(job => if @sort is :memory { job.mib } else { job.cpu }))
   }
 }
 
@@ -168,7 +176,11 @@ fn expect_sorted(before: Screen, after: Screen, model: Model) {
   ranks = after.lines.map(line => {
     (cpu, memory) = model.in_use(model.branch(line.life))
     place = before.row_of(line.life) else panic("a sort adds no row")
-    (if model.is_by_memory { -memory } else { -cpu }, place)
+    match model.sort {
+      :cpu => (-cpu, place)
+      :memory => (-memory, place)
+      :time => (-model.time_on(model.branch(line.life)), place)
+    }
   })
 
   for lower_place, lower in after.lines {
@@ -193,6 +205,7 @@ fn expect_steady(before: Screen, after: Screen, model: Model) {
       are_siblings = model.listed_above(upper.life) == model.listed_above(lower.life)
       are_alive = model.lives[upper.life].is_alive and model.lives[lower.life].is_alive
       has_passed = places.get(upper.life) is some(earlier) and earlier > place
+      if are_siblings and model.sort is :time { expect not has_passed }
       if not (are_siblings and are_alive and has_passed) { continue }
       riser = model.lives[upper.life].history.last_items(4)
       passed = model.lives[lower.life].history.last_items(4)
@@ -214,8 +227,8 @@ test "the rules hold whatever the processes and the user do" (seed: u32) {
     expect_steady(before, sampled, model)
 
     if rng.below(10) == 0 {
-      model.is_by_memory = rng.below(2) == 0
-      desk.press(if model.is_by_memory { "m" } else { "c" })
+      model.sort = random_sort(edit rng)
+      desk.press(model.sort.key)
       sorted = read_screen(edit desk)
       expect sorted.selected == sampled.selected
       expect_sorted(sampled, sorted, model)
@@ -283,9 +296,7 @@ test "once the selected row has gone, the keys carry on from its place" (seed: u
     model.live_a_second(edit rng)
     desk.wait(1, model.jobs())
     place = place_after(before, read_screen(edit desk), place)
-    if rng.below(4) == 0 {
-      desk.press(if rng.below(2) == 0 { "m" } else { "c" })
-    }
+    if rng.below(4) == 0 { desk.press(random_sort(edit rng).key) }
 
     screen = read_screen(edit desk)
     if screen.lines.is_empty() { return }

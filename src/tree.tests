@@ -153,7 +153,7 @@ test "a branch rises with its descendants at the fourth sample of a sustained di
   var world = World.new()
   var tree = Tree.new([10], world.next([editor, tests]))
   tree.wait(edit world, 10, [editor, Job { ..tests, mib: 2 }, make, cc])
-  measure = each(Measure.all)
+  measure = each(Measure.cpu, Measure.memory)
   tree.sort(measure)
 
   jobs = [

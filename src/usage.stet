@@ -12,14 +12,10 @@ pub data Usage {
   memory: Tenths = 0,  // of a MiB
 }
 
-pub type Measure = cpu | memory
+pub type Measure = cpu | memory | time
 
-pub fn Usage.amount(self, measure: Measure) -> Tenths {
-  match measure {
-    :cpu => @cpu
-    :memory => @memory
-  }
-}
+// In the units of one of the measures.
+pub type Amount = Int where it >= 0
 
 const mebibyte = 1 << 20
 

@@ -25,12 +25,14 @@ pub fn show(edit app: App) {
   ui.key_help()
 }
 
+// The help is terse so that it fits in 80 columns. A second line would take a row from the list.
 fn command_keys(edit app: App) {
   if ui.is_pressed(:char(' '), help: "fold") { app.toggle_fold() }
   if ui.is_pressed(:left) or ui.is_pressed(:char('h')) { app.fold_or_go_up() }
   if ui.is_pressed(:right) or ui.is_pressed(:char('l')) { app.unfold() }
-  if ui.is_pressed(:char('c'), help: "by CPU") { app.sort(:cpu) }
-  if ui.is_pressed(:char('m'), help: "by memory") { app.sort(:memory) }
+  if ui.is_pressed(:char('c'), help: "CPU") { app.sort(:cpu) }
+  if ui.is_pressed(:char('m'), help: "mem") { app.sort(:memory) }
+  if ui.is_pressed(:char('t'), help: "time") { app.sort(:time) }
   if ui.is_pressed(:char('/'), help: "search") { app.start_search() }
   if not app.search_text.is_empty() {
     if ui.is_pressed(:char('n'), help: "next") { app.next_match(:forward) }
@@ -65,6 +67,7 @@ fn headings(sorted_by: Measure) {
   titles = match sorted_by {
     :cpu => columns("PID", "↓CPU %", "MEM MiB", "TIME s")
     :memory => columns("PID", "CPU %", "↓MEM MiB", "TIME s")
+    :time => columns("PID", "CPU %", "MEM MiB", "↓TIME s")
   }
 
   ui.label(titles + "  PROCESS", style: Style { bold: true, underline: true })

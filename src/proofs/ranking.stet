@@ -136,7 +136,7 @@ proof fn pair_is_fair(before: [Entry], after: [Entry], order: [Size], i: Int, j:
 
 proof fn sorted_families_stay_sorted(
   before: [Entry],
-  totals: Map<ProcessId, Tenths>,
+  totals: Map<ProcessId, Amount>,
   groups: Families,
   sorted: Families,
   after: [Entry],
@@ -145,7 +145,7 @@ proof fn sorted_families_stay_sorted(
   require has_no_repeats(before) and follows(after, sorted) and is_grouped(sorted, before)
   require every entry in before {
     totals.get(entry.id()) is some(total)
-      and total == branch_total(before, entry, measure, :unreadable_too)
+      and total == branch_total(before, entry, measure, :everyone)
   }
 
   require every parent, siblings in sorted {
