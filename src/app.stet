@@ -51,7 +51,9 @@ fn App.row_of(self, id: ProcessId) -> Size? {
   @rows().find_where(row => @tree.entries[row.start].id() == id)
 }
 
-fn App.selected_entry(self) -> Size? { @tree.entries.find_where(entry => entry.id() == @selected) }
+pub fn App.selected_entry(self) -> Size? {
+  @tree.entries.find_where(entry => entry.id() == @selected)
+}
 
 fn App.row_ids(self) -> List<ProcessId> { @rows().map(row => @tree.entries[row.start].id()) }
 

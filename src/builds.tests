@@ -1,5 +1,5 @@
 // Watches made-up builds, and reads what they cost.
-import ./desk { Desk, down }
+import ./desk { Desk, down, end, home }
 import ./helpers { Job }
 
 const sh = Job { pid: 10, name: "sh", mib: 2 }
@@ -77,4 +77,34 @@ test "t sorts by time at once, exited rows too, and then no row moves by itself"
   expect desk.pids() == [10, x.pid, y.pid]
   desk.press("t")
   expect desk.pids() == [10, y.pid, x.pid]
+}
+
+test "the status line has the selected process's cost, unless a search is on" {
+  var desk = after_a_has_exited()
+  desk.wait(each(0, 5), [sh, make, b])
+  (keys, status) = each(
+    ("", "4.65 s, peak 113.0 MiB: 11 make -j2"),
+    (" ", "4.65 s, peak 113.0 MiB: 11 make -j2"),
+    (end, "2.25 s, peak 80.0 MiB: 13 b"),
+    (home, "4.65 s, peak 115.0 MiB: 10 sh"),
+    ("/make\r", "1 match for make"),
+  )
+
+  desk.press(keys)
+  expect desk.status() == status
+}
+
+test "a cost says that its process has exited, and is cut to one line" {
+  var desk = after_a_has_exited()
+  desk.wait(1, [sh, b])
+  expect desk.status() == "4.65 s, peak 113.0 MiB: 11 make (exited) -j2"
+  desk.app.update_commands(_ => "x".repeat(200))
+  desk.press(home)
+  expect desk.status() == "4.65 s, peak 115.0 MiB: 10 sh {"x".repeat(49)}…"
+}
+
+test "a peak counts an unreadable process's last memory, and not an exited one's" {
+  var desk = Desk.new([sh, make, a, b])
+  desk.wait(1, [Job { ..sh, mib: 1000 }, make, unreadable(a)])
+  expect desk.status() == "0.00 s, peak 1,023.0 MiB: 10 sh"
 }

@@ -60,3 +60,5 @@ pub fn Desk.times(edit self) -> Text {
   rows = @lines()[1..].filter(line => line.starts_with(" "))
   rows.filter_map(row => row.words().get(3)).join(" ")
 }
+
+pub fn Desk.status(edit self) -> Text { @lines().last_items(2)[0] }

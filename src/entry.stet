@@ -42,6 +42,14 @@ pub fn Entry.id(self) -> ProcessId { @reading.id }
 
 pub fn Entry.is_running(self) -> Bool { @status is :running }
 
+// How the line with its cost names it.
+pub fn Entry.title(self) -> Text {
+  var title = "{@id().pid} {@reading.name}"
+  if @status is :exited(_) { title.add(" (exited)") }
+  if not @command.is_empty() { title.add(" {@command}") }
+  title
+}
+
 pub fn Entry.amount(self, measure: Measure) -> Amount {
   match measure {
     :cpu => @usage.cpu

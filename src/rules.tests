@@ -17,6 +17,8 @@ type Life {
   last_seen: (Int, Int) = (0, 10),
   // What it has used itself, in hundredths.
   time: Int = 0,
+  // The most that it and all that came from it have held at once, in tenths.
+  peak: Int = 10,
 }
 
 table Sort | key: Str {
@@ -27,7 +29,7 @@ table Sort | key: Str {
 
 fn random_sort(edit rng: random.Rng) -> Sort { Sort.all[rng.below(Sort.all.size)] }
 
-type Model { lives: List<Life>, sort: Sort = :cpu }
+type Model { lives: List<Life>, sort: Sort = :cpu, is_searching: Bool = false }
 
 fn Model.new() -> Model {
   chosen = Life { job: Job { ..editor, name: "0" }, creator: none }
@@ -68,6 +70,16 @@ fn Model.time_on(self, rows: [Int]) -> Int {
   })
 }
 
+fn Model.cost_time(self, at: Int) -> Int {
+  @positions().filter(other => @line(other).has(at)).sum(other => @lives[other].time)
+}
+
+fn Model.cost_line(self, at: Int) -> Text {
+  (life, time) = (@lives[at], @cost_time(at))
+  cost = "{time / 100}.{(time % 100).zero_pad(2)} s, peak {life.peak / 10}.0 MiB"
+  "{cost}: {life.job.pid} {at}" + if life.is_alive { "" } else { " (exited)" }
+}
+
 // Returns what should follow the name on the row for this group, whose head is its first.
 fn Model.notes(self, group: [Int]) -> Text {
   head = @lives[group[0]]
@@ -100,9 +112,16 @@ fn Model.live_a_second(edit self, edit rng: random.Rng) {
   }
 
   for at in @positions() {
-    jobs = @branch(at).filter(other => @lives[other].is_alive).map(other => @lives[other].job)
+    branch = @branch(at)
+    @lives[at].peak = max(@lives[at].peak, @in_use(branch).1)
+    jobs = branch.filter(other => @lives[other].is_alive).map(other => @lives[other].job)
     @lives[at].history.push(jobs.sum(job => if @sort is :memory { job.mib } else { job.cpu }))
   }
+}
+
+fn Model.press(edit self, key: Str) {
+  if key.starts_with("/") { @is_searching = true }
+  if key == "\x1b" { @is_searching = false }
 }
 
 fn Model.kill(edit self, at: Int) {
@@ -135,7 +154,7 @@ fn parse_line(text: Str) -> Line? {
   }
 }
 
-data Screen { lines: List<Line>, selected: Int? }
+data Screen { lines: List<Line>, selected: Int?, status: Text }
 
 fn Screen.row_of(self, life: Int?) -> Size? { @lines.find_where(line => line.life == life) }
 
@@ -148,6 +167,7 @@ fn read_screen(edit desk: Desk) -> Screen {
   Screen {
     lines: texts.filter_map(text => parse_line(text)),
     selected: if selected is some(text) { parse_line(text)?.life } else { none },
+    status: texts[texts.size - 2].trim_end(),
   }
 }
 
@@ -168,6 +188,10 @@ fn expect_right_rows(screen: Screen, model: Model) {
     expect line.usage == model.in_use(covered)
     expect line.time == model.time_on(covered)
     expect line.notes == model.notes(covered)
+  }
+
+  if screen.selected is some(at) and not model.is_searching {
+    expect screen.status == model.cost_line(at)
   }
 }
 
@@ -233,8 +257,10 @@ test "the rules hold whatever the processes and the user do" (seed: u32) {
       expect sorted.selected == sampled.selected
       expect_sorted(sampled, sorted, model)
     } else {
-      keys = [up, down, down, left, right, right, " ", "/1\r", "n"]
-      desk.press(keys[rng.below(keys.size)])
+      keys = [up, down, down, left, right, right, " ", "/1\r", "n", "\x1b"]
+      key = keys[rng.below(keys.size)]
+      desk.press(key)
+      model.press(key)
     }
 
     expect_right_rows(read_screen(edit desk), model)

@@ -1,4 +1,5 @@
 // The watched processes, and how each sample changes them.
+import ./costs { Costs }
 import ./entry { Entry }
 import ./membership {
   admit, has_every_child, is_due_to_go, is_fresh, is_refreshed, is_under_real_parent, keeps_parent,
@@ -20,6 +21,7 @@ pub type Tree {
   // From the top of the screen down. An entry's descendants are the deeper ones that follow it.
   pub readonly entries: List<Entry> = [],
   pub readonly sorted_by: Measure = :cpu,
+  pub readonly costs: Costs,
   // Time counts from this sample, even for a process that joins the tree later.
   first: Sample,
   sampled_at: Duration,
@@ -76,7 +78,7 @@ pub fn Tree.new(chosen: [Pid], first: Sample) -> Tree {
   // This finds nobody new, unless reused numbers made a chosen process look like its own ancestor.
   admit(edit entries, roots.keys(), first, first, first.time, Times())
   arrange(edit entries, group_by_parent(entries))
-  Tree { entries, first, sampled_at: first.time, ledger: Ledger(first) }
+  Tree { costs: Costs(entries), entries, first, sampled_at: first.time, ledger: Ledger(first) }
 }
 
 pub fn Tree.update(edit self, latest: Sample) {
@@ -135,6 +137,7 @@ pub fn Tree.update(edit self, latest: Sample) {
   }
 
   rerank(edit @entries, @sorted_by)
+  @costs.record(@entries)
 }
 
 // Sorts siblings at once, with the largest first. Each counts as its whole branch, so that folding

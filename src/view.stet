@@ -144,9 +144,11 @@ fn status_line(app: App) {
     query = app.query()
     count = app.tree.entries.count(entry => query.matches(entry))
     ui.label("{count.with_noun("match", "matches")} for {app.search_text}")
-  } else if app.selected_row() is none {
-    ui.label("The selected process has exited. Press ↑ or ↓ to select another.")
+  } else if app.selected_entry() is some(at) {
+    selected = app.tree.entries[at]
+    cost = app.tree.costs.find(selected.id()) else panic("every row has a cost")
+    ui.label(cost.line(selected.title()))
   } else {
-    ui.label(" ")
+    ui.label("The selected process has exited. Press ↑ or ↓ to select another.")
   }
 }

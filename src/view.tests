@@ -63,8 +63,9 @@ test "once the selected row has gone, the arrows go to its neighbors" {
 test "a folded branch shows its combined usage, and hides the rest of its rows" {
   jobs = [editor, Job { ..make, cpu: 2, mib: 10 }, Job { ..cc, cpu: 95, mib: 200 }, tests]
   var desk = Desk.new(jobs)
+  desk.press(down)
   unfolded = desk.lines()
-  desk.press(down + each(" ", left, "h"))
+  desk.press(each(" ", left, "h"))
   expect desk.lines()[1..5] == [
     "     10      0.0        1.0       0.00  ▾ editor",
     "     20     97.0      210.0       0.00    ▸ make [2 processes]",
