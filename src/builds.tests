@@ -108,3 +108,31 @@ test "a peak counts an unreadable process's last memory, and not an exited one's
   desk.wait(1, [Job { ..sh, mib: 1000 }, make, unreadable(a)])
   expect desk.status() == "0.00 s, peak 1,023.0 MiB: 10 sh"
 }
+
+test "z starts the times and peaks again, and changes nothing else" {
+  var desk = after_a_has_exited()
+  desk.wait(5, [sh, make, Job { ..b, cpu: each(0, 7) }])
+  desk.press(each("", " "))
+  expected = desk.lines()[1..=desk.pids().size].map(row => row[..34] + "0.00" + row[38..])
+  desk.press("z")
+  expect desk.lines()[1..=desk.pids().size] == expected
+  expect desk.status() == "0.00 s, peak 83.0 MiB: 11 make -j2"
+
+  desk.wait(1, [sh, make, Job { ..b, cpu: 50 }])
+  expect desk.status() == "0.50 s, peak 83.0 MiB: 11 make -j2"
+}
+
+test "time from before a z doesn't come back when its process is reaped" {
+  var desk = after_a_has_exited()
+  desk.press("z")
+  desk.wait(1, [sh, Job { ..make, reaped: 225 + 5 }])
+  desk.wait(5, [sh, make])
+  expect desk.times() == "0.00 0.05" and desk.status() == "0.05 s, peak 83.0 MiB: 11 make -j2"
+}
+
+test "the key help lists t and z, and takes one line of 80 columns even in a search" {
+  var desk = Desk.new([sh])
+  desk.press("/sh\r")
+  expect desk.lines().last()
+    == "space fold  c CPU  m mem  t time  z zero  / search  n next  escape clear  q quit"
+}

@@ -48,6 +48,14 @@ pub fn Costs.record(edit self, entries: [Entry]) {
   @close_accounts(Set.of(entries.map(entry => entry.id())))
 }
 
+// Sets each time to nothing, and each peak to what its processes hold now.
+pub fn Costs.start_again(edit self, entries: [Entry]) {
+  loads = @loads(entries)
+  for edit account in @accounts {
+    account.cost = Cost { time: 0, peak: loads.get(account.id)?.memory else 0 }
+  }
+}
+
 fn Costs.open_accounts(edit self, entries: [Entry]) {
   known = Set.of(@accounts.map(account => account.id))
   for entry in entries {

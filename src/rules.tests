@@ -122,6 +122,10 @@ fn Model.live_a_second(edit self, edit rng: random.Rng) {
 fn Model.press(edit self, key: Str) {
   if key.starts_with("/") { @is_searching = true }
   if key == "\x1b" { @is_searching = false }
+  if key != "z" { return }
+  for at in @positions() {
+    (@lives[at].time, @lives[at].peak) = (0, @in_use(@branch(at)).1)
+  }
 }
 
 fn Model.kill(edit self, at: Int) {
@@ -257,7 +261,7 @@ test "the rules hold whatever the processes and the user do" (seed: u32) {
       expect sorted.selected == sampled.selected
       expect_sorted(sampled, sorted, model)
     } else {
-      keys = [up, down, down, left, right, right, " ", "/1\r", "n", "\x1b"]
+      keys = [up, down, down, left, right, right, " ", "/1\r", "n", "\x1b", "z"]
       key = keys[rng.below(keys.size)]
       desk.press(key)
       model.press(key)

@@ -158,6 +158,12 @@ pub fn Tree.sort(edit self, measure: Measure) {
   forget_trends(edit @entries)
 }
 
+// Counts times and peaks from the latest sample.
+pub fn Tree.start_again(edit self) {
+  for edit entry in @entries { entry.time.total = 0 }
+  @costs.start_again(@entries)
+}
+
 // A process keeps its last command line if `read_command` has none for it.
 pub fn Tree.update_commands(edit self, read_command: fn(ProcessId) -> Text?) {
   claim @entries.size == old @entries.size

@@ -33,6 +33,7 @@ fn command_keys(edit app: App) {
   if ui.is_pressed(:char('c'), help: "CPU") { app.sort(:cpu) }
   if ui.is_pressed(:char('m'), help: "mem") { app.sort(:memory) }
   if ui.is_pressed(:char('t'), help: "time") { app.sort(:time) }
+  if ui.is_pressed(:char('z'), help: "zero") { app.start_again() }
   if ui.is_pressed(:char('/'), help: "search") { app.start_search() }
   if not app.search_text.is_empty() {
     if ui.is_pressed(:char('n'), help: "next") { app.next_match(:forward) }
