@@ -1,6 +1,7 @@
 // Watches made-up builds, and reads what they cost.
 import ./desk { Desk, down, end, home }
-import ./helpers { Job }
+import ./helpers { Job, World }
+import ./tree { Tree }
 
 const sh = Job { pid: 10, name: "sh", mib: 2 }
 const make = Job { pid: 11, name: "make", parent: 10, mib: 3 }
@@ -135,4 +136,54 @@ test "the key help lists t and z, and takes one line of 80 columns even in a sea
   desk.press("/sh\r")
   expect desk.lines().last()
     == "space fold  c CPU  m mem  t time  z zero  / search  n next  escape clear  q quit"
+}
+
+test "an orphan goes on adding to its parent's cost after that row has gone" {
+  var desk = after_a_has_exited()
+  orphan = Job { ..b, parent: 1 }
+  desk.wait(1, [Job { ..sh, reaped: 240 }, orphan])
+  desk.wait(5, [sh, orphan])
+  desk.wait(1, [sh, Job { ..orphan, cpu: 100, mib: 200 }])
+  expect desk.times() == "2.40 3.25"
+  expect desk.app.tree.report()
+    == ["5.65 s, peak 202.0 MiB: 10 sh", "  5.65 s, peak 200.0 MiB: 11 make (exited) -j2"]
+
+  desk.wait(1, [sh, orphan])
+  desk.press("z")
+  expect desk.app.tree.report() == ["0.00 s, peak 82.0 MiB: 10 sh"]
+  desk.wait(1, [sh, Job { ..orphan, cpu: 10, mib: 1 }])
+  expect desk.app.tree.report()[1] == "  0.10 s, peak 80.0 MiB: 11 make (exited) -j2"
+}
+
+test "the report has a chosen process once, and its five costliest children, long after they go" {
+  var world = World.new()
+  var tree = Tree.new([10, 10], world.next([sh]))
+  for at, cpu in [300, 100, 0, 700, 300, 200, 400] {
+    tree.update(world.next([sh, Job { pid: 30 - at % 6, name: "job{at + 1}", parent: 10, cpu }]))
+    tree.update(world.next([Job { ..sh, reaped: cpu }]))
+  }
+
+  for _ in 0..6 { tree.update(world.next([])) }
+  expect tree.entries.is_empty()
+  expect tree.report() == [
+    "20.00 s, peak 3.0 MiB: 10 sh (exited)",
+    "  7.00 s, peak 1.0 MiB: 27 job4 (exited)",
+    "  4.00 s, peak 1.0 MiB: 30 job7 (exited)",
+    "  3.00 s, peak 1.0 MiB: 30 job1 (exited)",
+    "  3.00 s, peak 1.0 MiB: 26 job5 (exited)",
+    "  2.00 s, peak 1.0 MiB: 25 job6 (exited)",
+  ]
+}
+
+test "chosen processes are reported in the order given, and count for those above them" {
+  var world = World.new()
+  var tree = Tree.new([11, 10], world.next([sh, make]))
+  tree.update(world.next([sh, make, Job { ..b, cpu: 50 }, Job { ..a, cpu: 50 }]))
+  expect tree.report() == [
+    "1.00 s, peak 103.0 MiB: 11 make",
+    "  0.50 s, peak 20.0 MiB: 12 a",
+    "  0.50 s, peak 80.0 MiB: 13 b",
+    "1.00 s, peak 105.0 MiB: 10 sh",
+    "  1.00 s, peak 103.0 MiB: 11 make",
+  ]
 }

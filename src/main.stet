@@ -7,6 +7,7 @@ import screen_io { ScreenIo }
 import tasks
 import terminal
 import extra/term_ui as ui
+import extra/tui
 import ./app { App }
 import ./procfs
 import ./sample { Pid, Sample }
@@ -39,6 +40,8 @@ fn start(pids: [Pid], page_bytes: Int) -> Tree {
     }
   }
 
+  // The report names a chosen process even if it exits before the first screen.
+  watched.update_commands(id => procfs.read_command(id, page_bytes))
   _ = tasks.sleep(warm_up)
   watched.update(take_sample(page_bytes))
   watched.update_commands(id => procfs.read_command(id, page_bytes))
@@ -82,8 +85,16 @@ fn run(pids: [Pid]) -> ui.Ending {
   }
 
   // If a signal stopped the program, it exits by that signal once main has returned.
-  if received is some(signal) { Signals.exit_with_signal(signal) }
+  if received is some(signal) { Signals.exit_with_signal(signal) } else { print_report(app.tree) }
   ending
+}
+
+// A process picks its own name and arguments, so their control characters are replaced.
+fn print_report(watched: Tree) {
+  lines = watched.report().map(text => tui.format_runs([tui.Run { text }], :plain) + "\n")
+
+  // Unlike a print, this leaves the exit code alone if the terminal has gone.
+  io.write_stdout(lines.join("")) catch e { Log.line("steady: can't print the report: {e}") }
 }
 
 fn main() -> u8 {

@@ -241,6 +241,35 @@ test "a lead of four seconds moves a row, wherever it falls between samples" {
   expect_after_work(100ms * each(0..10) + 10ms, 4s, top: "busy")
 }
 
+// Returns what was printed after the program left the full screen.
+fn printed_after_screen() -> Text {
+  out = Stdout.out.utf8_lossy()
+  out.cut_text("\x1b[?1049l").1 else panic("it never left the full screen")
+}
+
+test "q and Ctrl-C print the report, with control characters replaced" {
+  run_as_written()
+  Fs.files["/proc/10/stat"] = stat_line(10, "edi\ntor")
+  Fs.files["/proc/10/cmdline"] = concat(["notes\x1b[2J\0"])
+  (key, exit_code) = each(("q", 0), ("\x03", 130))
+  Stdin.after(1s, key)
+  expect main() == exit_code
+  expect printed_after_screen() == "0.00 s, peak 1.0 MiB: 10 edi?tor notes?[2J\n"
+}
+
+test "the report has the arguments of a process that exited before the first screen" {
+  run_as_written()
+  sim.set_max_delay(0s)
+  Fs.files["/proc/10/cmdline"] = concat(["editor\0notes.txt\0"])
+  Stdin.after(1m, "q")
+  _ = tasks.all(main, () => {
+    _ = tasks.sleep(250ms)
+    Fs.write_file("/proc/10/stat", stat_line(10, "editor", state: "Z"))
+  })
+
+  expect printed_after_screen() == "0.00 s, peak 1.0 MiB: 10 editor (exited) notes.txt\n"
+}
+
 test "Ctrl-C isn't a success" {
   run_as_written()
   Stdin.after(1s, "\x03")
@@ -252,6 +281,7 @@ test "the terminal is put back after SIGTERM" {
   Signals.after(1s, :term)
   _ = main()
   expect Terminal.mode is :normal and Signals.exit_signal == :term
+  expect printed_after_screen() == ""
 }
 
 test "it says so if there's no terminal" {

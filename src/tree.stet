@@ -78,7 +78,13 @@ pub fn Tree.new(chosen: [Pid], first: Sample) -> Tree {
   // This finds nobody new, unless reused numbers made a chosen process look like its own ancestor.
   admit(edit entries, roots.keys(), first, first, first.time, Times())
   arrange(edit entries, group_by_parent(entries))
-  Tree { costs: Costs(entries), entries, first, sampled_at: first.time, ledger: Ledger(first) }
+  Tree {
+    costs: Costs(roots.keys(), entries),
+    entries,
+    first,
+    sampled_at: first.time,
+    ledger: Ledger(first),
+  }
 }
 
 pub fn Tree.update(edit self, latest: Sample) {
@@ -163,6 +169,8 @@ pub fn Tree.start_again(edit self) {
   for edit entry in @entries { entry.time.total = 0 }
   @costs.start_again(@entries)
 }
+
+pub fn Tree.report(self) -> List<Text> { @costs.report(@entries) }
 
 // A process keeps its last command line if `read_command` has none for it.
 pub fn Tree.update_commands(edit self, read_command: fn(ProcessId) -> Text?) {
