@@ -34,6 +34,8 @@ with Screen(family.pid) as screen:
     assert len(rows_in(lines)) == 1, lines
     timed(screen, "/cat\r", f"{1 + width:,} matches")
     timed(screen, "m", "↓MEM")
+    timed(screen, "zt", "↓TIME")
     family.communicate()
     timed(screen, "", "Every watched process has exited")
-    screen.quit()
+    report = screen.quit()
+    assert f" MiB: {family.pid} sh (exited) -c " in report[0] and len(report) <= 6, report

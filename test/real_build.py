@@ -51,8 +51,15 @@ with Screen(builder.pid) as screen:
         screen.read_frame()
         now = time.monotonic()
         shown, since = shown + figure * (now - since), now
-    screen.quit()
+    in_column = sum(row.time for row in rows_in(screen.lines())) / 100
+    report = screen.quit()
 
 used = float(builder.communicate()[0])
 print(f"The build used {used:.2f} s, and its rows showed {shown:.2f} s.")
 assert used > 5 and abs(shown - used) <= used / 20, (shown, used)
+
+# The builder may pass a tick of user time and one of system time outside what it measures.
+print("\n".join(line[:60] for line in report))
+assert abs(in_column - used) < 0.025, (in_column, used)
+assert report[0].startswith(f"{in_column:.2f} s, peak ") and f": {builder.pid} " in report[0], report
+assert 3 <= len(report) <= 6 and all(line.startswith("  ") for line in report[1:]), report

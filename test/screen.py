@@ -71,13 +71,16 @@ class Screen:
             assert time.monotonic() < deadline, f"it didn't show {what}:\n" + "\n".join(self.lines())
 
     def quit(self):
+        """Returns the lines that the program prints once it has left the full screen."""
         self.press("q")
+        output = b""
         try:
-            while os.read(self.keyboard, 65536):
-                pass
+            while chunk := os.read(self.keyboard, 65536):
+                output += chunk
         except OSError:
             pass  # This is how a read says that the program has closed the terminal.
         assert self.program.wait() == 0
+        return output.decode().partition("\x1b[?1049l")[2].splitlines()
 
     def draw_pending(self):
         at = 0
