@@ -115,7 +115,11 @@ pub fn App.sort(edit self, measure: Measure) {
   @follow_selection()
 }
 
-pub fn App.start_again(edit self) { @tree.start_again() }
+pub fn App.start_again(edit self) {
+  claim @selected == old @selected and @below_place == old @below_place
+
+  @tree.start_again()
+}
 
 fn App.follow_selection(edit self) {
   if @selected_row() is some(row) { @viewport.follow(row) }

@@ -1,6 +1,8 @@
 // Which processes are watched: who joins the tree, and who leaves it.
 import ./entry { Entry, Exit, usage_of }
-import ./outline { has_id, has_no_repeats, has_parents_first, has_same_shape, is_above }
+import ./outline {
+  has_at_any_depth, has_id, has_no_repeats, has_parents_first, has_same_shape, is_above,
+}
 import ./reaping { Times, time_in }
 import ./sample { ProcessId, Reading, Sample }
 import ./tally { Tally }
@@ -60,19 +62,73 @@ pub spec fn is_fresh(entry: Entry, latest: Sample) -> Bool {
     and entry.command == ""
 }
 
+pub spec fn total_time(entries: [Entry]) -> Int { entries.sum(entry => entry.time.total) }
+
+// The entries' time, less what the latest sample found.
+pub spec fn earlier_time(entries: [Entry]) -> Int {
+  entries.sum(entry => entry.time.total - entry.time.latest)
+}
+
+pub proof fn reordering_keeps_time(before: [Entry], after: [Entry]) {
+  require has_no_repeats(before) and has_no_repeats(after)
+  require every entry in before { has_at_any_depth(after, entry) }
+  require every entry in after { has_at_any_depth(before, entry) }
+  claim earlier_time(after) == earlier_time(before)
+
+  if before.last() is some(last)
+      and after.find_where(entry => entry.id() == last.id()) is some(at) {
+    reordering_keeps_time(before[..before.size - 1], after.without(at))
+  }
+}
+
 pub fn refresh_all(edit entries: List<Entry>, latest: Sample, missed: Times) {
   claim has_same_shape(entries, old entries)
   claim every at, was in old entries {
     is_refreshed(entries[at], was, latest) and entries[at].trend == was.trend
   }
 
+  claim every at, was in old entries {
+    entries[at].time.total == was.time.total + entries[at].time.latest
+      and (entries[at].is_running() or entries[at].time.latest == 0)
+  }
+
+  claim earlier_time(entries) == total_time(old entries)
+
   for edit entry in entries { entry.refresh(latest, time_in(missed, entry.id())) }
+}
+
+pub spec fn differ_only_in_totals(entries: [Entry], before: [Entry]) -> Bool {
+  entries.size == before.size and every at, was in before {
+    entries[at] == Entry { ..was, time: Tally { ..was.time, total: entries[at].time.total } }
+  }
 }
 
 // Moves the time of each entry that's about to be removed to its nearest ancestor that isn't.
 pub fn pass_time_up(edit entries: List<Entry>, now: Duration) {
+  proved require has_no_repeats(entries) and has_parents_first(entries)
+  claim has_same_shape(entries, old entries) and differ_only_in_totals(entries, old entries)
+  claim earlier_time(entries) == earlier_time(old entries)
+  claim every at, was in old entries {
+    if was.has_lingered(now) {
+      was.parent is none or entries[at].time.total == 0
+    } else {
+      entries[at].time.total >= was.time.total
+    }
+  }
+
   positions = Map.of_pairs(List.filled_by(entries.size, at => (entries[at].id(), at)))
+  prove every at, entry in entries { positions.get(entry.id()) == at }
   for at in reverse 0..entries.size {
+    invariant differ_only_in_totals(entries, old entries)
+    invariant earlier_time(entries) == earlier_time(old entries)
+    invariant every other, was in old entries {
+      if was.has_lingered(now) {
+        other < at or was.parent is none or entries[other].time.total == 0
+      } else {
+        entries[other].time.total >= was.time.total
+      }
+    }
+
     if entries[at].has_lingered(now) and entries[at].parent is some(parent) {
       time = replace(edit entries[at].time.total, 0)
       entries[positions[parent]].time.total += time
@@ -95,6 +151,9 @@ pub fn remove_lingered(edit entries: List<Entry>, now: Duration) {
       kept == Entry { ..was, parent: kept.parent } and keeps_parent(kept, was, entries)
     }
   }
+
+  claim earlier_time(entries)
+    == earlier_time((old entries).filter(was => not was.has_lingered(now)))
 
   var parents_of_gone = Map<ProcessId, ProcessId?>()
   for at, listed in replace(edit entries, []) {
@@ -121,6 +180,8 @@ pub fn remove_lingered(edit entries: List<Entry>, now: Duration) {
       }
     }
 
+    invariant earlier_time(entries)
+      == earlier_time((old entries)[..at].filter(was => not was.has_lingered(now)))
     invariant every _, heir in parents_of_gone {
       if heir is some(id) { has_id(entries, id) }
     }
@@ -138,6 +199,15 @@ pub fn remove_lingered(edit entries: List<Entry>, now: Duration) {
   }
 }
 
+pub proof fn leavers_take_their_totals(entries: [Entry], now: Duration) {
+  require every entry in entries { not entry.has_lingered(now) or entry.time.latest == 0 }
+
+  spec staying = entries.filter(was => not was.has_lingered(now))
+  claim earlier_time(staying) <= earlier_time(entries)
+  claim earlier_time(staying) == earlier_time(entries)
+    or any entry in entries { entry.has_lingered(now) and entry.time.total > 0 }
+}
+
 // Adds `chosen`, and then every descendant of the entries that isn't among them yet. Each goes
 // below its siblings, where it pushes none of them down.
 pub fn admit(
@@ -152,6 +222,7 @@ pub fn admit(
   proved require every id in chosen { latest.find(id) is not none }
   claim has_no_repeats(entries) and has_parents_first(entries)
   claim (old entries).is_prefix_of(entries)
+  claim earlier_time(entries) == earlier_time(old entries)
   claim every id in chosen { has_id(entries, id) }
   claim has_every_child(entries, latest)
   claim every at in old entries.size..entries.size {

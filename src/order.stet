@@ -80,14 +80,14 @@ pub fn steady_order(trends: [Trend], measure: Measure) -> List<Size> {
   claim is_permutation(result, range_list(0, trends.size))
   claim passes_are_earned(result, trends)
   claim is_settled(result, trends, measure)
-  claim if is_unchallenged(trends) { result == range_list(0, trends.size) }
+  claim if measure is :time or is_unchallenged(trends) { result == range_list(0, trends.size) }
 
   var order = List<Size>()
   for position, trend in trends {
     invariant every earlier in order { earlier < position }
     invariant passes_are_earned(order, trends)
     invariant is_settled(order, trends, measure)
-    invariant if is_unchallenged(trends) { order == range_list(0, position) }
+    invariant if measure is :time or is_unchallenged(trends) { order == range_list(0, position) }
 
     var place = order.size
     while place > 0 and trend.outranks(trends[order[place - 1]], measure) {

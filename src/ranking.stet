@@ -78,7 +78,9 @@ pub fn rerank(edit entries: List<Entry>, measure: Measure) {
   claim every entry in old entries { has_at_any_depth(entries, entry) }
   claim every entry in entries { has_at_any_depth(old entries, entry) }
   claim trades_are_earned(old entries, entries)
-  claim if has_no_sustained_lead(old entries, entries) { has_no_trades(old entries, entries) }
+  claim if measure is :time or has_no_sustained_lead(old entries, entries) {
+    has_no_trades(old entries, entries)
+  }
 
   var families = group_by_parent(entries)
   spec groups = families
@@ -87,7 +89,7 @@ pub fn rerank(edit entries: List<Entry>, measure: Measure) {
   proof reordering_keeps_groups(groups, settled, entries)
   arrange(edit entries, families)
   proof families_trade_fairly(old entries, groups, settled, entries)
-  proof unopposed_families_stay(old entries, groups, settled, entries)
+  proof unopposed_families_stay(old entries, groups, settled, entries, measure)
 }
 
 spec fn running_of(entries: [Entry]) -> List<Entry> { entries.filter(entry => entry.is_running()) }
@@ -120,15 +122,15 @@ fn settle(edit siblings: List<Entry>, measure: Measure) {
   )
   claim is_permutation(siblings, old siblings)
   claim trades_are_earned(old siblings, siblings)
-  claim if is_unopposed(old siblings) { siblings == old siblings }
+  claim if measure is :time or is_unopposed(old siblings) { siblings == old siblings }
 
   running = siblings.filter(entry => entry.is_running())
   new_order = steady_order(running.map(entry => entry.trend), measure)
   fill_running_places(edit siblings, running, new_order)
   proof reordering_loses_none(old siblings, siblings, new_order)
   proof reordering_is_earned(old siblings, siblings, new_order)
-  prove if is_unopposed(old siblings) { siblings == old siblings } by {
-    prove is_unchallenged(running.map(entry => entry.trend))
+  prove if measure is :time or is_unopposed(old siblings) { siblings == old siblings } by {
+    prove measure is :time or is_unchallenged(running.map(entry => entry.trend))
     same_running_same_list(old siblings, siblings)
   }
 }

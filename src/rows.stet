@@ -76,6 +76,9 @@ pub fn visible_rows(entries: [Entry]) -> List<Row> {
         and (not entries[row.start].is_folded or has_just_descendants(entries, row))
     }
 
+    invariant rows.sum(row => row.usage.cpu) == entries[..start].sum(entry => entry.usage.cpu)
+    invariant rows.sum(row => row.usage.memory) == entries[..start].sum(entry => entry.usage.memory)
+    invariant rows.sum(row => row.time) == entries[..start].sum(entry => entry.time.total)
     invariant every at in 0..start {
       is_hidden(entries, at) != any row in rows { row.start == at }
     }

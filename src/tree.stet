@@ -2,8 +2,9 @@
 import ./costs { Costs }
 import ./entry { Entry }
 import ./membership {
-  admit, has_every_child, is_due_to_go, is_fresh, is_refreshed, is_under_real_parent, keeps_parent,
-  pass_time_up, refresh_all, remove_lingered,
+  admit, differ_only_in_totals, earlier_time, has_every_child, is_due_to_go, is_fresh, is_refreshed,
+  is_under_real_parent, keeps_parent, leavers_take_their_totals, pass_time_up, refresh_all,
+  remove_lingered, reordering_keeps_time, total_time,
 }
 import ./order { Trend, has_one_more }
 import ./outline {
@@ -107,6 +108,17 @@ pub fn Tree.update(edit self, latest: Sample) {
     has_id(old @entries, now.id()) or (is_under_real_parent(now, latest) and is_fresh(now, latest))
   }
 
+  // The rows' times grow by just what this sample found. Only a top row can take any away with it.
+  claim earlier_time(@entries) <= total_time(old @entries)
+  claim earlier_time(@entries) == total_time(old @entries)
+    or any was in old @entries { was.parent is none and is_due_to_go(was, latest) }
+
+  claim every was in old @entries {
+    every now in @entries {
+      if now.id() == was.id() { now.time.total >= was.time.total + now.time.latest }
+    }
+  }
+
   // Each sample adds one amount to a trend, so four amounts take four samples.
   claim every now in @entries {
     every was in old @entries {
@@ -121,15 +133,24 @@ pub fn Tree.update(edit self, latest: Sample) {
   // Siblings trade places only after a sustained difference, and without one, none moves at all.
   claim trades_are_earned(old @entries, @entries)
   claim if has_no_sustained_lead(old @entries, @entries) { has_no_trades(old @entries, @entries) }
+  claim if @sorted_by is :time { has_no_trades(old @entries, @entries) }
 
   missed = @ledger.update(latest)
   refresh_all(edit @entries, latest, missed)
   pass_time_up(edit @entries, latest.time)
+  spec passed = @entries
+  prove every entry in passed {
+    not entry.has_lingered(latest.time) or entry.time.latest == 0
+  }
+
+  proof leavers_take_their_totals(passed, latest.time)
   remove_lingered(edit @entries, latest.time)
   admit(edit @entries, [], @first, latest, @sampled_at, missed)
   @sampled_at = latest.time
+  spec admitted = @entries
   record_trends(edit @entries, @sorted_by)
   spec listed = @entries
+  prove earlier_time(listed) == earlier_time(admitted)
 
   // Until now, no row has changed its order.
   prove every j in 0..listed.size {
@@ -143,6 +164,7 @@ pub fn Tree.update(edit self, latest: Sample) {
   }
 
   rerank(edit @entries, @sorted_by)
+  proof reordering_keeps_time(listed, @entries)
   @costs.record(@entries)
 }
 
@@ -166,6 +188,9 @@ pub fn Tree.sort(edit self, measure: Measure) {
 
 // Counts times and peaks from the latest sample.
 pub fn Tree.start_again(edit self) {
+  claim every entry in @entries { entry.time.total == 0 }
+  claim differ_only_in_totals(@entries, old @entries) and @sorted_by == old @sorted_by
+
   for edit entry in @entries { entry.time.total = 0 }
   @costs.start_again(@entries)
 }

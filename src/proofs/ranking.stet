@@ -42,25 +42,26 @@ proof fn families_trade_fairly(
   }
 }
 
-// With no sustained lead anywhere, every family is as it was, and so the tree is.
+// By time, or with no sustained lead anywhere, every family is as it was, and so the tree is.
 proof fn unopposed_families_stay(
   before: [Entry],
   groups: Families,
   settled: Families,
   after: [Entry],
+  measure: Measure,
 ) {
   require has_no_repeats(before) and follows(after, settled) and is_grouped(groups, before)
   require every entry in before { has_at_any_depth(after, entry) }
   require every parent, siblings in settled {
     groups.get(parent) is some(group)
       and is_in_same_order(group, before)
-      and (not is_unopposed(group) or siblings == group)
+      and (not (measure is :time or is_unopposed(group)) or siblings == group)
   }
 
-  claim if has_no_sustained_lead(before, after) { has_no_trades(before, after) }
+  claim if measure is :time or has_no_sustained_lead(before, after) { has_no_trades(before, after) }
 
-  if has_no_sustained_lead(before, after) {
-    prove every parent, siblings in settled { is_unopposed(groups[parent]) }
+  if measure is :time or has_no_sustained_lead(before, after) {
+    prove every parent, siblings in settled { measure is :time or is_unopposed(groups[parent]) }
     prove every _, siblings in settled { has_no_trades(before, siblings) }
   }
 }
