@@ -3,6 +3,7 @@
 // The rows can't tell this, since an orphan moves up when its parent's row goes, and still adds to
 // that parent's cost.
 import ./entry { Entry }
+import ./outline { has_id, has_no_repeats, has_parents_first }
 import ./sample { ProcessId }
 import ./usage { Hundredths, Tenths, format_seconds, format_tenths }
 
@@ -40,8 +41,70 @@ pub type Costs {
   // comes after its parent's.
   accounts: List<Account> = [],
 }
+  claim is_forest(@accounts)
+
+spec fn has_account(accounts: [Account], id: ProcessId) -> Bool {
+  any account in accounts { account.id == id }
+}
+
+spec fn is_forest(accounts: [Account]) -> Bool {
+  accounts.all_distinct(account => account.id) and every at, account in accounts {
+    if account.parent is some(parent) {
+      any above in 0..at { accounts[above].id == parent }
+    }
+  }
+}
+
+type Part = time | memory
+
+// What a process's own row adds in this sample, if it has one.
+spec fn own_load(entries: [Entry], id: ProcessId, part: Part) -> Int {
+  claim result >= 0
+
+  row = entries.first_where(entry => entry.id() == id) else return 0
+  if part is :time { row.time.latest } else { row.usage.memory }
+}
+
+// What the accounts below `id` add, of those at `from` and after.
+spec fn load_below(
+  accounts: [Account],
+  from: Int,
+  entries: [Entry],
+  id: ProcessId,
+  part: Part,
+) -> Int {
+  decreases accounts.size - from
+  claim result >= 0
+
+  account = accounts.get(from) else return 0
+  rest = load_below(accounts, from + 1, entries, id, part)
+  if account.parent != id { return rest }
+  rest
+    + own_load(entries, account.id, part)
+    + load_below(accounts, from + 1, entries, account.id, part)
+}
+
+spec fn whole_load(accounts: [Account], entries: [Entry], id: ProcessId, part: Part) -> Int {
+  own_load(entries, id, part) + load_below(accounts, 0, entries, id, part)
+}
+
+// True if no process has a lower time or peak than it had.
+pub spec fn Costs.has_not_fallen(self, before: Costs) -> Bool {
+  every was in before.accounts {
+    every now in @accounts {
+      if now.id == was.id {
+        now.cost.time >= was.cost.time and now.cost.peak >= was.cost.peak
+      }
+    }
+  }
+}
+
+pub spec fn Costs.has(self, id: ProcessId) -> Bool { has_account(@accounts, id) }
 
 pub fn Costs.new(take chosen: List<ProcessId>, entries: [Entry]) -> Costs {
+  proved require has_no_repeats(entries) and has_parents_first(entries)
+  claim every entry in entries { result.has(entry.id()) }
+
   var costs = Costs { chosen }
   costs.record(entries)
   costs
@@ -53,6 +116,13 @@ pub fn Costs.find(self, id: ProcessId) -> Cost? {
 
 // Call this once after each sample.
 pub fn Costs.record(edit self, entries: [Entry]) {
+  proved require has_no_repeats(entries) and has_parents_first(entries)
+  claim @has_not_fallen(old self)
+  claim every entry in entries { @has(entry.id()) }
+  claim @chosen == old @chosen and every id in @chosen {
+    if (old self).has(id) { @has(id) }
+  }
+
   @open_accounts(entries)
   @charge(entries)
   @keep_titles(entries)
@@ -61,6 +131,15 @@ pub fn Costs.record(edit self, entries: [Entry]) {
 
 // Sets each time to nothing, and each peak to what its processes hold now.
 pub fn Costs.start_again(edit self, entries: [Entry]) {
+  proved require has_no_repeats(entries)
+  claim @accounts.size == old @accounts.size
+  claim every at, was in old @accounts {
+    now = @accounts[at]
+    now == Account { ..was, cost: now.cost }
+      and now.cost.time == 0
+      and now.cost.peak == whole_load(old @accounts, entries, was.id, :memory)
+  }
+
   loads = @loads(entries)
   for edit account in @accounts {
     account.cost = Cost { time: 0, peak: loads.get(account.id)?.memory else 0 }
@@ -96,8 +175,22 @@ fn Costs.costliest_children(self) -> Map<ProcessId, List<Account>> {
 }
 
 fn Costs.open_accounts(edit self, entries: [Entry]) {
+  proved require has_no_repeats(entries) and has_parents_first(entries)
+  claim (old @accounts).is_prefix_of(@accounts)
+  claim every entry in entries { @has(entry.id()) }
+
+  // A newcomer starts from nothing, whoever had its number.
+  claim every at in old @accounts.size..@accounts.size {
+    @accounts[at].cost == Cost { time: 0, peak: 0 }
+  }
+
   known = Set.of(@accounts.map(account => account.id))
-  for entry in entries {
+  for done, entry in entries {
+    invariant is_forest(@accounts)
+    invariant every id: ProcessId {
+      has_account(@accounts, id) == (known.has(id) or has_id(entries[..done], id))
+    }
+
     if not known.has(entry.id()) {
       @accounts.push(Account { id: entry.id(), first_parent: entry.parent, parent: entry.parent })
     }
@@ -105,6 +198,15 @@ fn Costs.open_accounts(edit self, entries: [Entry]) {
 }
 
 fn Costs.charge(edit self, entries: [Entry]) {
+  proved require has_no_repeats(entries)
+  claim @accounts.size == old @accounts.size
+  claim every at, was in old @accounts {
+    now = @accounts[at]
+    now.id == was.id
+      and now.cost.time == was.cost.time + whole_load(old @accounts, entries, was.id, :time)
+      and now.cost.peak == max(was.cost.peak, whole_load(old @accounts, entries, was.id, :memory))
+  }
+
   loads = @loads(entries)
   for edit account in @accounts {
     account.covers_rows = loads.has(account.id)
@@ -116,11 +218,28 @@ fn Costs.charge(edit self, entries: [Entry]) {
 
 // Adds up the rows that each account covers. It leaves out any that covers none.
 fn Costs.loads(self, entries: [Entry]) -> Map<ProcessId, Load> {
+  proved require has_no_repeats(entries)
+  claim every account in @accounts {
+    (result.get(account.id)?.time else 0) == whole_load(@accounts, entries, account.id, :time)
+      and (result.get(account.id)?.memory else 0)
+        == whole_load(@accounts, entries, account.id, :memory)
+  }
+
   var loads = Map.of(entries, entry => {
     (entry.id(), Load { time: entry.time.latest, memory: entry.usage.memory })
   })
 
-  for account in reverse @accounts {
+  for at, account in reverse @accounts {
+    invariant every id: ProcessId {
+      (loads.get(id)?.time else 0)
+        == own_load(entries, id, :time) + load_below(@accounts, at, entries, id, :time)
+    }
+
+    invariant every id: ProcessId {
+      (loads.get(id)?.memory else 0)
+        == own_load(entries, id, :memory) + load_below(@accounts, at, entries, id, :memory)
+    }
+
     if account.parent is some(parent) and loads.get(account.id) is some(load) {
       loads[parent] = load.plus(loads.get(parent) else Load {})
     }
@@ -130,6 +249,11 @@ fn Costs.loads(self, entries: [Entry]) -> Map<ProcessId, Load> {
 }
 
 fn Costs.keep_titles(edit self, entries: [Entry]) {
+  claim @accounts.size == old @accounts.size
+  claim every at, was in old @accounts {
+    @accounts[at] == Account { ..was, last_title: @accounts[at].last_title }
+  }
+
   exited = entries.filter(entry => entry.status is :exited(_))
   titles = Map.of(exited, entry => (entry.id(), entry.title()))
   for edit account in @accounts {
@@ -140,6 +264,9 @@ fn Costs.keep_titles(edit self, entries: [Entry]) {
 // Returns the processes whose costs may yet be shown. A child whose cost can't grow never gets back
 // into the report, since the others' times only fall when all are set to nothing.
 fn Costs.needed(self, entries: [Entry]) -> Set<ProcessId> {
+  claim every id in @chosen { result.has(id) }
+  claim every entry in entries { result.has(entry.id()) }
+
   var needed = Set.of(@chosen + entries.map(entry => entry.id()))
   reported = @costliest_children()
   for _, children in reported { needed.extend(children.map(child => child.id)) }
@@ -154,14 +281,38 @@ fn Costs.needed(self, entries: [Entry]) -> Set<ProcessId> {
 
 // The accounts below one that's closed go on adding to those above it.
 fn Costs.close_accounts(edit self, needed: Set<ProcessId>) {
+  claim every was in old @accounts { @has(was.id) == needed.has(was.id) }
+  claim every kept in @accounts {
+    any was in old @accounts { kept == Account { ..was, parent: kept.parent } }
+  }
+
+  spec before = @accounts
   var parents_of_closed = Map<ProcessId, ProcessId?>()
-  for edit account in @accounts {
+  for at, listed in replace(edit @accounts, []) {
+    invariant is_forest(@accounts)
+    invariant every kept in @accounts {
+      needed.has(kept.id)
+        and any done in 0..at { kept == Account { ..before[done], parent: kept.parent } }
+    }
+
+    invariant every done in 0..at {
+      id = before[done].id
+      if needed.has(id) { has_account(@accounts, id) } else { parents_of_closed.has(id) }
+    }
+
+    invariant every _, heir in parents_of_closed {
+      if heir is some(id) { has_account(@accounts, id) }
+    }
+
+    var account = listed
     if account.parent is some(parent) and parents_of_closed.has(parent) {
       account.parent = parents_of_closed[parent]
     }
 
-    if not needed.has(account.id) { parents_of_closed[account.id] = account.parent }
+    if needed.has(account.id) {
+      @accounts.push(account)
+    } else {
+      parents_of_closed[account.id] = account.parent
+    }
   }
-
-  @accounts.retain(account => needed.has(account.id))
 }

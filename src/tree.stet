@@ -34,7 +34,9 @@ pub type Tree {
   // The order and the depths, which folded totals go by, match the parents.
   claim is_outline(@entries)
 
-  // A process that has exited uses nothing, so it can't add to any total or sort.
+  claim every entry in @entries { @costs.has(entry.id()) }
+
+  // A process that has exited uses nothing, so it adds only its time to a total or a sort.
   claim every entry in @entries {
     if entry.status is :exited(_) { entry.usage.cpu == 0 and entry.usage.memory == 0 }
   }
@@ -118,6 +120,9 @@ pub fn Tree.update(edit self, latest: Sample) {
       if now.id() == was.id() { now.time.total >= was.time.total + now.time.latest }
     }
   }
+
+  // Only `start_again` lowers a cost.
+  claim @costs.has_not_fallen(old @costs)
 
   // Each sample adds one amount to a trend, so four amounts take four samples.
   claim every now in @entries {
