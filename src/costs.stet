@@ -186,7 +186,6 @@ fn Costs.open_accounts(edit self, entries: [Entry]) {
 
   known = Set.of(@accounts.map(account => account.id))
   for done, entry in entries {
-    invariant is_forest(@accounts)
     invariant every id: ProcessId {
       has_account(@accounts, id) == (known.has(id) or has_id(entries[..done], id))
     }

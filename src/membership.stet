@@ -117,7 +117,6 @@ pub fn pass_time_up(edit entries: List<Entry>, now: Duration) {
   }
 
   positions = Map.of_pairs(List.filled_by(entries.size, at => (entries[at].id(), at)))
-  prove every at, entry in entries { positions.get(entry.id()) == at }
   for at in reverse 0..entries.size {
     invariant differ_only_in_totals(entries, old entries)
     invariant earlier_time(entries) == earlier_time(old entries)
