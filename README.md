@@ -1,18 +1,18 @@
 # steady
 
 A live terminal tree of chosen processes and their descendants, for Linux. Folded branches show
-combined usage, and rows stay put long enough to read.
+combined usage, and rows stay put long enough to read. When you quit, it prints what each process cost.
 
     stet build
     tmp/main $$             # this shell, and whatever it starts
     tmp/main $$ $PPID       # any number of processes
 
 ```text
-    PID   ↓CPU %    MEM MiB    PROCESS
-   3826      1.0      412.9  ▾ editor notes.txt
-   3831    298.0      904.4    ▸ make [28 processes, 7 live] -j3
-   3829      0.0       21.7    ▾ pytest -x
-   3833      0.0        0.0        python3 (exited, was 64.0% 299.1 MiB) worker.py
+    PID   ↓CPU %    MEM MiB     TIME s    PROCESS
+   3826      1.0      412.9       0.31  ▾ editor notes.txt
+   3831    298.0      904.4      47.03    ▸ make [28 processes, 7 live] -j3
+   3829      0.0       21.7       0.42    ▾ pytest -x
+   3833      0.0        0.0       1.90        python3 (exited, was 64.0% 299.1 MiB) worker.py
 ```
 
 | Key | What it does |
@@ -20,16 +20,17 @@ combined usage, and rows stay put long enough to read.
 | ↑ ↓ or k j, Page Up, Page Down, Home, End | Moves the selection |
 | Space | Folds or unfolds the selected branch |
 | ← → or h l | Folds (or goes to the parent), and unfolds |
-| c, m | Sorts by processor use or memory, at once |
+| c, m, t | Sorts by processor use, memory or time, at once |
+| z | Sets every time to 0.00, and every peak to what those processes hold now |
 | / | Searches names, arguments and numbers. Matches are marked, and Enter goes to one |
 | n, N, Esc | Goes to the next or previous match, or clears the search |
-| q | Quits |
+| q, Ctrl-C | Quits, and prints the report |
 
 It waits a second between samples of /proc. A folded row shows the sum of its own process and all
 that it hides. Siblings are ranked by what their whole branches use, and one passes another only
 after a clear lead in four samples in a row. A departed process lingers for five seconds, with its
-last readings after its name. It uses nothing, so its columns show 0.0 and it adds nothing to a fold
-or a sort.
+last readings after its name. It uses nothing, so its CPU and memory show 0.0, and it adds only its
+time to a fold or a sort. While sorted by time, rows never trade places by themselves.
 
 When the selected row goes, nothing is selected until you move. Your place is kept, and the arrows,
 the page keys and a search carry on from there.
@@ -38,6 +39,19 @@ the page keys and a search carry on from there.
 sample seeing it, so a build of many brief jobs shows its cost. Memory is resident memory, so a page
 that several processes share counts for each of them.
 
+`TIME s` adds up the processor seconds that a row's CPU % has counted since the first sample. When a
+row goes, its time passes to its nearest ancestor that still has one.
+
+A process's *cost* covers it and everything that has ever been below it, orphans included. It has
+their time, and the most memory that they held together in one sample. The status line gives the
+selected process's. The report gives each chosen process's, and those of its five children whose
+costs have the most time, running or gone:
+
+```text
+47.12 s, peak 139.2 MiB: 5480 bash
+  47.03 s, peak 135.4 MiB: 5494 make (exited) -s -j3
+```
+
 It exits with 0 after q, 130 after Ctrl-C, 1 if it can't start and 2 for a wrong command line.
 NOTES.md has the finer rules.
 
@@ -45,6 +59,12 @@ NOTES.md has the finer rules.
 - **Rows can stay out of order until you sort.** A row never passes a running sibling that it hasn't
   beaten. So a busy row can wait below an idle one, if a neighbor between them keeps spiking, and
   rows that rise from 0% to 38% in steps of 2 stay upside down. `c` or `m` puts them in order.
+- **A peak between samples is missed.**
+- **What a job uses after its last sample counts for the parent that waited for it.** So the last
+  second of a build can be in your shell's cost, and not in make's.
+- **A process that /proc stops listing is taken to have exited,** as `hidepid=2` makes happen when one
+  changes its user. If it's reaped later, or shows again after its row has gone, its earlier time
+  can count again.
 - **The screen may wait for a command line,** as `ps` does. Linux holds that read while the process's
   memory map is locked. The figures stop and the keys don't respond until it's done, which took five
   seconds for a process that was mapping 8 GiB.
@@ -63,9 +83,16 @@ only tested, as is that the command passes each sample and key along.
 - **Its shape.** The order and the indentation always match the parents. A newcomer goes under the
   parent that the sample gives, and a process keeps its parent for as long as that has a row. Where
   an orphan goes then, and that a chosen process goes under a chosen ancestor, are only tested.
-- **Totals.** A fold hides exactly its process's descendants, and its CPU and memory are exactly the
-  sums over that branch. However the tree is folded, each process is counted in exactly one row. An
-  exited process adds nothing to a total or a sort.
+- **Totals.** A fold hides exactly its process's descendants, and its CPU, memory and time are exactly
+  the sums over that branch. However the tree is folded, each process is counted in exactly one row.
+  An exited process adds no CPU or memory to a total or a sort.
+- **Time.** A sample lowers no row's time, and the rows' sum grows by exactly the time that it found,
+  or by less if a row with no ancestor goes. Finding that time, and which ancestor gets a departed
+  row's, are only tested.
+- **Costs.** Every row has one, and a sample lowers no cost's time or peak. It adds the time that it
+  found for the processes that a cost covers, and raises the peak to their memory if that's more. `z`
+  sets each time to 0 and each peak to that memory, and leaves the rows' order, folds, CPU and memory,
+  the selection and your place alone. Which processes a cost covers, and the report, are only tested.
 - **The selection.** Neither a sort nor a sample changes which process is selected. The row picked
   for the highlight has that process's number and start time, so it's never a newcomer's. One is
   picked whenever the process is in the tree and no fold hides it, and a sort can't hide it. That a
@@ -76,13 +103,14 @@ only tested, as is that the command passes each sample and key along.
   are only tested. That no fold hides it is checked each time it's used.
 - **Memory.** After each sample, a running process's memory is that of its own latest reading.
 - **Reused numbers.** A newcomer starts unfolded, without another's command line or lead in the
-  ranking. The old process's row isn't refreshed from it. That the newcomer's CPU figure is its own
-  is only tested.
+  ranking. The old process's row isn't refreshed from it. Its cost starts from nothing. That its CPU
+  figure and its time are its own is only tested.
 - **Spikes.** In a sample, a running process passes a running sibling only if it was ahead in each of
   its last four amounts, and each sample records just one amount. As they trade, they may cross a
   departed or unreadable row. If nobody has such a lead, no siblings change order at all. Adding up a
   branch's live total for an amount is proved. That it's given the latest figures in the chosen
   measure, that samples are a second apart and that a sustained lead does move a row are only tested.
+  While sorted by time, no sample changes the order of siblings.
 - **Sorts.** A sort puts siblings in order of their branches' totals, and leaves ties as they were.
   It changes no process's parent, fold or readings, and starts the four samples again.
 - **Departures.** A departed process keeps its last readings, unchanged. It stays until the first
@@ -94,25 +122,29 @@ keys. Indexes and arithmetic that aren't proved safe are checked at run time.
 
 | Test | What it checks |
 |-|-|
-| src/rules.tests | The screen against a model, over random keys and random lives of processes whose numbers are often reused. That includes each row's notes, and where each key goes once the selected row has gone |
-| src/accounting.tests | The CPU figures against a model of the kernel, with nested jobs, zombies, orphans, unreadable processes, and exits and reaping during a sample. They never add up to more than was used, and add up to exactly that while it's clear who reaped each process |
+| src/rules.tests | The screen against a model, over random keys and random lives of processes whose numbers are often reused. That includes each row's time and notes, the status line, and where each key goes once the selected row has gone |
+| src/accounting.tests | The CPU figures and times against a model of the kernel, with nested jobs, zombies, orphans, unreadable processes, and exits and reaping during a sample. They never add up to more than was used, and add up to exactly that while it's clear who reaped each process |
+| src/costs.tests | The report against a model that forgets no process, and that the costs that are kept don't grow in number as processes come and go |
+| src/builds.tests | Examples of times, costs, `t`, `z` and the report |
 | src/timing.tests | Each CPU figure is the true rate, wherever a busy machine holds a sample up once |
 | src/procfs.tests | A process's state, memory and command line at every stage of its threads' exits |
 | src/main.tests | The whole program on a simulated clock. Samples stay a second apart through keys, resizing and slow or failed samples. A spike of two seconds moves nothing, and a lead of four does |
-| test/real_build.py | A real build's figures add up to within 5% of the kernel's count |
+| test/real_build.py | A real build's figures add up to within 5% of the kernel's count, and its time and report to within 0.02 s |
 | test/reused_number.py | The real kernel gives a watched number to a newcomer. It's skipped if `pid_max` is over 131,072 |
 | test/real_processes.py, test/many_processes.py | The built program on real processes, and on 1,200 of them |
 
 Unreadable processes are tested only on fakes.
 
-Watching 1,000 processes took 3% of a processor and 5 MiB, and 10,000 took 22% and 17 MiB.
+Watching 10,000 processes took 22% of a processor and 23 MiB. It stayed at 5 MiB while 12,000 came and
+went, 300 at a time.
 
 ## The code
 | In src/ | What it has |
 |-|-|
 | procfs, sample | Reading /proc, and what one sample holds |
-| usage, reaping | The units, and the processor time that samples miss |
+| usage, reaping, tally | The units, the processor time that samples miss, and a row's time |
 | tree, entry, membership, outline | The watched processes, who joins and leaves, and their shape |
+| costs | Each process's cost, and the report |
 | ranking, order | Sorting, and when rows trade places. proofs/ranking has the lemmas |
 | rows, search, viewport | Folded totals, matching and scrolling |
 | app, view, main | The interface's state, the screen and its keys, and the command |
