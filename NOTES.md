@@ -1,11 +1,10 @@
 # Notes
 
 ## Open questions about the spec
-- **Should `steady PID > costs.txt` save the report?** Here standard output still has to be the
-  terminal, so that command is refused, and the report has to be copied from the terminal.
-- **What's the time of a process that was running at the first sample, but couldn't be read?**
-  Nothing tells how much of it came before. Here it counts from its first reading. If it's never
-  read while it runs, all of its time may count for the parent that reaps it, as for CPU %.
+- **Should `x` hide an exited process that still has running ones below it?** Here it does, even if
+  it's folded. They take its place, as they will when its five seconds end.
+- **Where is a hidden row's time?** Here it's on its nearest ancestor that's shown, as it will be when
+  the row goes, so that rules 1 and 8 hold on the screen. So `x` can change a parent's `TIME s`.
 
 ## Rules that must always hold
 1. A folded branch's totals equal the sum of the rows it hides, in all three columns, to the last
@@ -15,12 +14,17 @@
    readings, its time, its peak or its place on the watch list.
 4. One brief spike never reorders the list. Rows trade places only after a sustained difference, or
    when I ask for a sort. While sorted by time, they never do by themselves.
-5. A departed process lingers briefly with its last readings, unchanged, and then goes.
-6. I see each process that I chose, and each of its descendants, exactly once, and no others.
-7. After the selected row has gone, one press of ↑ or ↓ never skips a row.
+5. A departed process lingers briefly with its last readings, unchanged, and then goes. Hiding it
+   doesn't change when.
+6. I see each process that I chose, and each of its descendants, exactly once, and no others. `x`
+   hides just those that have exited.
+7. After the selected row has gone or been hidden, one press of ↑ or ↓ never skips a row.
 8. No time is counted twice in a total, and none is lost when a row goes. Only `z` lowers a cost's
    time or peak.
 9. The program's own memory doesn't grow with the number of processes that have come and gone.
+10. Pressing `x` twice, with no sample between, leaves the same rows in the same order, with the same
+    figures, and scrolled as they were.
+11. `x` never changes a cost or the report.
 
 ## Other rules
 - An orphan stays in its branch. When its parent's row goes, it takes that row's place.
@@ -53,7 +57,13 @@
 - ↑, ↓ and the page keys count their rows from that place, and stop at the ends of the list. `n` and
   Enter find the first match after it, and `N` the last before it. They wrap.
 - The list doesn't scroll to follow the place while no row is selected.
-- When every watched process has gone, the program says so and waits for q.
+- A selected row that `x` hides counts as gone. If it's shown again before I move, it's still selected.
+- If my place passed over hidden rows, it goes back above them when they're shown, unless I've sorted.
+- A hidden row comes back with its fold, unless a process below it was selected at a sample, in a
+  search or when I pressed `x`.
+- A row whose children are all hidden keeps its `▾`, and can be folded.
+- While exited rows are hidden, a search also ignores the exited processes inside a fold.
+- When every watched process has gone or is hidden, the program says so and waits for q.
 - A process that's found late brings the time that it has itself used since the first sample, even
   if some of that was before a `z`.
 - If the kernel's count for a process slips back, its time stands still until the count catches up.

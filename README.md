@@ -59,6 +59,10 @@ NOTES.md has the finer rules.
 - **Rows can stay out of order until you sort.** A row never passes a running sibling that it hasn't
   beaten. So a busy row can wait below an idle one, if a neighbor between them keeps spiking, and
   rows that rise from 0% to 38% in steps of 2 stay upside down. `c` or `m` puts them in order.
+- **Standard output has to be the terminal.** So `steady PID > costs.txt` is refused, and the report
+  has to be copied from the terminal.
+- **A process that couldn't be read at the first sample counts its time from its first reading.** If
+  it's never read, all of its time may count for the parent that waits for it.
 - **A peak between samples is missed.**
 - **What a job uses after its last sample counts for the parent that waited for it.** So the last
   second of a build can be in your shell's cost, and not in make's.
