@@ -22,26 +22,48 @@ pub fn show(edit app: App) {
   status_line(app)
   if app.is_typing { return search_input(edit app) }
   command_keys(edit app)
-  ui.key_help()
+  key_help(app)
 }
 
-// The help is terse so that it fits in 80 columns. A second line would take a row from the list.
 fn command_keys(edit app: App) {
-  if ui.is_pressed(:char(' '), help: "fold") { app.toggle_fold() }
+  if ui.is_pressed(:char(' ')) { app.toggle_fold() }
   if ui.is_pressed(:left) or ui.is_pressed(:char('h')) { app.fold_or_go_up() }
   if ui.is_pressed(:right) or ui.is_pressed(:char('l')) { app.unfold() }
-  if ui.is_pressed(:char('c'), help: "CPU") { app.sort(:cpu) }
-  if ui.is_pressed(:char('m'), help: "mem") { app.sort(:memory) }
-  if ui.is_pressed(:char('t'), help: "time") { app.sort(:time) }
-  if ui.is_pressed(:char('z'), help: "zero") { app.start_again() }
-  if ui.is_pressed(:char('/'), help: "search") { app.start_search() }
+  if ui.is_pressed(:char('c')) { app.sort(:cpu) }
+  if ui.is_pressed(:char('m')) { app.sort(:memory) }
+  if ui.is_pressed(:char('t')) { app.sort(:time) }
+  if ui.is_pressed(:char('z')) { app.start_again() }
+  if ui.is_pressed(:char('/')) { app.start_search() }
   if not app.search_text.is_empty() {
-    if ui.is_pressed(:char('n'), help: "next") { app.next_match(:forward) }
+    if ui.is_pressed(:char('n')) { app.next_match(:forward) }
     if ui.is_pressed(:char('N')) { app.next_match(:backward) }
-    if ui.is_pressed(:escape, help: "clear") { app.clear_search() }
+    if ui.is_pressed(:escape) { app.clear_search() }
   }
 
-  if ui.is_pressed(:char('q'), help: "quit") { ui.quit() }
+  if ui.is_pressed(:char('q')) { ui.quit() }
+}
+
+// It's terse so that it fits in 80 columns, as a second line would take a row from the list. That
+// leaves no room for `ui.key_help`'s full names of keys.
+fn key_help(app: App) {
+  var hints: List<(Str, Str)> = [
+    ("spc", "fold"),
+    ("c", "CPU"),
+    ("m", "mem"),
+    ("t", "time"),
+    ("z", "zero"),
+  ]
+  hints.push(("/", "find"))
+  if not app.search_text.is_empty() { hints += [("n", "next"), ("esc", "end")] }
+  hints.push(("q", "quit"))
+
+  var runs = List<tui.Run>()
+  for (key, action) in hints {
+    runs.push(tui.Run { text: if runs.is_empty() { "{key} " } else { "  {key} " } })
+    runs.push(tui.Run { text: action, style: Style { dim: true } })
+  }
+
+  ui.styled_text(runs)
 }
 
 fn search_input(edit app: App) {
