@@ -17,6 +17,7 @@ pub type App {
   below_place: ProcessId? = none,
   // Its cursor is the selected process's row, or where that last was.
   pub readonly viewport: Viewport = Viewport {},
+  pub readonly hides_exited: Bool = false,
   pub search_text: Text = "",
   pub is_typing: Bool = false,
   pub readonly samples_tried: Int = 0,
@@ -31,18 +32,22 @@ pub fn App.new(take tree: Tree) -> App {
   app
 }
 
-pub fn App.rows(self) -> List<Row> { visible_rows(@tree.entries) }
+pub fn App.rows(self) -> List<Row> { visible_rows(@tree.entries, @hides_exited) }
 
-// True if the process is in the tree, and no fold hides it.
-spec fn is_shown(entries: [Entry], id: ProcessId?) -> Bool {
-  any at in 0..entries.size { entries[at].id() == id and not is_hidden(entries, at) }
+// True if the process is in the tree, and neither a fold nor its exit hides it.
+spec fn is_shown(entries: [Entry], id: ProcessId?, hides_exited: Bool) -> Bool {
+  any at in 0..entries.size {
+    entries[at].id() == id
+      and not is_hidden(entries, at, hides_exited)
+      and not entries[at].is_left_out(hides_exited)
+  }
 }
 
 // Returns the row to highlight.
 pub fn App.selected_row(self) -> Size? {
   claim if result is some(row) { @tree.entries[@rows()[row].start].id() == @selected }
   claim (result is none) == @rows().all(row => @tree.entries[row.start].id() != @selected)
-  claim (result is not none) == is_shown(@tree.entries, @selected)
+  claim (result is not none) == is_shown(@tree.entries, @selected, @hides_exited)
 
   @row_of(try @selected)
 }
@@ -52,7 +57,9 @@ fn App.row_of(self, id: ProcessId) -> Size? {
 }
 
 pub fn App.selected_entry(self) -> Size? {
-  @tree.entries.find_where(entry => entry.id() == @selected)
+  @tree.entries.find_where(
+    entry => entry.id() == @selected and not entry.is_left_out(@hides_exited)
+  )
 }
 
 fn App.row_ids(self) -> List<ProcessId> { @rows().map(row => @tree.entries[row.start].id()) }
@@ -85,6 +92,19 @@ pub fn App.add_sample(edit self, latest: Sample) {
   @sample_error = none
   were_below = @ids_below_place()
   @tree.update(latest)
+  @keep_place(were_below)
+}
+
+pub fn App.toggle_exited(edit self) {
+  were_below = @ids_below_place()
+  @hides_exited = not @hides_exited
+  @keep_place(were_below)
+}
+
+// Finds the user's place again after rows have come or gone.
+fn App.keep_place(edit self, were_below: [ProcessId]) {
+  // A folded row that has come back mustn't swallow the selection.
+  if @selected_entry() is some(at) { @tree.unfold_above(at) }
   shown = Set.of(@row_ids())
   @below_place = were_below.first_where(id => shown.has(id))
   @follow_selection()
@@ -108,10 +128,12 @@ pub fn App.sort(edit self, measure: Measure) {
   claim @selected == old @selected and @below_place == old @below_place
 
   // If the selected process had a row, it still has one.
-  claim if is_shown((old self).tree.entries, @selected) { is_shown(@tree.entries, @selected) }
+  claim if is_shown((old self).tree.entries, @selected, @hides_exited) {
+    is_shown(@tree.entries, @selected, @hides_exited)
+  }
 
   @tree.sort(measure)
-  proof reordering_hides_nothing((old self).tree.entries, @tree.entries)
+  proof reordering_hides_nothing((old self).tree.entries, @tree.entries, @hides_exited)
   @follow_selection()
 }
 
@@ -172,7 +194,7 @@ pub fn App.fold_or_go_up(edit self) {
   }
 }
 
-pub fn App.query(self) -> Query { Query(@search_text) }
+pub fn App.query(self) -> Query { Query(@search_text, @hides_exited) }
 
 pub fn App.start_search(edit self) { (@search_text, @is_typing) = ("", true) }
 

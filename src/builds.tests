@@ -135,7 +135,7 @@ test "the key help lists t and z, and takes one line of 80 columns even in a sea
   var desk = Desk.new([sh])
   desk.press("/sh\r")
   expect desk.lines().last()
-    == "spc fold  c CPU  m mem  t time  z zero  / find  n next  esc end  q quit"
+    == "spc fold  c CPU  m mem  t time  z zero  x hide  / find  n next  esc end  q quit"
 }
 
 test "an orphan goes on adding to its parent's cost after that row has gone" {

@@ -62,3 +62,11 @@ pub fn Desk.times(edit self) -> Text {
 }
 
 pub fn Desk.status(edit self) -> Text { @lines().last_items(2)[0] }
+
+// Returns the numbers on the rows that are marked as matches.
+pub fn Desk.marked(edit self) -> List<Int> {
+  @frame().runs().filter_map(runs => {
+    run = try runs.first_where(run => run.style.color is :yellow)
+    (try run.text.words().first()).to_int()
+  })
+}

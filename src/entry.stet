@@ -42,6 +42,11 @@ pub fn Entry.id(self) -> ProcessId { @reading.id }
 
 pub fn Entry.is_running(self) -> Bool { @status is :running }
 
+// True if it's kept off the screen because it has exited.
+pub fn Entry.is_left_out(self, hides_exited: Bool) -> Bool {
+  hides_exited and @status is :exited(_)
+}
+
 // How the line with its cost names it.
 pub fn Entry.title(self) -> Text {
   var title = "{@id().pid} {@reading.name}"

@@ -1,10 +1,16 @@
-// The rows that a tree shows once its folded branches are combined.
+// The rows that a tree shows once its folded branches are combined, with or without those of exited
+// processes.
 import ./entry { Entry }
 import ./outline { has_no_repeats, has_parents_first, is_outline }
 import ./usage { Hundredths, Usage }
 
 // A row stands for the entries in `start..end`. That's one entry, or the whole of a folded branch.
-pub data Row { start: Size, end: Size, usage: Usage, time: Hundredths }
+pub data Row { start: Size, end: Size, depth: Size, usage: Usage, time: Hundredths }
+
+// A process that's left out folds nothing, or the running ones below it would be in no row.
+fn heads_fold(entry: Entry, hides_exited: Bool) -> Bool {
+  entry.is_folded and not entry.is_left_out(hides_exited)
+}
 
 // True if `start..end` is an entry and all of its descendants.
 spec fn is_branch(entries: [Entry], start: Int, end: Int) -> Bool {
@@ -13,9 +19,9 @@ spec fn is_branch(entries: [Entry], start: Int, end: Int) -> Bool {
     and (end == entries.size or entries[end].depth <= entries[start].depth)
 }
 
-spec fn is_right(entries: [Entry], row: Row) -> Bool {
+spec fn is_right(entries: [Entry], row: Row, hides_exited: Bool) -> Bool {
   row.start < row.end <= entries.size
-    and (if entries[row.start].is_folded {
+    and (if heads_fold(entries[row.start], hides_exited) {
       is_branch(entries, row.start, row.end)
     } else {
       row.end == row.start + 1
@@ -34,29 +40,57 @@ pub spec fn has_just_descendants(entries: [Entry], row: Row) -> Bool {
   }
 }
 
-// True if one of the entry's ancestors is folded.
-pub spec fn is_hidden(entries: [Entry], at: Int) -> Bool {
+// True if one of the entry's ancestors heads a fold.
+pub spec fn is_hidden(entries: [Entry], at: Int, hides_exited: Bool) -> Bool {
   decreases at
 
   entry = entries.get(at) else return false
   parent = entries[..at].find_where(above => above.id() == entry.parent) else return false
-  entries[parent].is_folded or is_hidden(entries, parent)
+  heads_fold(entries[parent], hides_exited) or is_hidden(entries, parent, hides_exited)
 }
 
-pub fn visible_rows(entries: [Entry]) -> List<Row> {
+pub fn visible_rows(entries: [Entry], hides_exited: Bool) -> List<Row> {
+  proved require has_no_repeats(entries) and is_outline(entries)
+
+  rows = combine_folds(entries, hides_exited)
+  if hides_exited { without_exited(entries, rows) } else { rows }
+}
+
+// Closes the list up as if the exited processes' rows had gone. Their children take their places,
+// and their time passes to the nearest ancestor that's left.
+fn without_exited(entries: [Entry], rows: [Row]) -> List<Row> {
+  // `ancestors` has positions in `kept`, with the nearest last.
+  var kept = List<Row>(), ancestors = List<Size>()
+  for row in rows {
+    while ancestors.last() is some(above) and entries[kept[above].start].depth >= row.depth {
+      _ = ancestors.pop()
+    }
+
+    if entries[row.start].status is not :exited(_) {
+      kept.push(Row { ..row, depth: ancestors.size })
+      if not entries[row.start].is_folded { ancestors.push(kept.size - 1) }
+    } else if ancestors.last() is some(above) {
+      kept[above].time += row.time
+    }
+  }
+
+  kept
+}
+
+fn combine_folds(entries: [Entry], hides_exited: Bool) -> List<Row> {
   proved require has_no_repeats(entries) and is_outline(entries)
 
   // A fold hides just its process's descendants, and any other process has a row of its own.
   claim every row in result {
-    not entries[row.start].is_folded or has_just_descendants(entries, row)
+    not heads_fold(entries[row.start], hides_exited) or has_just_descendants(entries, row)
   }
 
   claim every at in 0..entries.size {
-    is_hidden(entries, at) != any row in result { row.start == at }
+    is_hidden(entries, at, hides_exited) != any row in result { row.start == at }
   }
 
   // A folded row shows the sum of its branch, and any other row shows its own usage.
-  claim every row in result { is_right(entries, row) }
+  claim every row in result { is_right(entries, row, hides_exited) }
 
   // Each entry is in exactly one row.
   claim result.is_empty() == entries.is_empty()
@@ -72,36 +106,43 @@ pub fn visible_rows(entries: [Entry]) -> List<Row> {
   while start < entries.size {
     invariant every row in rows {
       row.start < start
-        and is_right(entries, row)
-        and (not entries[row.start].is_folded or has_just_descendants(entries, row))
+        and is_right(entries, row, hides_exited)
+        and (not heads_fold(entries[row.start], hides_exited) or has_just_descendants(entries, row))
     }
 
     invariant rows.sum(row => row.usage.cpu) == entries[..start].sum(entry => entry.usage.cpu)
     invariant rows.sum(row => row.usage.memory) == entries[..start].sum(entry => entry.usage.memory)
     invariant rows.sum(row => row.time) == entries[..start].sum(entry => entry.time.total)
     invariant every at in 0..start {
-      is_hidden(entries, at) != any row in rows { row.start == at }
+      is_hidden(entries, at, hides_exited) != any row in rows { row.start == at }
     }
 
     invariant every at in start..entries.size {
       every above in 0..start {
         if entries[above].id() == entries[at].parent {
-          not entries[above].is_folded and not is_hidden(entries, above)
+          not heads_fold(entries[above], hides_exited)
+            and not is_hidden(entries, above, hides_exited)
         }
       }
     }
 
-    end = if entries[start].is_folded { branch_end(entries, start) } else { start + 1 }
-    prove not is_hidden(entries, start)
-    prove if entries[start].is_folded {
-      has_just_descendants(entries, Row { start, end, usage: Usage {}, time: 0 })
+    end = if heads_fold(entries[start], hides_exited) {
+      branch_end(entries, start)
+    } else {
+      start + 1
+    }
+
+    prove not is_hidden(entries, start, hides_exited)
+    prove if heads_fold(entries[start], hides_exited) {
+      has_just_descendants(entries, Row { start, end, depth: 0, usage: Usage {}, time: 0 })
     } by {
       branch_has_descendants(entries, start, end)
     }
 
-    prove every at in start + 1..end { is_hidden(entries, at) }
+    prove every at in start + 1..end { is_hidden(entries, at, hides_exited) }
     time = entries[start..end].sum(entry => entry.time.total)
-    rows.push(Row { start, end, usage: total_usage(entries[start..end]), time })
+    usage = total_usage(entries[start..end])
+    rows.push(Row { start, end, depth: entries[start].depth, usage, time })
     start = end
   }
 
@@ -132,7 +173,7 @@ proof fn branch_has_descendants(entries: [Entry], start: Int, end: Int) {
   }
 }
 
-pub proof fn reordering_hides_nothing(before: [Entry], after: [Entry]) {
+pub proof fn reordering_hides_nothing(before: [Entry], after: [Entry], hides_exited: Bool) {
   require has_no_repeats(before) and has_parents_first(before)
   require has_no_repeats(after) and has_parents_first(after)
   require every was in before {
@@ -143,7 +184,9 @@ pub proof fn reordering_hides_nothing(before: [Entry], after: [Entry]) {
 
   claim every i in 0..before.size {
     every j in 0..after.size {
-      if before[i].id() == after[j].id() { is_hidden(before, i) == is_hidden(after, j) }
+      if before[i].id() == after[j].id() {
+        is_hidden(before, i, hides_exited) == is_hidden(after, j, hides_exited)
+      }
     }
   }
 }

@@ -2,13 +2,15 @@
 import unicode
 import ./entry { Entry }
 
-pub type Query { folded: Text }
+pub type Query { folded: Text, hides_exited: Bool }
 
-pub fn Query.new(typed: Str) -> Query { Query { folded: unicode.fold_simple(typed) } }
+pub fn Query.new(typed: Str, hides_exited: Bool) -> Query {
+  Query { folded: unicode.fold_simple(typed), hides_exited }
+}
 
 // It matches a whole process number, or part of a name and command line, in capitals or not.
 pub fn Query.matches(self, entry: Entry) -> Bool {
-  if @folded.is_empty() { return false }
+  if @folded.is_empty() or entry.is_left_out(@hides_exited) { return false }
   @folded == "{entry.id().pid}"
     or unicode.fold_simple("{entry.reading.name} {entry.command}").contains(@folded)
 }

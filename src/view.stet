@@ -12,7 +12,7 @@ const max_indent = 12
 // This runs again after every key or timer, so the state changes only inside a handler, apart from
 // scrolling, which gives the same result however often it's done.
 pub fn show(edit app: App) {
-  headings(app.tree.sorted_by)
+  headings(app.tree.sorted_by, app.hides_exited)
   ui.with_size((_, height) => {
     move_keys(edit app, height)
     app.fit_to_height(height)
@@ -33,6 +33,7 @@ fn command_keys(edit app: App) {
   if ui.is_pressed(:char('m')) { app.sort(:memory) }
   if ui.is_pressed(:char('t')) { app.sort(:time) }
   if ui.is_pressed(:char('z')) { app.start_again() }
+  if ui.is_pressed(:char('x')) { app.toggle_exited() }
   if ui.is_pressed(:char('/')) { app.start_search() }
   if not app.search_text.is_empty() {
     if ui.is_pressed(:char('n')) { app.next_match(:forward) }
@@ -52,8 +53,9 @@ fn key_help(app: App) {
     ("m", "mem"),
     ("t", "time"),
     ("z", "zero"),
+    ("x", "hide"),
+    ("/", "find"),
   ]
-  hints.push(("/", "find"))
   if not app.search_text.is_empty() { hints += [("n", "next"), ("esc", "end")] }
   hints.push(("q", "quit"))
 
@@ -86,14 +88,15 @@ fn move_keys(edit app: App, page_height: Size) {
   if ui.is_pressed(:end) { app.select_row(Int.max_value()) }
 }
 
-fn headings(sorted_by: Measure) {
+fn headings(sorted_by: Measure, hides_exited: Bool) {
   titles = match sorted_by {
     :cpu => columns("PID", "↓CPU %", "MEM MiB", "TIME s")
     :memory => columns("PID", "CPU %", "↓MEM MiB", "TIME s")
     :time => columns("PID", "CPU %", "MEM MiB", "↓TIME s")
   }
 
-  ui.label(titles + "  PROCESS", style: Style { bold: true, underline: true })
+  note = if hides_exited { " (exited hidden)" } else { "" }
+  ui.label("{titles}  PROCESS{note}", style: Style { bold: true, underline: true })
 }
 
 fn process_list(app: App, height: Size) {
@@ -124,7 +127,7 @@ fn process_line(app: App, row: Row, is_selected: Bool) {
   }
 
   runs: List<tui.Run> = [
-    tui.Run { text: "{numbers}{indent(head.depth)}{marker} {name} " },
+    tui.Run { text: "{numbers}{indent(row.depth)}{marker} {name} " },
     tui.Run { text: head.command, style: Style { dim: not is_selected } },
   ]
 
@@ -161,7 +164,7 @@ fn status_note(status: Status) -> Text {
 fn status_line(app: App) {
   if app.sample_error is some(reason) {
     ui.label("These readings are old. Can't sample: {reason}", style: Style { color: :red })
-  } else if app.tree.entries.is_empty() {
+  } else if app.tree.entries.all(entry => entry.is_left_out(app.hides_exited)) {
     ui.label("Every watched process has exited.")
   } else if not app.search_text.is_empty() {
     query = app.query()

@@ -208,14 +208,6 @@ test "the selection stays with its process, and in view, through each sort" {
   expect desk.shows("↓CPU") and desk.lines()[2].ends_with("make") and desk.highlighted() == 20
 }
 
-// Returns the numbers on the rows that are marked as matches.
-fn Desk.marked(edit self) -> List<Int> {
-  @frame().runs().filter_map(runs => {
-    run = try runs.first_where(run => run.style.color is :yellow)
-    (try run.text.words().first()).to_int()
-  })
-}
-
 test "typing a search marks the matches and the folds that hide one, and moves nothing" {
   var desk = Desk.new([editor, make, cc, Job { ..tests, name: "Éclair CC q" }])
   desk.press(down + " " + home)
