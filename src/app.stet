@@ -15,6 +15,9 @@ pub type App {
   // Once the selected row has gone, the user's place is just above this process's row, or at the
   // end of the list if it's none.
   below_place: ProcessId? = none,
+  // The processes that the place has passed over because they're hidden, from the top down. It goes
+  // back above them if they're shown again.
+  passed_over: List<ProcessId> = [],
   // Its cursor is the selected process's row, or where that last was.
   pub readonly viewport: Viewport = Viewport {},
   pub readonly hides_exited: Bool = false,
@@ -77,9 +80,10 @@ fn App.entry_below_place(self) -> Size {
   @rows().get(@row_below_place())?.start else @tree.entries.size
 }
 
-// Hidden processes are among them, since they get rows if the head of their fold goes.
+// Hidden processes are among them, since they may be about to get rows.
 fn App.ids_below_place(self) -> List<ProcessId> {
-  @tree.entries[@entry_below_place()..].map(entry => entry.id())
+  below = @tree.entries[@entry_below_place()..].map(entry => entry.id())
+  if @selected_entry() is none { @passed_over + below } else { below }
 }
 
 pub fn App.add_sample(edit self, latest: Sample) {
@@ -107,6 +111,9 @@ fn App.keep_place(edit self, were_below: [ProcessId]) {
   if @selected_entry() is some(at) { @tree.unfold_above(at) }
   shown = Set.of(@row_ids())
   @below_place = were_below.first_where(id => shown.has(id))
+  passed = were_below[..were_below.find_where(id => shown.has(id)) else were_below.size]
+  watched = Set.of(@tree.entries.map(entry => entry.id()))
+  @passed_over = passed.filter(id => watched.has(id))
   @follow_selection()
 }
 
@@ -132,6 +139,7 @@ pub fn App.sort(edit self, measure: Measure) {
     is_shown(@tree.entries, @selected, @hides_exited)
   }
 
+  @passed_over.clear()  // A sort takes them away from the place.
   @tree.sort(measure)
   proof reordering_hides_nothing((old self).tree.entries, @tree.entries, @hides_exited)
   @follow_selection()

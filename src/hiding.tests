@@ -173,3 +173,26 @@ test "when every row is hidden, the status line says why" {
   desk.press("x")
   expect desk.pids() == [10, 11] and desk.highlighted() == 10
 }
+
+test "the place goes back above the rows that it passed over while they were hidden" {
+  var desk = Desk.new([sh, a, b, c])
+  desk.press(down)
+  desk.wait(6, [sh, b, c])
+  desk.wait(1, [sh, c])
+  desk.press("x")
+  desk.wait(each(0, 2), [sh, c])
+  (keys, pid) = each(("j", 13), ("k", 10), ("xj", 12), ("xk", 10))
+  desk.press(keys)
+  expect desk.highlighted() == pid
+}
+
+test "a sort leaves the place with the row that's shown, wherever the hidden ones go" {
+  var desk = Desk.new([sh, a, b, c])
+  desk.press(down + "x")
+  desk.wait(6, [sh, b, c])
+  desk.wait(1, [sh, c])
+  desk.press("m" + each("", "x", "xx"))
+  (key, pid) = each((down, 13), (up, 10))
+  desk.press(key)
+  expect desk.highlighted() == pid
+}
