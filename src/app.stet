@@ -20,6 +20,9 @@ pub type App {
   passed_over: List<ProcessId> = [],
   // Its cursor is the selected process's row, or where that last was.
   pub readonly viewport: Viewport = Viewport {},
+  // How the list was scrolled before `toggle_exited`, until a sample, a sort or a move. A shorter
+  // list may not scroll as far, so toggling back needs this.
+  viewport_before_toggle: Viewport? = none,
   pub readonly hides_exited: Bool = false,
   pub search_text: Text = "",
   pub is_typing: Bool = false,
@@ -101,8 +104,11 @@ pub fn App.add_sample(edit self, latest: Sample) {
 
 pub fn App.toggle_exited(edit self) {
   were_below = @ids_below_place()
+  scrolled = @viewport
+  @viewport = @viewport_before_toggle else scrolled
   @hides_exited = not @hides_exited
   @keep_place(were_below)
+  @viewport_before_toggle = scrolled
 }
 
 // Finds the user's place again after rows have come or gone.
@@ -152,6 +158,7 @@ pub fn App.start_again(edit self) {
 }
 
 fn App.follow_selection(edit self) {
+  @viewport_before_toggle = none
   if @selected_row() is some(row) { @viewport.follow(row) }
 }
 
@@ -162,6 +169,7 @@ pub fn App.select_row(edit self, wanted: Int) {
   row = wanted.clamp(0, shown.size - 1)
   @selected = @tree.entries[shown[row].start].id()
   @viewport.cursor = row
+  @viewport_before_toggle = none
 }
 
 // Moves the selection down by so many rows, or up if the number is negative.

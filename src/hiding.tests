@@ -196,3 +196,26 @@ test "a sort leaves the place with the row that's shown, wherever the hidden one
   desk.press(key)
   expect desk.highlighted() == pid
 }
+
+test "x twice leaves a list scrolled as it was, even if it fitted on the screen in between" {
+  var desk = Desk.new([sh] + workers(30))
+  desk.press(end + up.repeat(each(0, 5, 6, 15)))
+  step = each(2, 8)
+  desk.wait(1, [sh] + workers(30).filter(job => job.pid % step == 4 % step))
+  desk.press(each("", "x", "xk"))
+  before = desk.lines()
+  desk.press("x")
+  desk.press("x")
+  expect desk.lines() == before
+}
+
+test "in a scrolled list, the selected row keeps its line through x" {
+  var desk = Desk.new([sh] + workers(60))
+  desk.wait(1, [sh] + workers(60).filter(job => job.pid % 2 == 0))
+  for keys in [down.repeat(31), up.repeat(2)] {
+    desk.press(keys)
+    line = desk.pids().find_where(pid => pid == desk.app.selected?.pid) else panic("it's in view")
+    desk.press("x")
+    expect desk.pids()[line] == desk.highlighted()
+  }
+}
