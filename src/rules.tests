@@ -29,7 +29,12 @@ table Sort | key: Str {
 
 fn random_sort(edit rng: random.Rng) -> Sort { Sort.all[rng.below(Sort.all.size)] }
 
-type Model { lives: List<Life>, sort: Sort = :cpu, is_searching: Bool = false }
+type Model {
+  lives: List<Life>,
+  sort: Sort = :cpu,
+  is_searching: Bool = false,
+  hides_exited: Bool = false,
+}
 
 fn Model.new() -> Model {
   chosen = Life { job: Job { ..editor, name: "0" }, creator: none }
@@ -52,6 +57,15 @@ fn Model.listed_above(self, at: Int) -> List<Int> {
   @line(at).filter(other => other != at and @is_listed(other))
 }
 
+// It may still be inside a fold.
+fn Model.is_shown(self, at: Int) -> Bool {
+  @is_listed(at) and (@lives[at].is_alive or not @hides_exited)
+}
+
+fn Model.shown_above(self, at: Int) -> List<Int> {
+  @listed_above(at).filter(other => @is_shown(other))
+}
+
 fn Model.branch(self, at: Int) -> List<Int> {
   @positions().filter(other => @is_listed(other) and @line(other).has(at))
 }
@@ -62,10 +76,11 @@ fn Model.in_use(self, group: [Int]) -> (Int, Int) {
   (living.sum(pair => pair.0), living.sum(pair => pair.1))
 }
 
-// Returns the time of these rows, and of each departed process that has one as its nearest.
+// Returns the time of these rows, and of each departed or hidden process that has one as its
+// nearest.
 fn Model.time_on(self, rows: [Int]) -> Int {
   @positions().sum(at => {
-    nearest = @line(at).last_where(other => @is_listed(other)) else return 0
+    nearest = @line(at).last_where(other => @is_shown(other)) else return 0
     if rows.has(nearest) { @lives[at].time } else { 0 }
   })
 }
@@ -122,6 +137,7 @@ fn Model.live_a_second(edit self, edit rng: random.Rng) {
 fn Model.press(edit self, key: Str) {
   if key.starts_with("/") { @is_searching = true }
   if key == "\x1b" { @is_searching = false }
+  if key == "x" { @hides_exited = not @hides_exited }
   if key != "z" { return }
   for at in @positions() {
     (@lives[at].time, @lives[at].peak) = (0, @in_use(@branch(at)).1)
@@ -177,15 +193,14 @@ fn read_screen(edit desk: Desk) -> Screen {
 
 fn expect_right_rows(screen: Screen, model: Model) {
   folded = screen.lines.filter(line => line.is_folded).map(line => line.life)
-  visible = model.positions().filter(
-    at => model.is_listed(at) and not model.listed_above(at).any(above => folded.has(above))
-  )
+  visible = model.positions()
+    .filter(at => model.is_shown(at) and not model.shown_above(at).any(above => folded.has(above)))
   expect screen.lines.map(line => line.life).sorted() == visible
 
   var path = List<Int>()
   for line in screen.lines {
     path.truncate(line.depth)
-    expect path == model.listed_above(line.life) and path.size == line.depth
+    expect path == model.shown_above(line.life) and path.size == line.depth
     path.push(line.life)
 
     covered = model.covered(line)
@@ -222,7 +237,7 @@ fn expect_sorted(before: Screen, after: Screen, model: Model) {
 
 fn expect_steady(before: Screen, after: Screen, model: Model) {
   expect after.selected
-    == if before.selected is some(at) and model.is_listed(at) { at } else { none }
+    == if before.selected is some(at) and model.is_shown(at) { at } else { none }
 
   places = Map.of_pairs(List.filled_by(before.lines.size, at => (before.lines[at].life, at)))
   for lower_place, lower in after.lines {
@@ -240,6 +255,17 @@ fn expect_steady(before: Screen, after: Screen, model: Model) {
       for at in 0..4 { expect riser[at] > passed[at] }
     }
   }
+}
+
+fn expect_x_is_undone(desk: Desk) {
+  var trial = copy desk
+  before = trial.frame().runs()
+  for _ in 0..2 {
+    trial.press("x")
+    expect trial.app.tree.report() == desk.app.tree.report()
+  }
+
+  expect trial.frame().runs() == before
 }
 
 test "the rules hold whatever the processes and the user do" (seed: u32) {
@@ -268,6 +294,12 @@ test "the rules hold whatever the processes and the user do" (seed: u32) {
     }
 
     expect_right_rows(read_screen(edit desk), model)
+    if rng.below(6) == 0 {
+      expect_x_is_undone(desk)
+      desk.press("x")
+      model.press("x")
+      expect_right_rows(read_screen(edit desk), model)
+    }
   }
 }
 
@@ -278,11 +310,12 @@ fn place_after(before: Screen, after: Screen, place: Int?) -> Int? {
   before.lines[first..].first_where(line => after.row_of(line.life) is not none)?.life
 }
 
-// Returns the screen as it would be if the rows that go at the next sample were unfolded.
+// Returns the screen as it would be if the rows that go at the next sample were unfolded. The model
+// has already had that sample.
 fn with_leavers_unfolded(desk: Desk, model: Model) -> Screen {
   var trial = copy desk
   var screen = read_screen(edit trial)
-  leavers = model.positions().filter(at => model.lives[at].samples_missed == 5)
+  leavers = model.positions().filter(at => not model.is_shown(at))
   while screen.lines.find_where(line => line.is_folded and leavers.has(line.life)) is some(row) {
     trial.press(home + down.repeat(row) + right)
     screen.lines = read_screen(edit trial).lines
@@ -307,7 +340,7 @@ fn expect_keys_carry_on(desk: Desk, screen: Screen, place: Int?, model: Model) {
   }
 
   matches_by_row = (screen.lines[row..] + screen.lines[..row])
-    .map(line => model.covered(line).filter(at => "{at}".contains("1")))
+    .map(line => model.covered(line).filter(at => model.is_shown(at) and "{at}".contains("1")))
     .filter(matches => not matches.is_empty())
   (first, last) = (matches_by_row.first(), matches_by_row.last())
   for (keys, wanted) in [("n", first), ("/1\r", first), ("N", last)] {
@@ -321,9 +354,11 @@ test "once the selected row has gone, the keys carry on from its place" (seed: u
   var rng = random.new(seed), model = Model.new(), place: Int? = none
   var desk = Desk.new(model.jobs(), height: 24, width: 120)
   desk.press("/1\r")
+  model.hides_exited = each(false, true)
+  if model.hides_exited { desk.press("x") }
   for _ in 0..40 {
-    before = with_leavers_unfolded(desk, model)
     model.live_a_second(edit rng)
+    before = with_leavers_unfolded(desk, model)
     desk.wait(1, model.jobs())
     place = place_after(before, read_screen(edit desk), place)
     if rng.below(4) == 0 { desk.press(random_sort(edit rng).key) }

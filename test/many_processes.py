@@ -35,7 +35,10 @@ with Screen(family.pid) as screen:
     timed(screen, "/cat\r", f"{1 + width:,} matches")
     timed(screen, "m", "↓MEM")
     timed(screen, "zt", "↓TIME")
+    timed(screen, "x", "(exited hidden)")
     family.communicate()
+    timed(screen, "", "Every watched process has exited")
+    timed(screen, "x", "(exited, was")
     timed(screen, "", "Every watched process has exited")
     report = screen.quit()
     assert f" MiB: {family.pid} sh (exited) -c " in report[0] and len(report) <= 6, report

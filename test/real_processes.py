@@ -56,6 +56,14 @@ def test_tree():
         assert departed.cpu == departed.memory == 0, lines
         assert 2000 <= last_memory(departed) <= 2500, lines
         screen.wait_for("the row going", lambda lines: not row_of(large, lines))
+
+        screen.press("x")
+        screen.wait_for("the heading", lambda lines: lines[0].endswith("PROCESS (exited hidden)"))
+        small.send_signal(signal.SIGKILL)
+        screen.wait_for("the row being hidden", lambda lines: not row_of(small, lines))
+        screen.press("x")
+        lines = screen.wait_for("the row coming back", lambda lines: row_of(small, lines))
+        assert "(exited" in row_of(small, lines).text, lines
         screen.quit()
     for child in small, large, threaded, busy:
         child.kill()
