@@ -4,7 +4,7 @@ import ./entry { Entry }
 import ./rows { Row, is_hidden, reordering_hides_nothing, visible_rows }
 import ./sample { ProcessId, Sample }
 import ./search { Direction, Query }
-import ./tree { Tree }
+import ./tree { Tree, differ_only_in_folds }
 import ./usage { Measure }
 import ./viewport { Viewport }
 
@@ -103,6 +103,14 @@ pub fn App.add_sample(edit self, latest: Sample) {
 }
 
 pub fn App.toggle_exited(edit self) {
+  claim @selected == old @selected and @hides_exited != old @hides_exited
+
+  // It changes no cost, and no process's order, readings or time to go.
+  claim identical(@tree.costs, (old self).tree.costs)
+  claim differ_only_in_folds(@tree.entries, (old self).tree.entries)
+
+  claim @below_place == (old self).ids_below_place().first_where(id => @row_ids().has(id))
+
   were_below = @ids_below_place()
   scrolled = @viewport
   @viewport = @viewport_before_toggle else scrolled

@@ -51,18 +51,118 @@ pub spec fn is_hidden(entries: [Entry], at: Int, hides_exited: Bool) -> Bool {
 
 pub fn visible_rows(entries: [Entry], hides_exited: Bool) -> List<Row> {
   proved require has_no_repeats(entries) and is_outline(entries)
+  proved require every entry in entries {
+    if entry.status is :exited(_) { entry.usage.cpu == 0 and entry.usage.memory == 0 }
+  }
+
+  claim hides_exited or result == combine_folds(entries, false)
+
+  // A process has a row unless a fold hides it, or it has exited and those are hidden.
+  claim every row in result { row.start < row.end <= entries.size }
+  claim every at, entry in entries {
+    (is_hidden(entries, at, hides_exited) or (hides_exited and entry.status is :exited(_)))
+      != any row in result { row.start == at }
+  }
+
+  // Hiding leaves a fold with its whole branch, and its sums.
+  claim every row in result {
+    if entries[row.start].is_folded or not hides_exited { is_right(entries, row, false) }
+  }
+
+  claim every row in result {
+    not entries[row.start].is_folded or has_just_descendants(entries, row)
+  }
+
+  // Nothing is lost or counted twice, except that a hidden top row takes its time with it.
+  claim result.sum(row => row.usage.cpu) == entries.sum(entry => entry.usage.cpu)
+  claim result.sum(row => row.usage.memory) == entries.sum(entry => entry.usage.memory)
+  claim result.sum(row => row.time) <= entries.sum(entry => entry.time.total)
+  claim result.sum(row => row.time) == entries.sum(entry => entry.time.total)
+    or (hides_exited and any entry in entries { entry.depth == 0 and entry.status is :exited(_) })
 
   rows = combine_folds(entries, hides_exited)
   if hides_exited { without_exited(entries, rows) } else { rows }
 }
 
+// True if `now` is the same row of a process that hasn't exited. Only its depth may differ, and its
+// time may be more if it isn't folded.
+spec fn is_kept_as(entries: [Entry], was: Row, now: Row) -> Bool {
+  was.start < entries.size
+    and entries[was.start].status is not :exited(_)
+    and now.start == was.start
+    and now.end == was.end
+    and now.usage == was.usage
+    and if entries[was.start].is_folded { now.time == was.time } else { now.time >= was.time }
+}
+
+// True if no top row has exited, and each of the others is below one that isn't folded.
+spec fn has_open_tops(entries: [Entry], rows: [Row]) -> Bool {
+  (rows.is_empty() or rows[0].depth == 0) and every at, row in rows {
+    if row.depth == 0 {
+      row.start < entries.size
+        and entries[row.start].status is not :exited(_)
+        and if entries[row.start].is_folded and at + 1 < rows.size { rows[at + 1].depth == 0 }
+    }
+  }
+}
+
 // Closes the list up as if the exited processes' rows had gone. Their children take their places,
 // and their time passes to the nearest ancestor that's left.
 fn without_exited(entries: [Entry], rows: [Row]) -> List<Row> {
+  proved require every row in rows {
+    row.start < entries.size
+      and row.depth == entries[row.start].depth
+      and if entries[row.start].status is :exited(_) {
+        row.usage.cpu == 0 and row.usage.memory == 0
+      }
+  }
+
+  claim every row in rows {
+    entries[row.start].status is :exited(_) or any now in result { now.start == row.start }
+  }
+
+  claim every now in result {
+    any row in rows { is_kept_as(entries, row, now) }
+  }
+
+  claim result.sum(row => row.usage.cpu) == rows.sum(row => row.usage.cpu)
+  claim result.sum(row => row.usage.memory) == rows.sum(row => row.usage.memory)
+  claim result.sum(row => row.time) <= rows.sum(row => row.time)
+  spec has_heirs = has_open_tops(entries, rows)
+  claim if has_heirs { result.sum(row => row.time) == rows.sum(row => row.time) }
+
   // `ancestors` has positions in `kept`, with the nearest last.
   var kept = List<Row>(), ancestors = List<Size>()
-  for row in rows {
+  for at, row in rows {
+    invariant every above in ancestors {
+      above < kept.size and not entries[kept[above].start].is_folded
+    }
+
+    invariant every done in rows[..at] {
+      entries[done.start].status is :exited(_) or any now in kept { now.start == done.start }
+    }
+
+    invariant every now in kept {
+      any was in rows { is_kept_as(entries, was, now) }
+    }
+
+    invariant kept.sum(now => now.usage.cpu) == rows[..at].sum(was => was.usage.cpu)
+    invariant kept.sum(now => now.usage.memory) == rows[..at].sum(was => was.usage.memory)
+    invariant kept.sum(now => now.time) <= rows[..at].sum(was => was.time)
+    invariant if has_heirs { kept.sum(now => now.time) == rows[..at].sum(was => was.time) }
+    invariant if has_heirs and at < rows.size and rows[at].depth > 0 {
+      ancestors.size > 0 and entries[kept[ancestors[0]].start].depth == 0
+    }
+
     while ancestors.last() is some(above) and entries[kept[above].start].depth >= row.depth {
+      invariant every other in ancestors {
+        other < kept.size and not entries[kept[other].start].is_folded
+      }
+
+      invariant if has_heirs and row.depth > 0 {
+        ancestors.size > 0 and entries[kept[ancestors[0]].start].depth == 0
+      }
+
       _ = ancestors.pop()
     }
 
@@ -91,6 +191,7 @@ fn combine_folds(entries: [Entry], hides_exited: Bool) -> List<Row> {
 
   // A folded row shows the sum of its branch, and any other row shows its own usage.
   claim every row in result { is_right(entries, row, hides_exited) }
+  claim every row in result { row.depth == entries[row.start].depth }
 
   // Each entry is in exactly one row.
   claim result.is_empty() == entries.is_empty()
@@ -106,6 +207,7 @@ fn combine_folds(entries: [Entry], hides_exited: Bool) -> List<Row> {
   while start < entries.size {
     invariant every row in rows {
       row.start < start
+        and row.depth == entries[row.start].depth
         and is_right(entries, row, hides_exited)
         and (not heads_fold(entries[row.start], hides_exited) or has_just_descendants(entries, row))
     }
@@ -178,7 +280,10 @@ pub proof fn reordering_hides_nothing(before: [Entry], after: [Entry], hides_exi
   require has_no_repeats(after) and has_parents_first(after)
   require every was in before {
     any now in after {
-      now.id() == was.id() and now.parent == was.parent and now.is_folded == was.is_folded
+      now.id() == was.id()
+        and now.parent == was.parent
+        and now.is_folded == was.is_folded
+        and now.status == was.status
     }
   }
 

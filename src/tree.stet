@@ -218,7 +218,7 @@ pub fn Tree.has_children(self, at: Size) -> Bool {
   @entries.get(at + 1) is some(next) and next.depth > @entries[at].depth
 }
 
-spec fn differ_only_in_folds(entries: [Entry], before: [Entry]) -> Bool {
+pub spec fn differ_only_in_folds(entries: [Entry], before: [Entry]) -> Bool {
   entries.size == before.size and every at, was in before {
     entries[at] == Entry { ..was, is_folded: entries[at].is_folded }
   }
