@@ -208,13 +208,15 @@ pub fn App.unfold(edit self) {
   if @selected_entry() is some(at) { @tree.set_folded(at, false) }
 }
 
-// Folds the selected branch, or selects its parent if there's nothing to fold.
+// Folds the selected branch, or selects the row that it's under if there's nothing to fold.
 pub fn App.fold_or_go_up(edit self) {
   at = @selected_entry() else return
   if @tree.has_children(at) and not @tree.entries[at].is_folded {
     @tree.set_folded(at, true)
-  } else if @tree.entries[at].parent is some(parent) {
-    @select_row(@row_of(parent) else panic("the selected row's ancestors are all unfolded"))
+  } else if @selected_row() is some(row) {
+    shown = @rows()
+    parent = shown[..row].find_last_where(above => above.depth < shown[row].depth) else return
+    @select_row(parent)
   }
 }
 

@@ -219,3 +219,13 @@ test "in a scrolled list, the selected row keeps its line through x" {
     expect desk.pids()[line] == desk.highlighted()
   }
 }
+
+test "the left arrow goes to the nearest ancestor that's shown, if there is one" {
+  var desk = Desk.new([sh, a, b, child_of_b])
+  desk.press(end + "x")
+  (jobs, pid): (List<Job>, Int) =
+    each(([sh, a, orphan], 10), ([Job { ..a, parent: 1 }, orphan], 14))
+  desk.wait(1, jobs)
+  desk.press(left)
+  expect desk.highlighted() == pid
+}
