@@ -45,7 +45,7 @@ spec fn is_shown(entries: [Entry], id: ProcessId?, hides_exited: Bool) -> Bool {
   any at in 0..entries.size {
     entries[at].id() == id
       and not is_hidden(entries, at, hides_exited)
-      and not entries[at].is_left_out(hides_exited)
+      and (not hides_exited or entries[at].status is :running | :unreadable)
   }
 }
 

@@ -12,6 +12,10 @@ fn heads_fold(entry: Entry, hides_exited: Bool) -> Bool {
   entry.is_folded and not entry.is_left_out(hides_exited)
 }
 
+spec fn acts_folded(entry: Entry, hides_exited: Bool) -> Bool {
+  entry.is_folded and (not hides_exited or entry.status is :running | :unreadable)
+}
+
 // True if `start..end` is an entry and all of its descendants.
 spec fn is_branch(entries: [Entry], start: Int, end: Int) -> Bool {
   0 <= start < end <= entries.size
@@ -21,7 +25,7 @@ spec fn is_branch(entries: [Entry], start: Int, end: Int) -> Bool {
 
 spec fn is_right(entries: [Entry], row: Row, hides_exited: Bool) -> Bool {
   row.start < row.end <= entries.size
-    and (if heads_fold(entries[row.start], hides_exited) {
+    and (if acts_folded(entries[row.start], hides_exited) {
       is_branch(entries, row.start, row.end)
     } else {
       row.end == row.start + 1
@@ -46,7 +50,7 @@ pub spec fn is_hidden(entries: [Entry], at: Int, hides_exited: Bool) -> Bool {
 
   entry = entries.get(at) else return false
   parent = entries[..at].find_where(above => above.id() == entry.parent) else return false
-  heads_fold(entries[parent], hides_exited) or is_hidden(entries, parent, hides_exited)
+  acts_folded(entries[parent], hides_exited) or is_hidden(entries, parent, hides_exited)
 }
 
 pub fn visible_rows(entries: [Entry], hides_exited: Bool) -> List<Row> {
