@@ -61,6 +61,7 @@
 - If my place passed over hidden rows, it goes back above them when they're shown, unless I've sorted.
 - A hidden row comes back with its fold, unless a process below it was selected at a sample, in a
   search or when I pressed `x`.
+- Until a hidden row goes, its children are still sorted and ranked together, as its branch.
 - A row whose children are all hidden keeps its `▾`, and can be folded.
 - While exited rows are hidden, a search also ignores the exited processes inside a fold.
 - When every watched process has gone or is hidden, the program says so and waits for q.

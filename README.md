@@ -22,6 +22,7 @@ combined usage, and rows stay put long enough to read. When you quit, it prints 
 | ← → or h l | Folds (or goes to the parent), and unfolds |
 | c, m, t | Sorts by processor use, memory or time, at once |
 | z | Sets every time to 0.00, and every peak to what those processes hold now |
+| x | Hides the rows of exited processes, or shows them again |
 | / | Searches names, arguments and numbers. Matches are marked, and Enter goes to one |
 | n, N, Esc | Goes to the next or previous match, or clears the search |
 | q, Ctrl-C | Quits, and prints the report |
@@ -32,7 +33,11 @@ after a clear lead in four samples in a row. A departed process lingers for five
 last readings after its name. It uses nothing, so its CPU and memory show 0.0, and it adds only its
 time to a fold or a sort. While sorted by time, rows never trade places by themselves.
 
-When the selected row goes, nothing is selected until you move. Your place is kept, and the arrows,
+While exited rows are hidden, the heading says so, and the list closes up as if they had gone. Their
+children take their places, and their time is on the nearest ancestor that's shown. A search ignores
+them, but folds and costs still count them, and their five seconds run as usual.
+
+When the selected row goes or is hidden, nothing is selected until you move. Your place is kept, and the arrows,
 the page keys and a search carry on from there.
 
 100% is one processor. A row's CPU includes what the children that it waited for used without a
@@ -86,10 +91,16 @@ only tested, as is that the command passes each sample and key along.
   there twice, and no sort, fold or sample drops one that's running or unreadable.
 - **Its shape.** The order and the indentation always match the parents. A newcomer goes under the
   parent that the sample gives, and a process keeps its parent for as long as that has a row. Where
-  an orphan goes then, and that a chosen process goes under a chosen ancestor, are only tested.
+  an orphan goes then, and that a chosen process goes under a chosen ancestor, are only tested. So
+  are the rows' order and indentation while exited ones are hidden.
 - **Totals.** A fold hides exactly its process's descendants, and its CPU, memory and time are exactly
-  the sums over that branch. However the tree is folded, each process is counted in exactly one row.
-  An exited process adds no CPU or memory to a total or a sort.
+  the sums over that branch. However the tree is folded, each process is counted in exactly one row
+  while exited ones are shown. An exited process adds no CPU or memory to a total or a sort.
+- **Hiding.** While exited processes are hidden, none has a row. Every other process has one, unless
+  a fold that's shown hides it. The rows still add up to the whole tree's CPU and memory, and to its
+  time, or to less if a row with no ancestor is hidden. `x` changes no cost, nor which process is
+  selected, nor any process's readings or when it's due to go. Which ancestor shows a hidden row's
+  time, and that `x` twice restores the screen, are only tested.
 - **Time.** A sample lowers no row's time, and the rows' sum grows by exactly the time that it found,
   or by less if a row with no ancestor goes. Finding that time, and which ancestor gets a departed
   row's, are only tested.
@@ -99,11 +110,11 @@ only tested, as is that the command passes each sample and key along.
   the selection and your place alone. Which processes a cost covers, and the report, are only tested.
 - **The selection.** Neither a sort nor a sample changes which process is selected. The row picked
   for the highlight has that process's number and start time, so it's never a newcomer's. One is
-  picked whenever the process is in the tree and no fold hides it, and a sort can't hide it. That a
-  sample can't is only tested.
-- **Your place.** A sort leaves it with the same process, and a sample passes it to the first of the
-  rows below it that's left. Once the selected row has gone, ↓ or ↑ selects the row on that side of
-  it, or the nearest. Finding the rows below it for a sample, the page keys and searching from it
+  picked whenever the process is in the tree and neither a fold nor `x` hides it, and a sort can't
+  hide it. That a sample can't put it in a fold is only tested.
+- **Your place.** A sort leaves it with the same process, and a sample or `x` passes it to the first
+  of the rows below it that's left. Once the selected row has gone, ↓ or ↑ selects the row on that
+  side of it, or the nearest. Finding the rows below it, the page keys and searching from it
   are only tested. That no fold hides it is checked each time it's used.
 - **Memory.** After each sample, a running process's memory is that of its own latest reading.
 - **Reused numbers.** A newcomer starts unfolded, without another's command line or lead in the
@@ -126,10 +137,11 @@ keys. Indexes and arithmetic that aren't proved safe are checked at run time.
 
 | Test | What it checks |
 |-|-|
-| src/rules.tests | The screen against a model, over random keys and random lives of processes whose numbers are often reused. That includes each row's time and notes, the status line, and where each key goes once the selected row has gone |
+| src/rules.tests | The screen against a model, over random keys and random lives of processes whose numbers are often reused. That includes each row's time and notes, the status line, and where each key goes once the selected row has gone, with exited rows shown and hidden |
 | src/accounting.tests | The CPU figures and times against a model of the kernel, with nested jobs, zombies, orphans, unreadable processes, and exits and reaping during a sample. They never add up to more than was used, and add up to exactly that while it's clear who reaped each process |
 | src/costs.tests | The report against a model that forgets no process, and that the costs that are kept don't grow in number as processes come and go |
 | src/builds.tests | Examples of times, costs, `t`, `z` and the report |
+| src/hiding.tests | Examples of `x`, with searches, folds, orphans, the selection and scrolling |
 | src/timing.tests | Each CPU figure is the true rate, wherever a busy machine holds a sample up once |
 | src/procfs.tests | A process's state, memory and command line at every stage of its threads' exits |
 | src/main.tests | The whole program on a simulated clock. Samples stay a second apart through keys, resizing and slow or failed samples. A spike of two seconds moves nothing, and a lead of four does |
@@ -150,5 +162,5 @@ went, 300 at a time.
 | tree, entry, membership, outline | The watched processes, who joins and leaves, and their shape |
 | costs | Each process's cost, and the report |
 | ranking, order | Sorting, and when rows trade places. proofs/ranking has the lemmas |
-| rows, search, viewport | Folded totals, matching and scrolling |
+| rows, search, viewport | Folded totals, hiding exited rows, matching and scrolling |
 | app, view, main | The interface's state, the screen and its keys, and the command |
