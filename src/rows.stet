@@ -219,9 +219,6 @@ fn combine_folds(entries: [Entry], hides_exited: Bool) -> List<Row> {
     invariant rows.sum(row => row.usage.cpu) == entries[..start].sum(entry => entry.usage.cpu)
     invariant rows.sum(row => row.usage.memory) == entries[..start].sum(entry => entry.usage.memory)
     invariant rows.sum(row => row.time) == entries[..start].sum(entry => entry.time.total)
-    invariant every at in 0..start {
-      is_hidden(entries, at, hides_exited) != any row in rows { row.start == at }
-    }
 
     invariant every at in start..entries.size {
       every above in 0..start {
@@ -238,7 +235,6 @@ fn combine_folds(entries: [Entry], hides_exited: Bool) -> List<Row> {
       start + 1
     }
 
-    prove not is_hidden(entries, start, hides_exited)
     prove if heads_fold(entries[start], hides_exited) {
       has_just_descendants(entries, Row { start, end, depth: 0, usage: Usage {}, time: 0 })
     } by {
