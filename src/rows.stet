@@ -220,6 +220,11 @@ fn combine_folds(entries: [Entry], hides_exited: Bool) -> List<Row> {
     invariant rows.sum(row => row.usage.memory) == entries[..start].sum(entry => entry.usage.memory)
     invariant rows.sum(row => row.time) == entries[..start].sum(entry => entry.time.total)
 
+    // So far, just the entries inside folds have no row, and no finished fold hides a later one.
+    invariant every at in 0..start {
+      is_hidden(entries, at, hides_exited) != any row in rows { row.start == at }
+    }
+
     invariant every at in start..entries.size {
       every above in 0..start {
         if entries[above].id() == entries[at].parent {
