@@ -86,6 +86,9 @@ NOTES.md has the finer rules.
 The proofs start at a sample and end at the list of rows. Reading /proc and drawing the screen are
 only tested, as is that the command passes each sample and key along.
 
+Here, siblings are processes with the same parent, even one that `x` hides. So rows that only look like
+siblings while it's hidden can be out of order after a sort, or pass each other without a lead.
+
 - **Who's in the tree.** It starts with the chosen processes and their descendants. Each sample adds
   every new descendant that it can trace through readable parents, and no other process. None is
   there twice, and no sort, fold or sample drops one that's running or unreadable.
@@ -101,31 +104,34 @@ only tested, as is that the command passes each sample and key along.
   time, or to less if a row with no ancestor is hidden. `x` changes no cost, nor which process is
   selected, nor any process's readings or when it's due to go. Which ancestor shows a hidden row's
   time, and that `x` twice restores the screen, are only tested.
-- **Time.** A sample lowers no row's time, and the rows' sum grows by exactly the time that it found,
-  or by less if a row with no ancestor goes. Finding that time, and which ancestor gets a departed
-  row's, are only tested.
-- **Costs.** Every row has one, and a sample lowers no cost's time or peak. It adds the time that it
-  found for the processes that a cost covers, and raises the peak to their memory if that's more. `z`
-  sets each time to 0 and each peak to that memory, and leaves the rows' order, folds, CPU and memory,
-  the selection and your place alone. Which processes a cost covers, and the report, are only tested.
+- **Time.** A sample lowers no row's time. The rows' sum grows by exactly the time that the sample
+  found, unless a row with no ancestor goes and takes its time away. Finding that time, with none of it
+  counted twice, is only tested. So is which ancestor gets a departed row's time.
+- **Costs.** Every row has one, and a sample lowers no cost's time or peak. A sample adds the time of
+  the processes that a cost covers, and raises the peak to their memory if that's more. `z` sets each
+  time to 0 and each peak to that memory. That arithmetic is proved, but that each sample and each `z`
+  apply it just once is only tested. So are which processes a cost covers, and the report.
+- **Starting again.** `z` sets every row's time to 0. It leaves the rows' order, folds, CPU and memory
+  alone, and the selection and your place too.
 - **The selection.** Neither a sort nor a sample changes which process is selected. The row picked
   for the highlight has that process's number and start time, so it's never a newcomer's. One is
   picked whenever the process is in the tree and neither a fold nor `x` hides it, and a sort can't
   hide it. That a sample can't put it in a fold is only tested.
-- **Your place.** A sort leaves it with the same process, and a sample or `x` passes it to the first
-  of the rows below it that's left. Once the selected row has gone, ↓ or ↑ selects the row on that
-  side of it, or the nearest. Finding the rows below it, the page keys and searching from it
-  are only tested. That no fold hides it is checked each time it's used.
+- **Your place.** A sort leaves it with the same process. After a sample or `x`, it's just above the
+  first row that was below it and is still shown. Once the selected row has gone, ↓ selects the row below
+  your place and ↑ the row above, or the nearest if there's none. Working out which rows were below it,
+  the page keys and searching from it are only tested. That no fold hides it is checked each time it's
+  used.
 - **Memory.** After each sample, a running process's memory is that of its own latest reading.
-- **Reused numbers.** A newcomer starts unfolded, without another's command line or lead in the
-  ranking. The old process's row isn't refreshed from it. Its cost starts from nothing. That its CPU
-  figure and its time are its own is only tested.
-- **Spikes.** In a sample, a running process passes a running sibling only if it was ahead in each of
-  its last four amounts, and each sample records just one amount. As they trade, they may cross a
-  departed or unreadable row. If nobody has such a lead, no siblings change order at all. Adding up a
-  branch's live total for an amount is proved. That it's given the latest figures in the chosen
-  measure, that samples are a second apart and that a sustained lead does move a row are only tested.
-  While sorted by time, no sample changes the order of siblings.
+- **Reused numbers.** A newcomer starts unfolded, with no lead in the ranking, and its cost starts from
+  nothing. The old process's row never takes its readings. That each one's command line, CPU figure and
+  time are its own is only tested.
+- **Spikes.** Unless you sort, a running process passes a running sibling only if its branch was ahead
+  in each of the last four samples. As they trade, they may cross a departed or unreadable row, and
+  whatever runs below that. If nobody has such a lead, or the list is sorted by time, no siblings change
+  order. Adding up a branch's running processes is proved. That the sum uses the latest figures in the
+  sorted column, that samples are a second apart and that a sustained lead does move a row are only
+  tested.
 - **Sorts.** A sort puts siblings in order of their branches' totals, and leaves ties as they were.
   It changes no process's parent, fold or readings, and starts the four samples again.
 - **Departures.** A departed process keeps its last readings, unchanged. It stays until the first
