@@ -1,10 +1,7 @@
 # Notes
 
 ## Open questions about the spec
-- **Should `x` hide an exited process that still has running ones below it?** Here it does, even if
-  it's folded. They take its place, as they will when its five seconds end.
-- **Where is a hidden row's time?** Here it's on its nearest ancestor that's shown, as it will be when
-  the row goes, so that rules 1 and 8 hold on the screen. So `x` can change a parent's `TIME s`.
+None.
 
 ## Rules that must always hold
 1. A folded branch's totals equal the sum of the rows it hides, in all three columns, to the last
@@ -57,6 +54,7 @@
 - ↑, ↓ and the page keys count their rows from that place, and stop at the ends of the list. `n` and
   Enter find the first match after it, and `N` the last before it. They wrap.
 - The list doesn't scroll to follow the place while no row is selected.
+- `x` hides an exited process even if it's folded, and the running ones below it take its place.
 - A selected row that `x` hides counts as gone. If it's shown again before I move, it's still selected.
 - If my place passed over hidden rows, it goes back above them when they're shown, unless I've sorted.
 - A hidden row comes back with its fold, unless a process below it was selected at a sample, in a
