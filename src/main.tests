@@ -9,7 +9,7 @@ import extra/tui
 import ./helpers { stat_line }
 
 with Env = FakeEnv { vars: Map(), arguments: ["10"] },
-  Fs, Disk = disk_with_editor(),
+  Fs, Disk, FileInfo, FileControl = disk_with_editor(),
   Listings = ListingLog {},
   Log = FakeLog.new(),
   Machine = FakeMachine.new(),
@@ -268,6 +268,73 @@ test "the report has the arguments of a process that exited before the first scr
   })
 
   expect printed_after_screen() == "0.00 s, peak 1.0 MiB: 10 editor (exited) notes.txt\n"
+}
+
+// A MiB is 256 pages.
+fn write_sh(reaped_ticks: Int = 0) {
+  Fs.write_file("/proc/10/stat", stat_line(10, "sh", pages: 512, reaped_ticks: reaped_ticks))
+}
+
+fn write_child(pid: Int, name: Str, ticks: Int, mib: Int = 1) {
+  Fs.write_file("/proc/{pid}/stat", stat_line(pid, name, 10, ticks, pages: 256 * mib))
+}
+
+test "the report has the end of a build that finished since the latest sample" {
+  run_as_written()
+  sim.set_max_delay(0s)
+  write_sh()
+  (key, expected_code) = each(("q", 0), ("\x03", 130))
+  Stdin.after(2200ms, key)
+  (exit_code, _) = tasks.all(main, () => {
+    _ = tasks.sleep(1s)
+    for pid in 11..=13 { write_child(pid, "job", 90) }
+    _ = tasks.sleep(1s)
+    for pid in 11..=13 { io.remove_tree("/proc/{pid}") }
+    write_sh(reaped_ticks: 480)
+  })
+
+  expect exit_code == expected_code
+  expect printed_after_screen().lines() == [
+    "4.80 s, peak 5.0 MiB: 10 sh",
+    "  0.90 s, peak 1.0 MiB: 11 job (exited)",
+    "  0.90 s, peak 1.0 MiB: 12 job (exited)",
+    "  0.90 s, peak 1.0 MiB: 13 job (exited)",
+  ]
+}
+
+// Since the latest sample, a has gone on working and b has started.
+fn quit_during_a_build(last_sample_fails: Bool) {
+  run_as_written()
+  sim.set_max_delay(0s)
+  write_sh()
+  write_child(11, "a", 0, mib: 5)
+  Stdin.after(2200ms, "q")
+  (exit_code, _) = tasks.all(main, () => {
+    _ = tasks.sleep(1s)
+    write_child(11, "a", 100, mib: 5)
+    _ = tasks.sleep(1s)
+    write_child(11, "a", 150, mib: 5)
+    write_child(12, "b", 30, mib: 20)
+    Fs.write_file("/proc/12/cmdline", "b\0-x\0")
+    if last_sample_fails { Fs.list.answer_next(:failed(:too_many)) }
+  })
+
+  expect exit_code == 0
+}
+
+test "the last sample counts like any other, and is never drawn" {
+  quit_during_a_build(last_sample_fails: false)
+  expect printed_after_screen().lines() == [
+    "1.80 s, peak 27.0 MiB: 10 sh",
+    "  1.50 s, peak 5.0 MiB: 11 a",
+    "  0.30 s, peak 20.0 MiB: 12 b -x",
+  ]
+  expect Stdout.out.utf8_lossy().count("-x") == 1
+}
+
+test "if the last sample fails, the report is as of the one before" {
+  quit_during_a_build(last_sample_fails: true)
+  expect printed_after_screen() == "1.00 s, peak 7.0 MiB: 10 sh\n  1.00 s, peak 5.0 MiB: 11 a\n"
 }
 
 test "Ctrl-C isn't a success" {
