@@ -69,10 +69,11 @@ pub fn stat_line(
   threads: Int = 1,
   flags: Int = 0x400000,
   reaped_ticks: Int = 0,
+  started: Int = 0,
 ) -> List<u8> {
   concat([
     "{pid} ({name}) {state} {parent} 7 7 0 -1 {flags} 100 0 0 0 {ticks} 0 {reaped_ticks} 0 ",
-    "20 0 {threads} 0 0 3133440 {pages} ",
+    "20 0 {threads} 0 {started} 3133440 {pages} ",
     "18446744073709551615 0 0 0 0 0 0 0 0 0 0 0 0 17 0 0 0 0 0 0\n",
   ])
 }

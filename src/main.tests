@@ -1,5 +1,6 @@
 // These tests run the real main on a fake terminal and a fake /proc. Time is simulated, so waiting
 // takes no time.
+import random
 import sim
 import sockets { FakeSignals }
 import system { FakeDisk, FakeEnv, FakeLog, FakeStdin, FakeStdout }
@@ -335,6 +336,40 @@ test "the last sample counts like any other, and is never drawn" {
 test "if the last sample fails, the report is as of the one before" {
   quit_during_a_build(last_sample_fails: true)
   expect printed_after_screen() == "1.00 s, peak 7.0 MiB: 10 sh\n  1.00 s, peak 5.0 MiB: 11 a\n"
+}
+
+test "the report has all the time that was used, whenever and however I quit" (seed: u32) {
+  run_as_written()
+  sim.set_max_delay(0s)
+  write_sh()
+  var plan = random.new(seed)
+  pauses = List.filled_by(1 + plan.below(12), _ => 1ms * (1 + plan.below(600)))
+
+  // A key that's queued while main waits isn't seen until the next sample, so this comes first.
+  Stdin.after(1ms * (pauses.sum(pause => pause.ms()) + 1), each("q", "\x03", "/a\x03", " xq"))
+  (_, used) = tasks.all(main, () => {
+    var rng = random.new(seed), jobs = Map<Int, Int>(), reaped = 0
+
+    // A job that gets an earlier one's number has a later start time.
+    var starts = Map<Int, Int>()
+    for pause in pauses {
+      _ = tasks.sleep(pause)
+      pid = 11 + rng.below(3)
+      jobs.get_or_insert(pid, 0) += rng.below(100)
+      started = starts.get(pid) else 0
+      Fs.write_file("/proc/{pid}/stat", stat_line(pid, "job", 10, jobs[pid], started: started))
+      if rng.below(3) == 0 and jobs.swap_remove(pid) is some(ticks) {
+        io.remove_tree("/proc/{pid}")
+        starts.increment(pid)
+        reaped += ticks
+        write_sh(reaped)
+      }
+    }
+
+    reaped + jobs.values().sum()
+  })
+
+  expect printed_after_screen().words().first() == "{used / 100}.{(used % 100).zero_pad(2)}"
 }
 
 test "Ctrl-C isn't a success" {
