@@ -22,6 +22,7 @@ None.
 10. Pressing `x` twice, with no sample between, leaves the same rows in the same order, with the same
     figures, and scrolled as they were.
 11. `x` never changes a cost or the report.
+12. Unless its sample fails, the report has all the time that a sample would find at the moment I quit.
 
 ## Other rules
 - An orphan stays in its branch. When its parent's row goes, it takes that row's place.
@@ -71,4 +72,5 @@ None.
 - A cost doesn't mark a process as unreadable.
 - A chosen process that's a child of another has its own line in the report, and can also be among
   that one's five.
+- The sample that `q` or Ctrl-C takes is never drawn. If it fails, the report is as of the last good one.
 - A signal such as SIGTERM ends the program with no report.

@@ -25,7 +25,7 @@ combined usage, and rows stay put long enough to read. When you quit, it prints 
 | x | Hides the rows of exited processes, or shows them again |
 | / | Searches names, arguments and numbers. Matches are marked, and Enter goes to one |
 | n, N, Esc | Goes to the next or previous match, or clears the search |
-| q, Ctrl-C | Quits, and prints the report |
+| q, Ctrl-C | Takes one last sample, quits and prints the report |
 
 It waits a second between samples of /proc. A folded row shows the sum of its own process and all
 that it hides. Siblings are ranked by what their whole branches use, and one passes another only

@@ -76,10 +76,15 @@ fn run(pids: [Pid]) -> ui.Ending {
   // The mouse is left to the terminal, so that a process number can be copied.
   options = ui.Options { uses_mouse: false }
   (ending, received) = terminal.full_screen(time_to_stop, screen => with ScreenIo = screen.io() {
-    ui.run_without_undo(options, (edit provider) => with ui.View = edit provider {
+    how_it_ended = ui.run_without_undo(options, (edit provider) => with ui.View = edit provider {
       sample_when_due(edit app, edit last_took, page_bytes)
       view.show(edit app)
     })
+
+    // This sample is only for the report. The keyboard is still ours, so a second Ctrl-C can't
+    // cut it short.
+    if not tasks.is_canceled() { sample_now(edit app, page_bytes) }
+    how_it_ended
   }) catch e {
     fail Failure { message: "can't use the terminal: {e}" }
   }

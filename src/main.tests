@@ -161,14 +161,16 @@ test "a sample that fails is reported, and isn't taken for an exit" {
 }
 
 // Runs main until a q at this time. Returns the time from the start of each sample to the start of
-// the next, once the screen is up.
+// the next, once the screen is up. That leaves out the one that q takes, which has to be at once.
 fn gaps_between_samples(until: Duration, trouble: Trouble? = none) -> List<Duration> {
   run_as_written()
   sim.set_max_delay(0s)
   Stdin.after(until, "\rq")  // Enter ends a search, in which q would only be a letter.
+  quit_at = Clock.monotonic() + until
   expect run_main(trouble) == 0
 
-  times = Listings.sample_starts()
+  var times = Listings.sample_starts()
+  expect times.pop() == quit_at
   List.filled_by(times.size - 2, at => times[at + 2] - times[at + 1])
 }
 
