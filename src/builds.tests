@@ -63,6 +63,26 @@ test "a newcomer's time is all its own, whoever had its number at the first samp
   expect desk.times() == "0.00 0.35"
 }
 
+test "a job that's killed with its parent during a sample isn't counted again by its reaper" {
+  reaper = Job { pid: 10, name: "reaper" }
+  shell = Job { pid: 11, name: "shell", parent: 10 }
+  runner = Job { pid: 12, name: "runner", parent: 11 }
+  worker = Job { pid: 13, name: "worker", parent: 12 }
+  var desk = Desk.new([reaper, shell, runner, worker])
+  desk.wait(1, [reaper, shell, runner, Job { ..worker, cpu: 300 }])
+
+  // This sample read all four, but the worker had been reaped by its end.
+  desk.wait(1, [reaper, shell, runner])
+  unreaped: List<Job> = each([], [Job { ..runner, is_zombie: true }], [unreadable(runner)])
+  desk.wait(1, [Job { ..reaper, reaped: 300 }, shell] + unreaped)
+  for _ in 0..8 {
+    expect desk.lines()[1].words().get(1) == "0.0" and desk.status().starts_with("3.00 s")
+    desk.wait(1, [reaper, shell])
+  }
+
+  expect desk.times() == "0.00 3.00"
+}
+
 test "t sorts by time at once, exited rows too, and then no row moves by itself" {
   (y, x) = (Job { pid: 11, name: "y", parent: 10 }, Job { pid: 12, name: "x", parent: 10 })
   var desk = Desk.new([sh, y, x])
