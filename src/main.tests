@@ -8,6 +8,7 @@ import tasks
 import unix { FakeMachine, FakeProcess, FakeTerminal }
 import extra/tui
 import ./helpers { stat_line }
+import ./kernel { Habits, Kernel, KernelProc, Linux, chosen, chosen_pid }
 
 with Env = FakeEnv { vars: Map(), arguments: ["10"] },
   Fs, Disk, FileInfo, FileControl = disk_with_editor(),
@@ -372,6 +373,56 @@ test "the report has all the time that was used, whenever and however I quit" (s
   })
 
   expect printed_after_screen().words().first() == "{used / 100}.{(used % 100).zero_pad(2)}"
+}
+
+fn chosen_cost(app: App) -> Int {
+  top = app.tree.entries.first_where(entry => entry.id().pid == chosen_pid) else panic("it runs")
+  app.tree.costs.find(top.id())?.time else panic("every row has a cost")
+}
+
+// The chosen process starts a job, and waits for it.
+fn run_a_job(ticks: Int) {
+  job = Linux.fork(chosen, 99)
+  Linux.work(job, ticks)
+  Linux.finish(job)
+}
+
+// Watches a family whose members end at random moments, most of them during samples.
+fn expect_no_inflated_time(seed: u32, habits: Habits) {
+  with Linux = Kernel.new(seed), Fs = KernelProc {} {
+    for _ in 0..3 + seed % 5 { Linux.grow() }
+    _ = tasks.sleep(1s)
+    used_before = Linux.time_used()
+    var app = App.new(start([chosen_pid], 4096))
+    for _ in 0..seed % 3 { Linux.grow() }
+    sample_now(edit app, 4096)
+
+    Linux.start_stirring(habits)
+    for second in 0..7 {
+      if second == 4 { Linux.settle() }
+      _ = tasks.sleep(1s)
+      Linux.stir()
+      sample_now(edit app, 4096)
+      expect chosen_cost(app) <= Linux.time_used() - used_before
+    }
+
+    // Once things are calm, nothing more is left out.
+    cost_before = chosen_cost(app)
+    run_a_job(20)
+    sample_now(edit app, 4096)
+    expect chosen_cost(app) == cost_before + 20
+  }
+}
+
+test "no time is counted twice, at whatever point in a sample a process ends" (seed: u32) {
+  run_as_written()
+  sim.set_max_delay(0s)
+  set_time_limit(120s)
+  var rng = random.new(seed)
+  for _ in 0..20 {
+    habits = Habits { works: rng.below(3) == 0, forks: rng.below(3) == 0, hides: rng.below(3) == 0 }
+    expect_no_inflated_time(u32(rng.below(1 << 32)), habits)
+  }
 }
 
 test "Ctrl-C isn't a success" {
