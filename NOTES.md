@@ -16,8 +16,8 @@ None.
 6. I see each process that I chose, and each of its descendants, exactly once, and no others. `x`
    hides just those that have exited.
 7. After the selected row has gone or been hidden, one press of ↑ or ↓ never skips a row.
-8. No time is counted twice in a total, and none is lost when a row goes. Only `z` lowers a cost's
-   time or peak.
+8. No time is counted twice in a total, at whatever point in a sample a process ends. None is lost
+   when a row goes. Only `z` lowers a cost's time or peak.
 9. The program's own memory doesn't grow with the number of processes that have come and gone.
 10. Pressing `x` twice, with no sample between, leaves the same rows in the same order, with the same
     figures, and scrolled as they were.

@@ -7,13 +7,13 @@ import unix { Process }
 import ./helpers { stat_line }
 
 // What /proc shows at each stage of a process's end, in the kernel's order.
-table Stage  | state: Str | flags: Int {
-  running    | "S"        | 0x400000
-  exiting    | "R"        | 0x400004  // It still has its children.
-  zombie     | "Z"        | 0x400004
-  claimed    | "X"        | 0x400004  // Its parent has begun to reap it.
-  credited   | "X"        | 0x400004  // Its parent has its time.
-  released   | ""         | 0
+table Stage | state: Str | flags: Int {
+  running   | "S"        | 0x400000
+  exiting   | "R"        | 0x400004  // It still has its children.
+  zombie    | "Z"        | 0x400004
+  claimed   | "X"        | 0x400004  // Its parent has begun to reap it.
+  credited  | "X"        | 0x400004  // Its parent has its time.
+  released  | ""         | 0
 }
 
 // A task is known by its position in `Kernel.tasks`. Times are in hundredths of a second.
@@ -47,7 +47,18 @@ pub type Kernel {
   habits: Habits? = none,
 }
 
-pub shared port Linux = Kernel { fork, work, finish, grow, start_stirring, stir, settle, time_used, names, stat }
+pub shared port Linux = Kernel {
+  fork,
+  work,
+  finish,
+  grow,
+  start_stirring,
+  stir,
+  settle,
+  time_used,
+  names,
+  stat,
+}
 
 pub fn Kernel.new(seed: u32) -> Kernel {
   tasks: List<Task> = [
@@ -173,16 +184,18 @@ pub fn Kernel.stat(edit self, path: Str, now: Int) -> system.Fs.read {
   task = @owner(path) else return :failed(:missing)
   if task.is_unreadable or not path.ends_with("/stat") { return :failed(:denied) }
   parent = if task.pid == 1 { 0 } else { @tasks[task.parent].pid }
-  :ok(stat_line(
-    task.pid,
-    "job",
-    parent,
-    task.ticks,
-    state: task.stage.state,
-    flags: task.stage.flags,
-    reaped_ticks: task.reaped_ticks,
-    started: task.started,
-  ))
+  :ok(
+    stat_line(
+      task.pid,
+      "job",
+      parent,
+      task.ticks,
+      state: task.stage.state,
+      flags: task.stage.flags,
+      reaped_ticks: task.reaped_ticks,
+      started: task.started,
+    )
+  )
 }
 
 pub data KernelProc {}

@@ -12,6 +12,18 @@ const exiting_flag = 0x4
 // What's found of a process or a thread. It's a zombie from when it begins to exit.
 type Finding = running(Reading) | zombie(Reading) | gone | unreadable
 
+fn Finding.reading(self) -> read Reading? {
+  match self {
+    :running(reading) | :zombie(reading) => reading
+    :gone | :unreadable => none
+  }
+}
+
+// True if both are of one process, at the same stage of its life.
+fn Finding.is_like(self, other: Finding) -> Bool {
+  @reading()?.id == other.reading()?.id and (self is :running(_)) == (other is :running(_))
+}
+
 // Returns the bytes in a page, which is the unit of the memory sizes in /proc.
 pub fn page_size() -> Int? {
   :ok(memory) = Machine.memory() else return none
@@ -21,8 +33,16 @@ pub fn page_size() -> Int? {
 // Reads every process, since /proc tells who a process's parent is, but not who its children are.
 pub fn take_sample(page_bytes: Int) -> Sample {
   var found = Sample.new(now())
-  for pid in list_pids() {
-    match read_process(pid, page_bytes) {
+
+  // There's no telling who's above an unreadable process, so the ones below it may be read first.
+  var read_early = Map<Pid, Finding>()
+  for (pid, finding) in take read_ancestors_first(page_bytes) {
+    if finding.reading()?.parent is some(parent)
+        and (found.unreadable.has(parent) or read_early.has(parent)) {
+      read_early[pid] = finding
+    }
+
+    match take finding {
       :running(reading) => found.add_running(reading)
       :zombie(reading) => found.zombies[pid] = reading
       :gone => {}
@@ -30,9 +50,33 @@ pub fn take_sample(page_bytes: Int) -> Sample {
     }
   }
 
-  // One that was reaped after it was read may be in its parent's `reaped_time` too.
+  for pid, finding in read_early {
+    if not read_process(pid, page_bytes).is_like(finding) { found.mark_unreadable(pid) }
+  }
+
+  // One that couldn't be read may only have been on its way out.
   found.keep_only(Set.of(list_pids()))
   found
+}
+
+// A parent's number is above its child's only once numbers have wrapped around. The child is then
+// read again after it.
+fn read_ancestors_first(page_bytes: Int) -> List<(Pid, Finding)> {
+  listed = list_pids().sorted()
+  var unread = Set.of(listed), waiting = List<Pid>(), findings = List<(Pid, Finding)>()
+  for next in listed {
+    if unread.swap_remove(next) { waiting.push(next) }
+    while waiting.pop() is some(pid) {
+      finding = read_process(pid, page_bytes)
+      if finding.reading()?.parent is some(parent) and unread.swap_remove(parent) {
+        waiting += [pid, parent]
+      } else {
+        findings.push((pid, finding))
+      }
+    }
+  }
+
+  findings
 }
 
 fn now() -> Duration { Process.read_clock(:since_boot) / 1000 * 1us }
@@ -132,8 +176,9 @@ fn parse_stat(pid: Pid, stat: [u8], taken_at: Duration, page_bytes: Int) -> Find
   name = try head.cut('(').1
   fields = tail.words().list()
 
+  // It's being reaped, and there's no telling whether its parent has its time yet.
   state = try fields.first()
-  if state == "X" { return :gone }
+  if state == "X" { return :unreadable }
 
   resident_pages = try number_in(fields, 24)
   reading = Reading {

@@ -36,9 +36,9 @@ test "a name that was cut in the middle of a character is still shown" {
   expect name_in(line) == "caf\u{fffd}"
 }
 
-test "a zombie has exited, and a dead process has gone" {
+test "a zombie has exited, and a process that's being reaped is unreadable" {
   expect parse_stat(7, stat_line(7, "a", state: "Z"), 1h, 4096) is some(:zombie(_))
-  expect parse_stat(7, stat_line(7, "a", state: "X"), 1h, 4096) == :gone
+  expect parse_stat(7, stat_line(7, "a", state: "X"), 1h, 4096) == :unreadable
 }
 
 test "a process whose first thread has ended has the memory and command line of its others" {
@@ -138,6 +138,25 @@ test "a zombie that's reaped as its threads are read isn't left as unreadable" {
   Fs.read.answer_next(:ok(stat_line(7, "cc", state: "Z")))
   for _ in 0..2 { Fs.list.answer_next(:ok(["7"])) }
   expect take_sample(4096).unreadable.is_empty()
+}
+
+test "a process is read after its ancestors, whatever their numbers" {
+  for (pid, parent) in [(1, 0), (7, 8), (8, 100), (9, 7), (100, 1)] {
+    Fs.files["/proc/{pid}/stat"] = stat_line(pid, "job", parent)
+  }
+
+  expect take_sample(4096).running.keys() == [1, 100, 8, 7, 9]
+}
+
+test "a process below an unreadable one doesn't count as read if it ends during the sample" {
+  Fs.files["/proc/5/stat"] = concat(["nonsense"])
+  Fs.files["/proc/6/stat"] = stat_line(6, "make", parent: 5)
+  Fs.files["/proc/7/stat"] = stat_line(7, "cc", parent: 6)
+  for pid in 5..=7 { Fs.read.answer_next(:ok(copy Fs.files["/proc/{pid}/stat"])) }
+  (state, started) = each(("Z", 0), ("X", 0), ("S", 1))
+  Fs.files["/proc/7/stat"] = stat_line(7, "cc", parent: 6, state: state, started: started)
+  found = take_sample(4096)
+  expect found.running.keys() == [6] and found.unreadable.keys() == [5, 7]
 }
 
 test "one failed read doesn't make a process unreadable" {

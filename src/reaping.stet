@@ -16,8 +16,8 @@ pub type Ledger {
   // nearest ancestor that may still be running.
   adrift: Set<ProcessId> = Set(),
   // Counted time that didn't show up in a parent's `reaped_time` when it was expected. The parent
-  // may have been read just before it reaped, so this gets one more sample to appear. After that
-  // it's forgotten, since someone else may have reaped the child.
+  // may have been read just before it reaped or exited, so this gets one more sample to appear.
+  // After that it's forgotten, since a parent that ignores SIGCHLD never gets it.
   overdue: Times = Map(),
 }
 
@@ -118,13 +118,19 @@ fn Ledger.unexplained(self, reading: Reading, counted: Times) -> Duration {
 fn Ledger.counted_by_reaper(self, latest: Sample) -> Times {
   var counted = Times(), from_orphans = Times()
   for reading in @previous.running.values() + @previous.zombies.values() {
-    if latest.find_unreaped(reading.id) is not none { continue }
+    if latest.find(reading.id) is not none { continue }
     parent = @previous.parent_of(reading) else continue
-    time = reading.cpu_time + reading.reaped_time + time_in(@overdue, reading.id)
-    counted.get_or_insert(parent, 0s) += time
-    if latest.find(parent) is none or @adrift.has(reading.id) {
-      from_orphans.get_or_insert(parent, 0s) += time
+
+    // It may have exited just after it was last read, and left what's overdue to an adopter.
+    var overdue = time_in(@overdue, reading.id), own = reading.cpu_time + reading.reaped_time
+    if latest.find_unreaped(reading.id) is some(zombie) {
+      (overdue, own) = (max(overdue - (zombie.reaped_time - reading.reaped_time), 0s), 0s)
     }
+
+    counted.get_or_insert(parent, 0s) += own + overdue
+    may_be_orphan = latest.find(parent) is none or @adrift.has(reading.id)
+    orphaned = if may_be_orphan { own + overdue } else { overdue }
+    if orphaned > 0s { from_orphans.get_or_insert(parent, 0s) += orphaned }
   }
 
   if from_orphans.is_empty() { return counted }

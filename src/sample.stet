@@ -22,6 +22,8 @@ pub data Reading {
   resident_bytes: Size,
 }
 
+// Processes are read one after another, but each was still running or unreaped, as it's given here,
+// once its ancestors had been read. So its time isn't in their `reaped_time` too.
 pub type Sample {
   pub readonly time: Duration,  // when it began, since the machine booted
   pub readonly running: Map<Pid, Reading> = Map(),
@@ -41,6 +43,12 @@ pub fn Sample.keep_only(edit self, pids: Set<Pid>) {
   @running.retain((pid, _) => pids.has(pid))
   @zombies.retain((pid, _) => pids.has(pid))
   @unreadable.retain(pid => pids.has(pid))
+}
+
+pub fn Sample.mark_unreadable(edit self, pid: Pid) {
+  @running.retain((other, _) => other != pid)
+  @zombies.retain((other, _) => other != pid)
+  @unreadable.add(pid)
 }
 
 // Returns this very process's reading, and never that of another with its number.
