@@ -45,12 +45,15 @@ pub type Kernel {
   used: Int = 0,
   // It's none while nothing happens at random.
   habits: Habits? = none,
+  // A task that's due to be killed and reaped, and how many calls on /proc come first.
+  doomed: (Int, Int)? = none,
 }
 
 pub shared port Linux = Kernel {
   fork,
   work,
   finish,
+  finish_after,
   grow,
   start_stirring,
   stir,
@@ -84,6 +87,8 @@ pub fn Kernel.work(edit self, at: Int, ticks: Int) {
 pub fn Kernel.finish(edit self, at: Int) {
   for _ in Stage.all { @advance(at) }
 }
+
+pub fn Kernel.finish_after(edit self, at: Int, calls: Int) { @doomed = (at, calls) }
 
 fn Kernel.advance(edit self, at: Int) {
   task = @tasks[at]
@@ -163,6 +168,11 @@ pub fn Kernel.stir(edit self) {
 
 fn Kernel.pass_a_moment(edit self, now: Int) {
   @now = now
+  if @doomed is some((at, calls)) {
+    if calls == 0 { @finish(at) }
+    @doomed = (at, calls - 1)
+  }
+
   if @rng.below(6) == 0 { @stir() }
 }
 

@@ -387,6 +387,26 @@ fn run_a_job(ticks: Int) {
   Linux.finish(job)
 }
 
+test "a job that ends during the first sample brings none of its earlier life" {
+  run_as_written()
+  sim.set_max_delay(0s)
+  Env.arguments = ["{chosen_pid}"]
+  with Linux = Kernel.new(0), Fs = KernelProc {} {
+    child = Linux.fork(chosen, chosen_pid + each(1, -1))
+    Linux.work(child, 300)
+    Linux.finish_after(child, calls: each(0..15))
+    Stdin.after(7s, "q")
+    _ = tasks.all(main, () => {
+      _ = tasks.sleep(1s)
+      expect screen_text().lines()[1].words().list()[..4] == ["{chosen_pid}", "0.0", "1.0", "0.00"]
+      _ = tasks.sleep(5s)
+      run_a_job(20)
+    })
+  }
+
+  expect printed_after_screen().starts_with("0.20 s")
+}
+
 // Watches a family whose members end at random moments, most of them during samples.
 fn expect_no_inflated_time(seed: u32, habits: Habits) {
   with Linux = Kernel.new(seed), Fs = KernelProc {} {
