@@ -408,9 +408,11 @@ test "a job that ends during the first sample brings none of its earlier life" {
 }
 
 // Watches a family whose members end at random moments, most of them during samples.
-fn expect_no_inflated_time(seed: u32, habits: Habits) {
+fn expect_no_inflated_time(seed: u32, habits: Habits, starts_calm: Bool) {
   with Linux = Kernel.new(seed), Fs = KernelProc {} {
     for _ in 0..3 + seed % 5 { Linux.grow() }
+    if not starts_calm { Linux.start_stirring(habits) }
+    Linux.stir()
     _ = tasks.sleep(1s)
     used_before = Linux.time_used()
     var app = App.new(start([chosen_pid], 4096))
@@ -434,14 +436,17 @@ fn expect_no_inflated_time(seed: u32, habits: Habits) {
   }
 }
 
-test "no time is counted twice, at whatever point in a sample a process ends" (seed: u32) {
+test "no time is counted twice or from before the first sample, at whatever point a process ends" (
+  seed: u32,
+) {
   run_as_written()
   sim.set_max_delay(0s)
   set_time_limit(120s)
   var rng = random.new(seed)
+  starts_calm = each(true, false)
   for _ in 0..20 {
     habits = Habits { works: rng.below(3) == 0, forks: rng.below(3) == 0, hides: rng.below(3) == 0 }
-    expect_no_inflated_time(u32(rng.below(1 << 32)), habits)
+    expect_no_inflated_time(u32(rng.below(1 << 32)), habits, starts_calm)
   }
 }
 
