@@ -16,7 +16,8 @@ None.
 6. I see each process that I chose, and each of its descendants, exactly once, and no others. `x`
    hides just those that have exited.
 7. After the selected row has gone or been hidden, one press of ↑ or ↓ never skips a row.
-8. No time is counted twice in a total, at whatever point in a sample a process ends. None is lost
+8. No time is counted twice in a total, and none from before the first sample, at whatever point in a
+   sample a process ends. Where the readings can't settle that, the time is left out. None is lost
    when a row goes. Only `z` lowers a cost's time or peak.
 9. The program's own memory doesn't grow with the number of processes that have come and gone.
 10. Pressing `x` twice, with no sample between, leaves the same rows in the same order, with the same
@@ -42,7 +43,8 @@ None.
 - Where it's unclear who reaped a process, time is left out, and not counted twice. It's unclear for
   an orphan, for a parent and child that go together just as a sample is taken, and while one can't
   be read. An orphan's time can also put an ancestor's brief jobs on the row that adopted it.
-- A child that could never be read is counted all at once, on its parent's row, when it's reaped.
+- A child that started after the first sample and could never be read is counted all at once, on its
+  parent's row, when it's reaped.
 - Each sample starts a second after the last one ended, however long that took.
 - A branch stays folded while it has no children.
 - A search matches a whole number, or part of a name and command line in capitals or not. Going to a

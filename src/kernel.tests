@@ -27,10 +27,13 @@ type Task {
   // It adopts the orphans below it, as a subreaper does.
   adopts: Bool = false,
   is_unreadable: Bool = false,
+  // It couldn't be read as the program started, so its end may show only as its number leaving the
+  // list. No program could tell if that came late, so it goes at once, and its number isn't reused.
+  is_unknown: Bool = false,
   released_at: Int = 0,
 }
 
-const init = 0
+pub const init = 0
 pub const chosen = 1
 pub const chosen_pid = 15
 
@@ -43,6 +46,7 @@ pub type Kernel {
   now: Int = 0,
   // All the time that has been used.
   used: Int = 0,
+  has_program_started: Bool = false,
   // It's none while nothing happens at random.
   habits: Habits? = none,
   // A task that's due to be killed and reaped, and how many calls on /proc come first.
@@ -55,6 +59,7 @@ pub shared port Linux = Kernel {
   finish,
   finish_after,
   grow,
+  note_program_started,
   start_stirring,
   stir,
   settle,
@@ -72,6 +77,8 @@ pub fn Kernel.new(seed: u32) -> Kernel {
 }
 
 pub fn Kernel.time_used(self) -> Int { @used }
+
+pub fn Kernel.note_program_started(edit self) { @has_program_started = true }
 
 pub fn Kernel.fork(edit self, parent: Int, pid: Int) -> Int {
   @tasks.push(Task { pid, parent, started: @now })
@@ -111,7 +118,7 @@ fn Kernel.advance(edit self, at: Int) {
     :zombie => if @tasks[task.parent].stage is :running { @tasks[at].stage = :claimed }
     :claimed => {
       @tasks[task.parent].reaped_ticks += task.ticks + task.reaped_ticks
-      @tasks[at].stage = :credited
+      @tasks[at].stage = if task.is_unknown { :released } else { :credited }
     }
     :credited => (@tasks[at].stage, @tasks[at].released_at) = (:released, @now)
     :released => {}
@@ -127,7 +134,7 @@ fn Kernel.positions_where(self, is_wanted: fn(Task) -> Bool) -> List<Int> {
 pub fn Kernel.grow(edit self) {
   pid = 10 + @rng.below(10)
   if @tasks.any(task => {
-    task.pid == pid and (task.stage is not :released or task.released_at == @now)
+    task.pid == pid and (task.stage is not :released or task.released_at == @now or task.is_unknown)
   }) {
     return
   }
@@ -176,22 +183,26 @@ fn Kernel.pass_a_moment(edit self, now: Int) {
   if @rng.below(6) == 0 { @stir() }
 }
 
-fn Kernel.listed(self) -> List<Task> { @tasks.filter(task => task.stage is not :released) }
-
-fn Kernel.owner(self, path: Str) -> Task? {
-  @listed().first_where(task => path.starts_with("/proc/{task.pid}/"))
+fn Kernel.owner(self, path: Str) -> Size? {
+  @tasks.find_where(task => task.stage is not :released and path.starts_with("/proc/{task.pid}/"))
 }
 
 pub fn Kernel.names(edit self, path: Str, now: Int) -> system.Fs.list {
   @pass_a_moment(now)
-  if path == "/proc" { return :ok(@listed().map(task => "{task.pid}").sorted()) }
-  task = @owner(path) else return :failed(:missing)
-  :ok(["{task.pid}"])
+  listed = @tasks.filter(task => task.stage is not :released)
+  if path == "/proc" { return :ok(listed.map(task => "{task.pid}").sorted()) }
+  at = @owner(path) else return :failed(:missing)
+  :ok(["{@tasks[at].pid}"])
 }
 
 pub fn Kernel.stat(edit self, path: Str, now: Int) -> system.Fs.read {
   @pass_a_moment(now)
-  task = @owner(path) else return :failed(:missing)
+  at = @owner(path) else return :failed(:missing)
+  task = @tasks[at]
+  if not @has_program_started and (task.is_unreadable or task.stage.state == "X") {
+    @tasks[at].is_unknown = true
+  }
+
   if task.is_unreadable or not path.ends_with("/stat") { return :failed(:denied) }
   parent = if task.pid == 1 { 0 } else { @tasks[task.parent].pid }
   :ok(

@@ -10,7 +10,7 @@ import extra/term_ui as ui
 import extra/tui
 import ./app { App }
 import ./procfs
-import ./sample { Pid, Sample }
+import ./sample { Pid }
 import ./tree { Tree }
 import ./view
 
@@ -31,7 +31,8 @@ type Failure { message: LogLine }
 
 // Processor use is the difference between two samples, so the first screen waits for a second one.
 fn start(pids: [Pid], page_bytes: Int) -> Tree {
-  var watched = Tree.new(pids, take_sample(page_bytes)) catch tree.ChoiceError(problem) {
+  first = procfs.take_first_sample(page_bytes) catch e { fail cannot_sample(e) }
+  var watched = Tree.new(pids, first) catch tree.ChoiceError(problem) {
     fail Failure {
       message: match problem {
         :not_running(pid) => "process {pid} isn't running"
@@ -43,14 +44,13 @@ fn start(pids: [Pid], page_bytes: Int) -> Tree {
   // The report names a chosen process even if it exits before the first screen.
   watched.update_commands(id => procfs.read_command(id, page_bytes))
   _ = tasks.sleep(warm_up)
-  watched.update(take_sample(page_bytes))
+  second = procfs.take_sample(page_bytes) catch e { fail cannot_sample(e) }
+  watched.update(second)
   watched.update_commands(id => procfs.read_command(id, page_bytes))
   watched
 }
 
-fn take_sample(page_bytes: Int) -> Sample {
-  procfs.take_sample(page_bytes) catch e { fail Failure { message: "can't sample: {e}" } }
-}
+fn cannot_sample(reason: io.Error) -> Failure { Failure { message: "can't sample: {reason}" } }
 
 // Samples a whole interval after the last sample ended. Any sooner, and a process that was read
 // late in one would be read again too soon, so that a brief spike could show in several.

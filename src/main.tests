@@ -8,7 +8,7 @@ import tasks
 import unix { FakeMachine, FakeProcess, FakeTerminal }
 import extra/tui
 import ./helpers { stat_line }
-import ./kernel { Habits, Kernel, KernelProc, Linux, chosen, chosen_pid }
+import ./kernel { Habits, Kernel, KernelProc, Linux, chosen, chosen_pid, init }
 
 with Env = FakeEnv { vars: Map(), arguments: ["10"] },
   Fs, Disk, FileInfo, FileControl = disk_with_editor(),
@@ -407,6 +407,25 @@ test "a job that ends during the first sample brings none of its earlier life" {
   expect printed_after_screen().starts_with("0.20 s")
 }
 
+test "a stranger that ends during the first sample hides none of the brief jobs that follow" {
+  run_as_written()
+  sim.set_max_delay(0s)
+  with Linux = Kernel.new(0), Fs = KernelProc {} {
+    stranger = Linux.fork(init, chosen_pid + 1)
+    Linux.work(stranger, 300)
+    Linux.finish_after(stranger, calls: each(0..15))
+    (watched, _) = tasks.all(
+      () => start([chosen_pid], 4096),
+      () => {
+        _ = tasks.sleep(250ms)
+        run_a_job(20)
+      },
+    )
+
+    expect watched.report()[0].starts_with("0.20 s")
+  }
+}
+
 // Watches a family whose members end at random moments, most of them during samples.
 fn expect_no_inflated_time(seed: u32, habits: Habits, starts_calm: Bool) {
   with Linux = Kernel.new(seed), Fs = KernelProc {} {
@@ -416,6 +435,7 @@ fn expect_no_inflated_time(seed: u32, habits: Habits, starts_calm: Bool) {
     _ = tasks.sleep(1s)
     used_before = Linux.time_used()
     var app = App.new(start([chosen_pid], 4096))
+    Linux.note_program_started()
     for _ in 0..seed % 3 { Linux.grow() }
     sample_now(edit app, 4096)
 

@@ -59,6 +59,23 @@ pub fn take_sample(page_bytes: Int) -> Sample {
   found
 }
 
+// The sample that time counts from. A process that was reaped during it has no reading, so its time
+// has to be in an ancestor's `reaped_time`, or it would later pass for new work. So those are read
+// again. Time only moves up the tree, and none can slip past if descendants come first.
+pub fn take_first_sample(page_bytes: Int) -> Sample {
+  var found = take_sample(page_bytes)
+  for reading in found.running.values().reversed() {
+    pid = reading.id.pid
+    finding = read_stat("/proc/{pid}", pid, page_bytes)
+    if finding is :unreadable { found.mark_unreadable(pid) }
+    if finding.reading() is some(again) and again.id == reading.id {
+      found.add_running(Reading { ..reading, reaped_time: again.reaped_time })
+    }
+  }
+
+  found
+}
+
 // A parent's number is above its child's only once numbers have wrapped around. The child is then
 // read again after it.
 fn read_ancestors_first(page_bytes: Int) -> List<(Pid, Finding)> {

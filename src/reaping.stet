@@ -8,7 +8,14 @@ import ./sample { Pid, ProcessId, Reading, Sample }
 
 pub type Times = Map<ProcessId, Duration>
 
+// It stands for an amount that the readings don't tell, and is more than any process has used.
+const unknown_time = 1_000_000 * 24h
+
 pub type Ledger {
+  // The time of the first sample. What was used before it is treated as counted.
+  began: Duration,
+  // The processes that were there at the first sample, and that no sample has been able to read.
+  unread: Set<Pid>,
   // The last sample. It also has the last reading, if there's been one, of each that it couldn't
   // read.
   previous: Sample,
@@ -21,15 +28,22 @@ pub type Ledger {
   overdue: Times = Map(),
 }
 
-pub fn Ledger.new(take first: Sample) -> Ledger { Ledger { previous: first } }
+pub fn Ledger.new(take first: Sample) -> Ledger {
+  Ledger { began: first.time, unread: first.unreadable, previous: first }
+}
 
 // Returns the time that's been missed since the last sample, by the parent whose children used it.
 pub fn Ledger.update(edit self, latest: Sample) -> Times {
   counted = @counted_by_reaper(latest)
   var missed = Times(), overdue = Times()
   for _, reading in latest.running {
-    if @was_never_read(reading.id) { continue }
-    unexplained = @unexplained(reading, counted)
+    // There's no telling when it reaped what its first reading shows, so none of that counts.
+    unexplained = if @was_never_read(reading.id) {
+      -time_in(counted, reading.id)
+    } else {
+      @unexplained(reading, counted)
+    }
+
     if unexplained > 0s { missed[reading.id] = unexplained }
     if unexplained < 0s { overdue[reading.id] = -unexplained }
   }
@@ -50,6 +64,7 @@ pub fn Ledger.update(edit self, latest: Sample) -> Times {
   }
 
   @overdue = overdue
+  @unread.retain(pid => latest.unreadable.has(pid))
   @remember(latest)
   missed
 }
@@ -116,15 +131,20 @@ fn Ledger.unexplained(self, reading: Reading, counted: Times) -> Duration {
 // is adrift, any ancestor may have adopted the child. Then the time goes down against each
 // in turn, until they've reaped enough to cover it, and so is never counted twice.
 fn Ledger.counted_by_reaper(self, latest: Sample) -> Times {
-  var counted = Times(), from_orphans = Times()
+  var counted = Times(), from_orphans = Times(), untraced = @gone_unread(latest)
   for reading in @previous.running.values() + @previous.zombies.values() {
     if latest.find(reading.id) is not none { continue }
-    parent = @previous.parent_of(reading) else continue
 
     // It may have exited just after it was last read, and left what's overdue to an adopter.
     var overdue = time_in(@overdue, reading.id), own = reading.cpu_time + reading.reaped_time
     if latest.find_unreaped(reading.id) is some(zombie) {
       (overdue, own) = (max(overdue - (zombie.reaped_time - reading.reaped_time), 0s), 0s)
+      if overdue == 0s { continue }
+    }
+
+    parent = @previous.parent_of(reading) else {
+      untraced.push(reading.id)
+      continue
     }
 
     counted.get_or_insert(parent, 0s) += own + overdue
@@ -133,19 +153,55 @@ fn Ledger.counted_by_reaper(self, latest: Sample) -> Times {
     if orphaned > 0s { from_orphans.get_or_insert(parent, 0s) += orphaned }
   }
 
-  if from_orphans.is_empty() { return counted }
-  for (child, parent) in reverse @previous.lineage() {
-    var time = from_orphans.get(child) else continue
-    if latest.find_unreaped(child) is some(reading) {
-      shortfall = max(-@unexplained(reading, counted), 0s)
-      time = min(time, shortfall)
-    }
+  untraced += @charge_adopters(edit counted, from_orphans, latest)
+  @charge_elders(edit counted, untraced, latest)
+  counted
+}
 
-    from_orphans.get_or_insert(parent, 0s) += time
+// Returns those of `unread` that have gone. Each is taken to be as young as it could have been.
+fn Ledger.gone_unread(self, latest: Sample) -> List<ProcessId> {
+  @unread.filter_map(pid => {
+    reading = latest.running.get(pid) else latest.zombies.get(pid)
+    is_there = latest.unreadable.has(pid) or (reading is some(found) and found.id.started <= @began)
+    if is_there { none } else { ProcessId { pid, started: @began } }
+  })
+}
+
+// Passes orphans' time up the tree. Returns the processes with no known parent at which some was
+// still left.
+fn Ledger.charge_adopters(
+  self,
+  edit counted: Times,
+  take from_orphans: Times,
+  latest: Sample,
+) -> List<ProcessId> {
+  if from_orphans.is_empty() { return [] }
+  var owed = from_orphans
+  for (child, parent) in reverse @previous.lineage() {
+    time = min(owed.swap_remove(child) else continue, @shortfall(child, counted, latest))
+    owed.get_or_insert(parent, 0s) += time
     counted.get_or_insert(parent, 0s) += time
   }
 
-  counted
+  owed.keys().filter(top => owed[top] > 0s and @shortfall(top, counted, latest) > 0s)
+}
+
+// Returns how far what a process has reaped may fall short of what's down against it.
+fn Ledger.shortfall(self, id: ProcessId, counted: Times, latest: Sample) -> Duration {
+  reading = latest.find_unreaped(id) else return time_in(counted, id)
+  max(-@unexplained(reading, counted), 0s)
+}
+
+// Time has passed up from each of `untraced` to an ancestor that isn't known. If some of that may
+// be from before the first sample, then nothing that an older process has just reaped can be
+// counted.
+fn Ledger.charge_elders(self, edit counted: Times, untraced: [ProcessId], latest: Sample) {
+  youngest = untraced.filter(id => id.started <= @began).max_by(id => id.started) else return
+  for reading in @previous.running.values() + latest.running.values() {
+    if reading.id.started <= youngest.started and reading.id != youngest {
+      counted[reading.id] = unknown_time
+    }
+  }
 }
 
 pub fn time_in(times: Times, id: ProcessId) -> Duration { times.get(id) else 0s }

@@ -1,4 +1,4 @@
-import ./helpers { Job, World, cc, editor, make }
+import ./helpers { Job, World, cc, editor, make, tests }
 
 // Returns the time that was missed in each second, as a percent for each process number.
 fn missed_percents(seconds: [List<Job>]) -> List<List<(Int, Int)>> {
@@ -148,4 +148,26 @@ test "what a process reaped before it could be read isn't put down to one second
   first_read = Job { ..cc, is_zombie: each(false, true) }
   expect missed_percents([[make], [make, unreadable(reaping(cc, 900))], [make, first_read]])
     == [[], []]
+}
+
+test "a child that couldn't be read since the first sample brings no time when it's reaped" {
+  hidden: List<Job> = [make, unreadable(busy_cc)]
+  ending: List<List<Job>> = each([[reaping(make, 200)], [make]], [[make], [reaping(make, 200)]])
+  expect missed_percents([hidden, hidden] + ending + [[reaping(make, 40)]])
+    == [[], [], [], [(20, 40)]]
+}
+
+test "that doesn't hide the brief jobs of a parent that started after the first sample" {
+  hidden: List<Job> = [editor, unreadable(Job { ..tests, cpu: 100 })]
+  expect missed_percents([hidden, hidden, [reaping(editor, 200), reaping(make, 40)]])
+    == [[], [(20, 40)]]
+}
+
+test "a child that's first read after the first sample hides none of its parent's brief jobs" {
+  expect missed_percents([[make, unreadable(busy_cc)], [reaping(make, 40), cc]]) == [[(20, 40)]]
+}
+
+test "an orphan whose parent exited during the first sample brings none of its earlier life" {
+  first: List<Job> = each([editor, busy_cc], [editor, Job { ..make, is_zombie: true }, busy_cc])
+  expect missed_percents([first, [reaping(editor, 100)]]) == [[]]
 }
