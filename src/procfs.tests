@@ -100,6 +100,17 @@ test "a process isn't taken to have exited unless all of its threads can be read
   expect take_sample(4096).unreadable.keys() == [7]
 }
 
+test "a process isn't taken to have exited while it has a thread that wasn't listed" {
+  listed = each(1, 2)
+  write_thread("/proc/7", 7, :ended, listed + 1, ticks: 0)
+  for id in 7..7 + listed {
+    write_thread("/proc/7/task/{id}", id, :ended, listed + 1, ticks: 0)
+  }
+
+  found = take_sample(4096)
+  expect found.zombies.is_empty() and found.unreadable.keys() == [7]
+}
+
 test "a number out of range is refused" {
   expect parse_stat(7, stat_line(7, "a", pages: each(-1, 1 << 55)), 1h, 4096) is none
   expect parse_stat(7, stat_line(7, "a", ticks: each(-1, Int.max_value())), 1h, 4096) is none
