@@ -1,4 +1,6 @@
 // Made-up processes, for the tests of every module.
+import system
+import unix { Process }
 import ./sample { Pid, ProcessId, Reading, Sample }
 
 // A process as a test describes it. `cpu` and `reaped` are the hundredths of a second that are
@@ -76,4 +78,11 @@ pub fn stat_line(
     "20 0 {threads} 0 {started} 3133440 {pages} ",
     "18446744073709551615 0 0 0 0 0 0 0 0 0 0 0 0 17 0 0 0 0 0 0\n",
   ])
+}
+
+pub fn ticks_since_boot() -> Int { Process.read_clock(:since_boot) / 10_000_000 }
+
+pub fn path_of(at: system.At) -> Text {
+  :path(path) = at else panic("the program opens no folder")
+  path.display()
 }

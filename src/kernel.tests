@@ -3,8 +3,7 @@
 import random
 import system
 import tasks
-import unix { Process }
-import ./helpers { stat_line }
+import ./helpers { path_of, stat_line, ticks_since_boot }
 
 // What /proc shows at each stage of a process's end, in the kernel's order.
 table Stage | state: Str | flags: Int {
@@ -231,13 +230,8 @@ pub KernelProc is system.Fs {
   }
 }
 
-fn path_of(at: system.At) -> Text {
-  :path(path) = at else panic("the program opens no folder")
-  path.display()
-}
-
 // Each call on /proc takes a little time.
 fn next_moment() -> Int {
   _ = tasks.sleep(2ms)
-  Process.read_clock(:since_boot) / 10_000_000
+  ticks_since_boot()
 }
