@@ -24,6 +24,8 @@ None.
     figures, and scrolled as they were.
 11. `x` never changes a cost or the report.
 12. Unless its sample fails, the report has all the time that a sample would find at the moment I quit.
+13. A running process is never called exited or not running. Where the readings can't settle whether
+    it has exited, it's unreadable for that sample.
 
 ## Other rules
 - An orphan stays in its branch. When its parent's row goes, it takes that row's place.

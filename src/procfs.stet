@@ -9,12 +9,15 @@ const tick = 10ms
 // PF_EXITING, which a thread sets in its flags before it lets go of the process's memory.
 const exiting_flag = 0x4
 
+// How often to look at a process's threads if they keep changing, before it's left as unreadable.
+const looks_at_threads = 5
+
 // What's found of a process or a thread. It's a zombie from when it begins to exit.
-type Finding = running(Reading) | zombie(Reading) | gone | unreadable
+type Finding = running(Reading) | zombie(Reading, thread_count: Size) | gone | unreadable
 
 fn Finding.reading(self) -> read Reading? {
   match self {
-    :running(reading) | :zombie(reading) => reading
+    :running(reading) | :zombie(reading, _) => reading
     :gone | :unreadable => none
   }
 }
@@ -44,7 +47,7 @@ pub fn take_sample(page_bytes: Int) -> Sample {
 
     match take finding {
       :running(reading) => found.add_running(reading)
-      :zombie(reading) => found.zombies[pid] = reading
+      :zombie(reading, _) => found.zombies[pid] = reading
       :gone => {}
       :unreadable => found.unreadable.add(pid)
     }
@@ -106,29 +109,45 @@ fn list_pids() -> List<Pid> {
 // them. The others can run on after that has ended.
 fn read_process(pid: Pid, page_bytes: Int) -> Finding {
   first = read_stat("/proc/{pid}", pid, page_bytes)
-  :zombie(reading) = first else return first
+  :zombie(reading, _) = first else return first
+  for _ in 0..looks_at_threads {
+    if read_threads(reading, page_bytes) is some(finding) { return finding }
+  }
 
-  var finding = copy first
-  for folder in thread_folders(pid) else return :unreadable {
-    match read_stat(folder, pid, page_bytes) {
+  :unreadable
+}
+
+// For a process whose first thread has begun to exit. Returns none if it's unclear whether all
+// have.
+//
+// A listing can miss a thread, so the kernel's count has to match it. The first round shows that
+// the listed ones can start no more, and the second that none had gone by the time they were
+// counted.
+fn read_threads(process: Reading, page_bytes: Int) -> Finding? {
+  pid = process.id.pid
+  others = try other_thread_folders(pid)
+  var finding = Finding.unreadable, have_all_exited = true
+  for folder in others + others + ["/proc/{pid}"] {
+    finding = read_stat(folder, pid, page_bytes)
+    match finding {
       :running(thread) =>
-        return :running(Reading { ..reading, resident_bytes: thread.resident_bytes })
-      :zombie(_) => {}
-      // One that has just gone may have started another first.
-      :gone | :unreadable => finding = :unreadable
+        return :running(Reading { ..process, resident_bytes: thread.resident_bytes })
+      :zombie(_, thread_count) if thread_count == others.size + 1 => {}
+      :zombie(_, _) | :gone | :unreadable => have_all_exited = false
     }
   }
 
-  finding
+  if have_all_exited { finding } else { none }
 }
 
-// Returns none if they can't be listed. A process that has gone has no threads.
-fn thread_folders(pid: Pid) -> List<Path>? {
+// Leaves out the first thread, and returns none if they can't be listed. A process that has gone
+// has no threads.
+fn other_thread_folders(pid: Pid) -> List<Path>? {
   names = io.list_names("/proc/{pid}/task") catch e {
     return if e.reason is :missing { [] } else { none }
   }
 
-  names.map(name => "/proc/{pid}/task/{name}")
+  names.filter(name => name != "{pid}").map(name => "/proc/{pid}/task/{name}")
 }
 
 fn read_stat(folder: Path, pid: Pid, page_bytes: Int) -> Finding {
@@ -171,7 +190,7 @@ fn read_cmdline(folder: Path) -> List<u8>? {
 }
 
 fn read_thread_cmdline(pid: Pid) -> List<u8>? {
-  for folder in try thread_folders(pid) {
+  for folder in try other_thread_folders(pid) {
     if read_cmdline(folder) is some(cmdline) { return cmdline }
   }
 
@@ -210,7 +229,8 @@ fn parse_stat(pid: Pid, stat: [u8], taken_at: Duration, page_bytes: Int) -> Find
 
   // Freeing a large process's memory takes a while, and its size reads as 0 from the start.
   is_exiting = (try number_in(fields, 9)) & exiting_flag != 0
-  if state == "Z" or is_exiting { :zombie(reading) } else { :running(reading) }
+  thread_count = try number_in(fields, 20)
+  if state == "Z" or is_exiting { :zombie(reading, thread_count) } else { :running(reading) }
 }
 
 fn time_in(fields: [[u8]], field_number: Int) -> Duration? {

@@ -9,7 +9,7 @@ import sys
 import threading
 
 sys.dont_write_bytecode = True
-from screen import Screen, last_memory, rows_in
+from screen import Screen, last_memory, rows_in, wait_for_turn_at_numbers
 
 with open("/proc/sys/kernel/pid_max") as file:
     PID_MAX = int(file.read())
@@ -115,6 +115,8 @@ def try_reuse():
     stop_family(old)
     return True
 
+
+wait_for_turn_at_numbers()
 
 # Anything else that starts on the machine may take the number first.
 assert any(try_reuse() for _ in range(5)), "other processes kept taking the number"

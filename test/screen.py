@@ -30,6 +30,11 @@ def last_memory(row):
     return int(re.sub("[,.]", "", note[1]))
 
 
+def wait_for_turn_at_numbers():
+    """Scripts run side by side, but those that use up process numbers would spoil each other."""
+    fcntl.flock(os.open(__file__, os.O_RDONLY), fcntl.LOCK_EX)
+
+
 class Screen:
     def __init__(self, *pids):
         self.keyboard, terminal = pty.openpty()
