@@ -40,6 +40,25 @@ test "the selected row keeps its line when rows appear above it" {
   expect desk.lines() == before
 }
 
+test "newcomers don't scroll the list back to where a selected row was" {
+  var desk = Desk.new([editor] + workers(44), height: 24)
+  (keys, seconds) = each(("", 6), ("x", 6), ("x", 1), ("x", 0))
+  desk.press(keys + end)
+  expect not desk.pids().has(10)
+  desk.press(up)
+  for _ in 0..seconds {
+    desk.wait(1, [editor] + workers(4))
+    _ = desk.frame()
+  }
+
+  newcomers = workers(74)[44..]
+  desk.wait(1, [editor] + workers(4) + newcomers)
+  expect desk.pids() == [10] + (workers(4) + newcomers[..16]).map(job => Int(job.pid))
+  expect desk.highlighted() is none
+  desk.press(up)
+  expect desk.highlighted() == 173 and desk.pids().last() == 173
+}
+
 test "the selection never passes to a newcomer with the same number" {
   var desk = Desk.new([editor, make])
   desk.press(down)
