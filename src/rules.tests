@@ -2,7 +2,7 @@
 // text on the screen. The model is written from those rules, and uses none of the program's code.
 import random
 import extra/term_ui as ui
-import ./desk { Desk, down, home, left, page_down, page_up, right, up }
+import ./desk { Desk, down, end, home, left, page_down, page_up, right, up }
 import ./helpers { Job, editor }
 
 // A process is known by its position in `Model.lives`, which is also its name.
@@ -375,6 +375,34 @@ test "once the selected row has gone, the keys carry on from its place" (seed: u
     }
 
     desk.press(keys[rng.below(keys.size)])
+  }
+}
+
+// Newcomers start anywhere in the tree, and are idle, so that no rows trade places.
+test "while no row is selected, new rows never scroll the list" (seed: u32) {
+  set_time_limit(120s)
+  var rng = random.new(seed), jobs: List<Job> = [editor], last_pid = 10
+  var desk = Desk.new(jobs, height: 8)
+  desk.press(each("", "x"))
+  for _ in 0..40 {
+    (rows_before, top_before) = (desk.app.rows().size, desk.pids()[0])
+    percent_leaving = [0, 0, 0, 10, 80][rng.below(5)]
+    jobs.retain(job => job.pid == editor.pid or rng.below(100) >= percent_leaving)
+    var without_newcomers = copy desk
+    without_newcomers.wait(1, jobs)
+
+    for _ in 0..rng.below(2) * rng.below(8) {
+      last_pid += 1
+      jobs.push(Job { pid: last_pid, name: "job", parent: jobs[rng.below(jobs.size)].pid })
+    }
+
+    desk.wait(1, jobs)
+    if desk.highlighted() is none {
+      expect desk.pids()[0] == without_newcomers.pids()[0]
+      if without_newcomers.app.rows().size == rows_before { expect desk.pids()[0] == top_before }
+    }
+
+    if rng.below(10) == 0 { desk.press(end + up.repeat(rng.below(10))) }
   }
 }
 
