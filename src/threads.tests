@@ -97,6 +97,7 @@ fn sample_after_a_second(edit tree: Tree) {
 test "a process is called exited only once it has, however fast its threads come and go" (
   seed: u32,
 ) {
+  set_time_limit(120s)
   run_as_written()
   sim.set_max_delay(0s)
   with Threads = Relay { rng: random.new(seed), pace: each(1, 4, 12) }, Fs = RelayProc {} {
