@@ -26,6 +26,7 @@ None.
 12. Unless its sample fails, the report has all the time that a sample would find at the moment I quit.
 13. A running process is never called exited or not running. Where the readings can't settle whether
     it has exited, it's unreadable for that sample.
+14. While no row is selected, new rows never scroll the list.
 
 ## Other rules
 - An orphan stays in its branch. When its parent's row goes, it takes that row's place.
@@ -58,7 +59,8 @@ None.
   folded row that goes counts as if it had been unfolded.
 - ↑, ↓ and the page keys count their rows from that place, and stop at the ends of the list. `n` and
   Enter find the first match after it, and `N` the last before it. They wrap.
-- The list doesn't scroll to follow the place while no row is selected.
+- While no row is selected, the list doesn't scroll to follow the place, and the top row keeps its
+  line as others come and go above it. If rows go, the list scrolls back as far as fills the screen.
 - `x` hides an exited process even if it's folded, and the running ones below it take its place.
 - A selected row that `x` hides counts as gone. If it's shown again before I move, it's still selected.
 - If my place passed over hidden rows, it goes back above them when they're shown, unless I've sorted.

@@ -18,7 +18,6 @@ pub type App {
   // The processes that the place has passed over because they're hidden, from the top down. It goes
   // back above them if they're shown again.
   passed_over: List<ProcessId> = [],
-  // Its cursor is the selected process's row, or where that last was.
   pub readonly viewport: Viewport = Viewport {},
   // How the list was scrolled before `toggle_exited`, until a sample, a sort or a move. A shorter
   // list may not scroll as far, so toggling back needs this.
@@ -97,9 +96,10 @@ pub fn App.add_sample(edit self, latest: Sample) {
 
   @samples_tried += 1
   @sample_error = none
-  were_below = @ids_below_place()
+  (were_shown, were_below) = (@row_ids(), @ids_below_place())
   @tree.update(latest)
   @keep_place(were_below)
+  if @selected_entry() is none { @viewport.hold_still(were_shown, @row_ids()) }
 }
 
 pub fn App.toggle_exited(edit self) {
@@ -197,7 +197,9 @@ pub fn App.move_selection(edit self, distance: Int) {
   @select_row(@row_below_place() + if distance > 0 { distance - 1 } else { distance })
 }
 
-pub fn App.fit_to_height(edit self, height: Size) { @viewport.fit(@rows().size, height) }
+pub fn App.fit_to_height(edit self, height: Size) {
+  @viewport.fit(@rows().size, height, has_selection: @selected_entry() is not none)
+}
 
 pub fn App.toggle_fold(edit self) {
   at = @selected_entry() else return
