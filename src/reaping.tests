@@ -171,3 +171,22 @@ test "an orphan whose parent exited during the first sample brings none of its e
   first: List<Job> = each([editor, busy_cc], [editor, Job { ..make, is_zombie: true }, busy_cc])
   expect missed_percents([first, [reaping(editor, 100)]]) == [[]]
 }
+
+test "a parent that's first read just before it reaps brings none of its child's earlier life" {
+  expect missed_percents([[unreadable(make), busy_cc], [make], [reaping(make, 100)]]) == [[], []]
+}
+
+test "an orphan that's adopted past a process that was never read brings no earlier time" {
+  assembler = Job { pid: 31, name: "as", parent: 30 }
+  linker = Job { pid: 32, name: "ld", parent: 31, cpu: 100 }
+  seconds: List<List<Job>> = [
+    [editor, unreadable(make), cc, assembler, linker],
+    [reaping(editor, 100), unreadable(make), cc],
+  ]
+  expect missed_percents(seconds) == [[]]
+}
+
+test "an ancestor loses no more than the time of an orphan that it may have reaped" {
+  expect missed_percents([[editor, make, busy_cc], [editor], [reaping(editor, 140)]])
+    == [[], [(10, 40)]]
+}
