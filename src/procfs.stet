@@ -53,9 +53,9 @@ pub fn take_sample(page_bytes: Int) -> Sample {
     }
   }
 
-  for pid, finding in read_early {
-    if not read_process(pid, page_bytes).is_like(finding) { found.mark_unreadable(pid) }
-  }
+  changed =
+    read_early.keys().filter(pid => not read_process(pid, page_bytes).is_like(read_early[pid]))
+  found.mark_unreadable(changed)
 
   // One that couldn't be read may only have been on its way out.
   found.keep_only(Set.of(list_pids()))
@@ -66,16 +66,17 @@ pub fn take_sample(page_bytes: Int) -> Sample {
 // has to be in an ancestor's `reaped_time`, or it would later pass for new work. So those are read
 // again. Time only moves up the tree, and none can slip past if descendants come first.
 pub fn take_first_sample(page_bytes: Int) -> Sample {
-  var found = take_sample(page_bytes)
+  var found = take_sample(page_bytes), unreadable = List<Pid>()
   for reading in found.running.values().reversed() {
     pid = reading.id.pid
     finding = read_stat("/proc/{pid}", pid, page_bytes)
-    if finding is :unreadable { found.mark_unreadable(pid) }
+    if finding is :unreadable { unreadable.push(pid) }
     if finding.reading() is some(again) and again.id == reading.id {
       found.add_running(Reading { ..reading, reaped_time: again.reaped_time })
     }
   }
 
+  found.mark_unreadable(unreadable)
   found
 }
 

@@ -45,10 +45,10 @@ pub fn Sample.keep_only(edit self, pids: Set<Pid>) {
   @unreadable.retain(pid => pids.has(pid))
 }
 
-pub fn Sample.mark_unreadable(edit self, pid: Pid) {
-  @running.retain((other, _) => other != pid)
-  @zombies.retain((other, _) => other != pid)
-  @unreadable.add(pid)
+pub fn Sample.mark_unreadable(edit self, pids: [Pid]) {
+  @unreadable.extend(pids)
+  @running.retain((pid, _) => not @unreadable.has(pid))
+  @zombies.retain((pid, _) => not @unreadable.has(pid))
 }
 
 // Returns this very process's reading, and never that of another with its number.
