@@ -1,7 +1,10 @@
 # Notes
 
 ## Open questions about the spec
-None.
+- Are two exceptions to rules 8 and 13 acceptable? README.md gives both as limits. A process that /proc
+  stops listing is taken to have exited, and a number that stays unreadable is taken to be the same
+  process. No reading tells otherwise, and doubting them would mean that no exit was ever shown, or
+  that no brief job was counted while anything on the machine is unreadable.
 
 ## Rules that must always hold
 1. A folded branch's totals equal the sum of the rows it hides, in all three columns, to the last

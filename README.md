@@ -66,8 +66,22 @@ NOTES.md has the finer rules.
   rows that rise from 0% to 38% in steps of 2 stay upside down. `c` or `m` puts them in order.
 - **Standard output has to be the terminal.** So `steady PID > costs.txt` is refused, and the report
   has to be copied from the terminal.
-- **A process that couldn't be read at the first sample counts its time from its first reading.** If
-  it's never read, all of its time may count for the parent that waits for it.
+- **Time that may have been counted already is left out,** so a cost can be too low, with no warning.
+  What's lost is time that no sample saw, such as that of brief jobs. If it's unclear who reaped a
+  process, as when it goes with its parent, each ancestor can lose up to that process's time over
+  the next two samples. They can lose that much in every sample while it's unreadable.
+- **So is time that may be from before the first sample.**
+  - If a job ends during the first sample, its parent can lose up to the job's time in the same way.
+  - A process that couldn't be read then counts its time from its first reading.
+  - If one goes without ever being read, or before its parent is known, anything older may have
+    reaped it. Those processes lose all such time for two samples, or more if they're exiting too.
+    With `hidepid=1`, that happens whenever another user's process from before the start exits.
+- **A process is unreadable for a sample that can't settle whether it has exited.** That happens if
+  its first thread has ended and the others come and go too fast, or if it's caught as it ends. Its
+  row is marked, and keeps its last figures. A start on it says `can't read process`, and may work if
+  you try again. Threads of 100 µs caused that in none of 400 starts, and ones that did no work in 44.
+- **An unreadable process is known only by its number.** If one has never been read, and its number is
+  still listed and unreadable after it's reaped, its earlier time can count for its parent.
 - **A peak between samples is missed.**
 - **What a job uses after its last sample counts for the parent that waited for it.** So the last
   second of a build can be in your shell's cost, and not in make's.
@@ -106,7 +120,8 @@ siblings while it's hidden can be out of order after a sort, or pass each other 
   time, and that `x` twice restores the screen, are only tested.
 - **Time.** A sample lowers no row's time. The rows' sum grows by exactly the time that the sample
   found, unless a row with no ancestor goes and takes its time away. Finding that time, with none of it
-  counted twice, is only tested. So is which ancestor gets a departed row's time.
+  counted twice or from before the first sample, is only tested. So is which ancestor gets a departed
+  row's time.
 - **Costs.** Every row has one, and a sample lowers no cost's time or peak. A sample adds the time of
   the processes that a cost covers, and raises the peak to their memory if that's more. `z` sets each
   time to 0 and each peak to that memory. That arithmetic is proved, but that each sample and each `z`
@@ -143,22 +158,25 @@ keys. Indexes and arithmetic that aren't proved safe are checked at run time.
 
 | Test | What it checks |
 |-|-|
-| src/rules.tests | The screen against a model, over random keys and random lives of processes whose numbers are often reused. That includes each row's time and notes, the status line, and where each key goes once the selected row has gone, with exited rows shown and hidden |
+| src/rules.tests | The screen against a model, over random keys and random lives of processes whose numbers are often reused. That includes each row's time and notes, the status line, and where each key goes once the selected row has gone, with exited rows shown and hidden. New rows never scroll a list with no selected row |
 | src/accounting.tests | The CPU figures and times against a model of the kernel, with nested jobs, zombies, orphans, unreadable processes, and exits and reaping during a sample. They never add up to more than was used, and add up to exactly that while it's clear who reaped each process |
 | src/costs.tests | The report against a model that forgets no process, and that the costs that are kept don't grow in number as processes come and go |
 | src/builds.tests | Examples of times, costs, `t`, `z` and the report |
 | src/hiding.tests | Examples of `x`, with searches, folds, orphans, the selection and scrolling |
 | src/timing.tests | Each CPU figure is the true rate, wherever a busy machine holds a sample up once |
 | src/procfs.tests | A process's state, memory and command line at every stage of its threads' exits |
-| src/main.tests | The whole program on a simulated clock. Samples stay a second apart through keys, resizing and slow or failed samples. A spike of two seconds moves nothing, and a lead of four does |
+| src/threads.tests | A process whose threads start and end between any two reads is called exited only once it has, and its parent stays idle |
+| src/main.tests | The whole program on a simulated clock. Samples stay a second apart through keys, resizing and slow or failed samples. A spike of two seconds moves nothing, and a lead of four does. The report has all the time up to the moment of quitting |
+| src/main.tests, with src/kernel.tests | A cost never passes what was used since the first sample began, while processes exit, are adopted and are reaped between any two reads of /proc |
 | test/real_build.py | A real build's figures add up to within 5% of the kernel's count, and its time and report to within 0.02 s |
 | test/reused_number.py | The real kernel gives a watched number to a newcomer. It's skipped if `pid_max` is over 131,072 |
+| test/thread_relay.py | A real process whose threads each start the next and end is never called exited. It's skipped if there's no C compiler |
 | test/real_processes.py, test/many_processes.py | The built program on real processes, and on 1,200 of them |
 
-Unreadable processes are tested only on fakes.
+Processes that /proc refuses to show are tested only on fakes.
 
-Watching 10,000 processes took 22% of a processor and 23 MiB. It stayed at 5 MiB while 12,000 came and
-went, 300 at a time.
+Watching 10,000 processes took 22 to 35% of a processor and 23 MiB, and `q` took under a second. It
+stayed at 5 MiB while 12,000 came and went, 300 at a time.
 
 ## The code
 | In src/ | What it has |
