@@ -1,6 +1,6 @@
 // Hides the rows of exited processes with x, and shows them again.
 import ./desk { Desk, down, end, home, left, page_down, page_up, right, up }
-import ./helpers { Job }
+import ./helpers { Job, cc, make }
 
 const sh = Job { pid: 10, name: "sh", mib: 2 }
 const a = Job { pid: 11, name: "a", parent: 10 }
@@ -130,6 +130,16 @@ test "a hidden row's time is on its parent's, so a fold still equals the rows th
   desk.wait(1, [sh, a])
   for (key, times) in [("x", "1.05 0.20"), (" ", "1.25"), ("x", "1.25"), (" ", "0.05 0.20 1.00")] {
     desk.press(key)
+    expect desk.times() == times
+  }
+}
+
+test "a hidden row's time goes to its nearest ancestor alone, and comes back with it" {
+  var desk = Desk.new([sh, make, cc], height: 24)
+  desk.wait(1, [Job { ..sh, cpu: 5 }, Job { ..make, cpu: 20 }, Job { ..cc, cpu: 100 }])
+  desk.wait(1, [sh, Job { ..make, reaped: 100 }])
+  for times in ["0.05 1.20", "0.05 0.20 1.00"] {
+    desk.press("x")
     expect desk.times() == times
   }
 }

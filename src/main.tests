@@ -494,6 +494,12 @@ test "it says which process isn't running" {
   expect main() == 1 and has_logged("steady: process 11 isn't running")
 }
 
+test "a zombie isn't running" {
+  Env.arguments = ["10", "11"]
+  Fs.files["/proc/11/stat"] = stat_line(11, "make", parent: 10, state: "Z")
+  expect main() == 1 and has_logged("steady: process 11 isn't running")
+}
+
 test "it says which process it can't read" {
   Fs.denied.push("/proc/10/stat")
   expect main() == 1 and has_logged("steady: can't read process 10")

@@ -40,6 +40,27 @@ test "the selected row keeps its line when rows appear above it" {
   expect desk.lines() == before
 }
 
+test "the selected row leaves its line when the list scrolls back to fill the screen" {
+  children = workers(44)
+  var desk = Desk.new([editor] + children, height: 24)
+  desk.press(end + up.repeat(18))
+  expect desk.highlighted() == children[25].pid and desk.pids()[2] == children[25].pid
+  desk.wait(6, [editor] + children[..29])
+  expect desk.pids() == children[8..29].map(job => Int(job.pid))
+  expect desk.highlighted() == children[25].pid and desk.pids()[17] == children[25].pid
+}
+
+test "with no row selected, newcomers above the screen change no line" {
+  var desk = Desk.new([editor, make] + workers(44), height: 24)
+  desk.press(end)
+  remaining = [editor, make] + workers(43)
+  desk.wait(6, remaining)
+  expect desk.highlighted() is none and desk.pids() == workers(43)[22..].map(job => Int(job.pid))
+  before = desk.lines()
+  desk.wait(1, remaining + List.filled_by(3, i => Job { ..cc, pid: cc.pid + i }))
+  expect desk.lines() == before
+}
+
 test "newcomers don't scroll the list back to where a selected row was" {
   var desk = Desk.new([editor] + workers(44), height: 24)
   (keys, seconds) = each(("", 6), ("x", 6), ("x", 1), ("x", 0))
@@ -206,6 +227,22 @@ test "a branch stays folded between children, but not for a newcomer with its nu
   expect desk.shows("▾ git") and desk.shows("ssh")
 }
 
+test "a row with no children can't be folded" {
+  var desk = Desk.new([editor], height: 24)
+  desk.press(" ")
+  desk.wait(1, [editor, make])
+  expect desk.pids() == [10, 20] and desk.shows("▾ editor")
+}
+
+test "rows are indented for twelve levels, and then give their depth as a number" {
+  chain = List.filled_by(13, i => Job { pid: 11 + i, name: "p{i + 1}", parent: 10 + i })
+  var desk = Desk.new([editor] + chain, height: 24)
+  lines = desk.lines()
+  expect lines[1].ends_with("0.00  ▾ editor")
+  expect lines[13].ends_with("0.00  {" ".repeat(24)}▾ p12")
+  expect lines[14].ends_with(" 13   p13")
+}
+
 test "a very deep row still shows its name" {
   chain = List.filled_by(40, i => Job { pid: 11 + i, name: "shell", parent: 10 + i })
   var desk = Desk.new([editor] + chain)
@@ -268,6 +305,25 @@ test "a search that's canceled or finds nothing leaves the selection alone" {
   expect desk.highlighted() == 10
   desk.press("q")
   expect desk.session.has_quit()
+}
+
+test "a failed sample takes the status line from a search, and leaves its marks" {
+  var desk = Desk.new([editor, make], height: 24)
+  desk.press("/make\r")
+  expect desk.status() == "1 match for make"
+  desk.app.miss_sample("too many files")
+  expect desk.status() == "These readings are old. Can't sample: too many files"
+  expect desk.marked() == [20]
+  desk.wait(1, [editor, make])
+  expect desk.status() == "1 match for make"
+}
+
+test "while a search is typed, j and k are letters, and the arrows still move" {
+  var desk = Desk.new([editor, make], height: 24)
+  desk.press("/jkj")
+  expect desk.status() == "0 matches for jkj" and desk.highlighted() == 10
+  desk.press(down)
+  expect desk.status() == "0 matches for jkj" and desk.highlighted() == 20
 }
 
 test "a command line is shown safely, can be searched, and lingers with its process" {

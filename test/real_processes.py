@@ -70,4 +70,19 @@ def test_tree():
         child.wait()
 
 
+def test_refusals():
+    """Linux doesn't list a thread in /proc, but still answers for its number, as no fake does."""
+    zombie, threaded = start(WAITER.format(1)), start(THREADED)
+    zombie.kill()
+    os.waitid(os.P_PID, zombie.pid, os.WEXITED | os.WNOWAIT)
+    [thread] = set(os.listdir(f"/proc/{threaded.pid}/task")) - {str(threaded.pid)}
+    for number in str(zombie.pid), thread:
+        command = [os.environ["PROGRAM"], str(threaded.pid), number]
+        ended = subprocess.run(command, capture_output=True, text=True)
+        assert (ended.returncode, ended.stderr) == (1, f"steady: process {number} isn't running\n"), ended
+    for child in zombie, threaded:
+        child.communicate()
+
+
 test_tree()
+test_refusals()
