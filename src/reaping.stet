@@ -4,12 +4,10 @@
 // seen goes on working after its last. When a parent reaps a child, Linux adds all of the child's
 // time to the parent's `reaped_time`. Take away what was already counted, and that's what was
 // missed.
+import ./debt { Debt, Debts, charge, debt_of, no_debt }
 import ./sample { Pid, ProcessId, Reading, Sample }
 
 pub type Times = Map<ProcessId, Duration>
-
-// It stands for an amount that the readings don't tell, and is more than any process has used.
-const unknown_time = 1_000_000 * 24h
 
 pub type Ledger {
   // The time of the first sample. What was used before it is treated as counted.
@@ -25,7 +23,7 @@ pub type Ledger {
   // Counted time that didn't show up in a parent's `reaped_time` when it was expected. The parent
   // may have been read just before it reaped or exited, so this gets one more sample to appear.
   // After that it's forgotten, since a parent that ignores SIGCHLD never gets it.
-  overdue: Times = Map(),
+  overdue: Debts = Map(),
 }
 
 pub fn Ledger.new(take first: Sample) -> Ledger {
@@ -34,18 +32,19 @@ pub fn Ledger.new(take first: Sample) -> Ledger {
 
 // Returns the time that's been missed since the last sample, by the parent whose children used it.
 pub fn Ledger.update(edit self, latest: Sample) -> Times {
-  counted = @counted_by_reaper(latest)
-  var missed = Times(), overdue = Times()
-  for _, reading in latest.running {
-    // There's no telling when it reaped what its first reading shows, so none of that counts.
-    unexplained = if @was_never_read(reading.id) {
-      -time_in(counted, reading.id)
-    } else {
-      @unexplained(reading, counted)
-    }
+  debts = @debts_by_reaper(latest)
+  missed = @missed_time(debts, latest)
+  @overdue = @unpaid(debts, latest)
+  @unread.retain(pid => latest.unreadable.has(pid))
+  @remember(latest)
+  missed
+}
 
-    if unexplained > 0s { missed[reading.id] = unexplained }
-    if unexplained < 0s { overdue[reading.id] = -unexplained }
+fn Ledger.missed_time(self, debts: Debts, latest: Sample) -> Times {
+  var missed = Times()
+  for _, reading in latest.running {
+    time = debt_of(debts, reading.id).surplus(@newly_reaped(reading))
+    if time > 0s { missed[reading.id] = time }
   }
 
   // A zombie's time will pass for counted when it's reaped, so the end of its life is counted now.
@@ -53,20 +52,27 @@ pub fn Ledger.update(edit self, latest: Sample) -> Times {
     if @was_never_read(zombie.id) { continue }
     parent = latest.parent_of(zombie) else continue
     last_work = zombie.cpu_time - (@previous.find_unreaped(zombie.id)?.cpu_time else 0s)
-    time = max(last_work, 0s) + max(@unexplained(zombie, counted), 0s)
+    time = max(last_work, 0s) + debt_of(debts, zombie.id).surplus(@newly_reaped(zombie))
     if time > 0s { missed.get_or_insert(parent, 0s) += time }
   }
 
-  // What's been counted for an unreadable process is remembered until it's read again or has gone.
-  for pid in latest.unreadable {
-    last = @last_reading(pid) else continue
-    overdue[last.id] = time_in(@overdue, last.id) + time_in(counted, last.id)
+  missed
+}
+
+// Returns what will be overdue at the next sample.
+fn Ledger.unpaid(self, debts: Debts, latest: Sample) -> Debts {
+  var unpaid = Debts()
+  for id, debt in debts {
+    if latest.find(id) is some(reading) { unpaid[id] = debt.after(@newly_reaped(reading)) }
   }
 
-  @overdue = overdue
-  @unread.retain(pid => latest.unreadable.has(pid))
-  @remember(latest)
-  missed
+  // An unreadable process keeps all of its debt until it's read again or has gone.
+  for pid in latest.unreadable {
+    last = @last_reading(pid) else continue
+    unpaid[last.id] = debt_of(@overdue, last.id).plus(debt_of(debts, last.id))
+  }
+
+  unpaid
 }
 
 // Makes this the last sample, with its gaps filled in from the one before.
@@ -120,42 +126,68 @@ fn Ledger.surviving_ancestor(self, reading: Reading, latest: Sample) -> Pid? {
   none
 }
 
-// Returns the time that a process has reaped since the last sample, less what was already counted.
-fn Ledger.unexplained(self, reading: Reading, counted: Times) -> Duration {
+// Returns the time that a process has reaped since the last sample, less what was overdue.
+fn Ledger.newly_reaped(self, reading: Reading) -> Duration {
+  // There's no telling when it reaped what its first reading shows, so none of that counts.
+  if @was_never_read(reading.id) { return 0s }
   reaped = reading.reaped_time - (@previous.find_unreaped(reading.id)?.reaped_time else 0s)
-  max(reaped - time_in(@overdue, reading.id), 0s) - time_in(counted, reading.id)
+  debt_of(@overdue, reading.id).surplus(reaped)
 }
 
-// Returns the time that's been counted for the processes that may have been reaped since the last
-// sample, by who may have reaped them. That's the parent. But if it isn't running, or the child
-// is adrift, any ancestor may have adopted the child. Then the time goes down against each
-// in turn, until they've reaped enough to cover it, and so is never counted twice.
-fn Ledger.counted_by_reaper(self, latest: Sample) -> Times {
-  var counted = Times(), from_orphans = Times(), untraced = @gone_unread(latest)
-  for reading in @previous.running.values() + @previous.zombies.values() {
-    if latest.find(reading.id) is not none { continue }
-
-    // It may have exited just after it was last read, and left what's overdue to an adopter.
-    var overdue = time_in(@overdue, reading.id), own = reading.cpu_time + reading.reaped_time
-    if latest.find_unreaped(reading.id) is some(zombie) {
-      (overdue, own) = (max(overdue - (zombie.reaped_time - reading.reaped_time), 0s), 0s)
-      if overdue == 0s { continue }
-    }
-
-    parent = @previous.parent_of(reading) else {
-      untraced.push(reading.id)
+// Returns the debts that this sample brings, by who may have reaped their time. Where that's
+// unclear, each process that may have is charged, so that the time is never counted twice.
+fn Ledger.debts_by_reaper(self, latest: Sample) -> Debts {
+  var debts = Debts(), from_orphans = Debts(), untraced = @gone_unread(latest)
+  for departure in @departures(latest) {
+    parent = departure.parent else {
+      untraced.push(departure.id)
       continue
     }
 
-    counted.get_or_insert(parent, 0s) += own + overdue
-    may_be_orphan = latest.find(parent) is none or @adrift.has(reading.id)
-    orphaned = if may_be_orphan { own + overdue } else { overdue }
-    if orphaned > 0s { from_orphans.get_or_insert(parent, 0s) += orphaned }
+    charge(edit debts, parent, departure.debt)
+    if departure.orphaned != no_debt { charge(edit from_orphans, parent, departure.orphaned) }
   }
 
-  untraced += @charge_adopters(edit counted, from_orphans, latest)
-  @charge_elders(edit counted, untraced, latest)
-  counted
+  untraced += @charge_adopters(edit debts, from_orphans, latest)
+  @charge_elders(edit debts, untraced, latest)
+  debts
+}
+
+// What a process leaves to others, once a sample doesn't find it running.
+data Departure {
+  id: ProcessId,
+  parent: ProcessId?,
+  debt: Debt,
+  // The part of `debt` whose time may have gone to an adopter, and not through the parent.
+  orphaned: Debt,
+}
+
+fn Ledger.departures(self, latest: Sample) -> List<Departure> {
+  (@previous.running.values() + @previous.zombies.values()).filter_map(last => {
+    if latest.find(last.id) is not none { return none }
+    match latest.find_unreaped(last.id) {
+      some(zombie) => @departure_of_zombie(last, zombie)
+      none => @departure_of_missing(last, latest)
+    }
+  })
+}
+
+// A zombie still has its own time. But it may have exited just after it was last read, and left the
+// children whose time is overdue to an adopter.
+fn Ledger.departure_of_zombie(self, last: Reading, zombie: Reading) -> Departure? {
+  debt = debt_of(@overdue, last.id).after(zombie.reaped_time - last.reaped_time)
+  if debt == no_debt { return none }
+  Departure { id: last.id, parent: @previous.parent_of(last), debt, orphaned: debt }
+}
+
+// A process that has gone or can't be read may have been reaped, with all of its time. That was by
+// its parent, unless the parent isn't running or isn't known.
+fn Ledger.departure_of_missing(self, last: Reading, latest: Sample) -> Departure {
+  parent = @previous.parent_of(last)
+  overdue = debt_of(@overdue, last.id)
+  debt = overdue.plus(:known(last.cpu_time + last.reaped_time))
+  has_parent = parent is some(id) and latest.find(id) is not none and not @adrift.has(last.id)
+  Departure { id: last.id, parent, debt, orphaned: if has_parent { overdue } else { debt } }
 }
 
 // Returns those of `unread` that have gone. Each is taken to be as young as it could have been.
@@ -167,39 +199,41 @@ fn Ledger.gone_unread(self, latest: Sample) -> List<ProcessId> {
   })
 }
 
-// Passes orphans' time up the tree. Returns the processes with no known parent at which some was
+// Any ancestor may have adopted an orphan. So its debt goes down against each in turn, until
+// they've reaped enough to cover it. Returns the processes with no known parent at which some was
 // still left.
 fn Ledger.charge_adopters(
   self,
-  edit counted: Times,
-  take from_orphans: Times,
+  edit debts: Debts,
+  take from_orphans: Debts,
   latest: Sample,
 ) -> List<ProcessId> {
   if from_orphans.is_empty() { return [] }
-  var owed = from_orphans
+  var rising = from_orphans
   for (child, parent) in reverse @previous.lineage() {
-    time = min(owed.swap_remove(child) else continue, @shortfall(child, counted, latest))
-    owed.get_or_insert(parent, 0s) += time
-    counted.get_or_insert(parent, 0s) += time
+    arrived = rising.swap_remove(child) else continue
+    uncovered = arrived.at_most(@shortfall(child, debts, latest))
+    charge(edit rising, parent, uncovered)
+    charge(edit debts, parent, uncovered)
   }
 
-  owed.keys().filter(top => owed[top] > 0s and @shortfall(top, counted, latest) > 0s)
+  rising.keys().filter(top => rising[top].at_most(@shortfall(top, debts, latest)) != no_debt)
 }
 
-// Returns how far what a process has reaped may fall short of what's down against it.
-fn Ledger.shortfall(self, id: ProcessId, counted: Times, latest: Sample) -> Duration {
-  reading = latest.find_unreaped(id) else return time_in(counted, id)
-  max(-@unexplained(reading, counted), 0s)
+// Returns the part of a process's debt that it isn't known to have reaped.
+fn Ledger.shortfall(self, id: ProcessId, debts: Debts, latest: Sample) -> Debt {
+  reading = latest.find_unreaped(id) else return debt_of(debts, id)
+  debt_of(debts, id).after(@newly_reaped(reading))
 }
 
 // Time has passed up from each of `untraced` to an ancestor that isn't known. If some of that may
 // be from before the first sample, then nothing that an older process has just reaped can be
 // counted.
-fn Ledger.charge_elders(self, edit counted: Times, untraced: [ProcessId], latest: Sample) {
+fn Ledger.charge_elders(self, edit debts: Debts, untraced: [ProcessId], latest: Sample) {
   youngest = untraced.filter(id => id.started <= @began).max_by(id => id.started) else return
   for reading in @previous.running.values() + latest.running.values() {
     if reading.id.started <= youngest.started and reading.id != youngest {
-      counted[reading.id] = unknown_time
+      debts[reading.id] = :unknown
     }
   }
 }
