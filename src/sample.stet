@@ -177,12 +177,3 @@ pub fn Sample.descendants(self, ancestors: [ProcessId]) -> List<ProcessId> {
 
   found
 }
-
-// Returns each running process that has a parent with that parent. Ancestors come first.
-pub fn Sample.lineage(self) -> List<(ProcessId, ProcessId)> {
-  roots =
-    @running.filter_map((_, reading) => if @parent_of(reading) is none { reading.id } else { none })
-  @descendants(roots).map(id => {
-    (id, @parent_of(@running[id.pid]) else panic("a descendant has a parent"))
-  })
-}
