@@ -1,7 +1,7 @@
 // Plays random builds on a model of how Linux keeps processor time, and checks that the rows add up
 // to the time that was really used. The model uses none of the program's code.
 import random
-import ./sample { Pid, ProcessId, Reading, Sample }
+import ./sample { Finding, Pid, ProcessId, Reading, Sample }
 import ./tree { Tree }
 
 // All work is done in these units, so rounding a row's figure never hides or invents one.
@@ -117,19 +117,20 @@ fn Kernel.reading(self, at: Int) -> Reading {
   }
 }
 
+fn Kernel.finding(self, at: Int) -> Finding {
+  if @tasks[at].is_unreadable { return :unreadable }
+  match @tasks[at].stage {
+    :running => :running(@reading(at))
+    :zombie => :zombie(@reading(at))
+    :reaped => :gone
+  }
+}
+
 // If `racer` is a zombie, it's reaped during the sample, just after its parent has been read.
 fn Kernel.sample(edit self, racer: Int? = none) -> Sample {
   var found = Sample.new(@now)
   for at, task in @tasks {
-    if task.stage is :reaped or at == racer { continue }
-    reading = @reading(at)
-    if task.is_unreadable {
-      found.unreadable.add(task.id.pid)
-    } else if task.stage is :zombie {
-      found.zombies[task.id.pid] = reading
-    } else {
-      found.add_running(reading)
-    }
+    if task.stage is not :reaped and at != racer { found.record(task.id.pid, @finding(at)) }
   }
 
   for edit task in @tasks { (task.was_sampled, task.has_just_reaped) = (true, false) }
@@ -141,9 +142,9 @@ fn Kernel.sample(edit self, racer: Int? = none) -> Sample {
 fn Kernel.exit_during(edit self, edit latest: Sample, at: Int, is_reaped: Bool) {
   pid = @tasks[at].id.pid
   if not latest.running.has(pid) { return }
-  latest.keep_only(Set.of(@tasks.map(task => task.id.pid).filter(other => other != pid)))
   @exit(at)
-  if is_reaped { @reap(at) } else { latest.zombies[pid] = @reading(at) }
+  if is_reaped { @reap(at) }
+  latest.record(pid, @finding(at))
   @is_unclear = true
 }
 

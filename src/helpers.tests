@@ -44,19 +44,17 @@ pub fn World.next(edit self, jobs: [Job]) -> Sample {
       resident_bytes: (job.mib << 20) + (job.tenths.1 << 20) / 10,
     }
 
-    same_number = @latest.running.get(job.pid) else @latest.zombies.get(job.pid)
-    if same_number is some(earlier) and earlier.name == job.name {
+    if @latest.reading_for(job.pid) is some(earlier) and earlier.name == job.name {
       reading.id = earlier.id
       reading.cpu_time += earlier.cpu_time
       reading.reaped_time += earlier.reaped_time
     }
 
-    if job.is_zombie { next.zombies[job.pid] = reading } else { next.add_running(reading) }
+    next.record(job.pid, if job.is_zombie { :zombie(reading) } else { :running(reading) })
   }
 
   @latest = next
-  next.keep_only(Set.of(jobs.filter(job => not job.is_unreadable).map(job => job.pid)))
-  next.unreadable = Set.of(jobs.filter(job => job.is_unreadable).map(job => job.pid))
+  next.mark_unreadable(jobs.filter(job => job.is_unreadable).map(job => job.pid))
   next
 }
 

@@ -1,7 +1,7 @@
 // Samples the machine's processes through /proc.
 import io
 import unix { Machine, Process }
-import ./sample { Pid, ProcessId, Reading, Sample }
+import ./sample { Finding, Pid, ProcessId, Reading, Sample }
 
 // The unit of the times in /proc. It's part of Linux's interface, whatever rate the kernel runs at.
 const tick = 10ms
@@ -12,19 +12,9 @@ const exiting_flag = 0x4
 // How often to look at a process's threads if they keep changing, before it's left as unreadable.
 const looks_at_threads = 5
 
-// What's found of a process or a thread. It's a zombie from when it begins to exit.
-type Finding = running(Reading) | zombie(Reading, thread_count: Size) | gone | unreadable
-
-fn Finding.reading(self) -> read Reading? {
-  match self {
-    :running(reading) | :zombie(reading, _) => reading
-    :gone | :unreadable => none
-  }
-}
-
 // True if both are of one process, at the same stage of its life.
-fn Finding.is_like(self, other: Finding) -> Bool {
-  @reading()?.id == other.reading()?.id and (self is :running(_)) == (other is :running(_))
+fn are_alike(one: Finding, other: Finding) -> Bool {
+  one.reading()?.id == other.reading()?.id and (one is :running(_)) == (other is :running(_))
 }
 
 // Returns the bytes in a page, which is the unit of the memory sizes in /proc.
@@ -45,16 +35,11 @@ pub fn take_sample(page_bytes: Int) -> Sample {
       read_early[pid] = finding
     }
 
-    match take finding {
-      :running(reading) => found.add_running(reading)
-      :zombie(reading, _) => found.zombies[pid] = reading
-      :gone => {}
-      :unreadable => found.unreadable.add(pid)
-    }
+    found.record(pid, finding)
   }
 
   changed =
-    read_early.keys().filter(pid => not read_process(pid, page_bytes).is_like(read_early[pid]))
+    read_early.keys().filter(pid => not are_alike(read_process(pid, page_bytes), read_early[pid]))
   found.mark_unreadable(changed)
 
   // One that couldn't be read may only have been on its way out.
@@ -72,7 +57,7 @@ pub fn take_first_sample(page_bytes: Int) -> Sample {
     finding = read_stat("/proc/{pid}", pid, page_bytes)
     if finding is :unreadable { unreadable.push(pid) }
     if finding.reading() is some(again) and again.id == reading.id {
-      found.add_running(Reading { ..reading, reaped_time: again.reaped_time })
+      found.record(pid, :running(Reading { ..reading, reaped_time: again.reaped_time }))
     }
   }
 
@@ -110,7 +95,7 @@ fn list_pids() -> List<Pid> {
 // them. The others can run on after that has ended.
 fn read_process(pid: Pid, page_bytes: Int) -> Finding {
   first = read_stat("/proc/{pid}", pid, page_bytes)
-  :zombie(reading, _) = first else return first
+  :zombie(reading) = first else return first
   for _ in 0..looks_at_threads {
     if read_threads(reading, page_bytes) is some(finding) { return finding }
   }
@@ -133,8 +118,8 @@ fn read_threads(process: Reading, page_bytes: Int) -> Finding? {
     match finding {
       :running(thread) =>
         return :running(Reading { ..process, resident_bytes: thread.resident_bytes })
-      :zombie(_, thread_count) if thread_count == others.size + 1 => {}
-      :zombie(_, _) | :gone | :unreadable => have_all_exited = false
+      :zombie(thread) if thread.thread_count == others.size + 1 => {}
+      :zombie(_) | :gone | :unreadable => have_all_exited = false
     }
   }
 
@@ -226,12 +211,12 @@ fn parse_stat(pid: Pid, stat: [u8], taken_at: Duration, page_bytes: Int) -> Find
     cpu_time: (try time_in(fields, 14)) + (try time_in(fields, 15)),
     reaped_time: (try time_in(fields, 16)) + (try time_in(fields, 17)),
     resident_bytes: try Size.of(try resident_pages.checked_mul(page_bytes)),
+    thread_count: try number_in(fields, 20),
   }
 
   // Freeing a large process's memory takes a while, and its size reads as 0 from the start.
   is_exiting = (try number_in(fields, 9)) & exiting_flag != 0
-  thread_count = try number_in(fields, 20)
-  if state == "Z" or is_exiting { :zombie(reading, thread_count) } else { :running(reading) }
+  if state == "Z" or is_exiting { :zombie(reading) } else { :running(reading) }
 }
 
 fn time_in(fields: [[u8]], field_number: Int) -> Duration? {

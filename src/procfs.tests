@@ -37,7 +37,8 @@ test "a name that was cut in the middle of a character is still shown" {
 }
 
 test "a zombie has exited, and a process that's being reaped is unreadable" {
-  expect parse_stat(7, stat_line(7, "a", state: "Z"), 1h, 4096) is some(:zombie(_, 1))
+  expect parse_stat(7, stat_line(7, "a", state: "Z"), 1h, 4096)
+    is some(:zombie(Reading { thread_count: 1, .. }))
   expect parse_stat(7, stat_line(7, "a", state: "X"), 1h, 4096) == :unreadable
 }
 

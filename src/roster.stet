@@ -115,9 +115,8 @@ pub fn Roster.was_there_at_start(self, id: ProcessId) -> Bool { id.started <= @b
 // they were never read. Each is taken to be as young as it could have been.
 pub fn Roster.gone_without_record(self, latest: Sample) -> List<ProcessId> {
   @unreadable_from_start.filter_map(pid => {
-    reading = latest.running.get(pid) else latest.zombies.get(pid)
-    is_there =
-      latest.unreadable.has(pid) or (reading is some(found) and @was_there_at_start(found.id))
+    is_there = latest.unreadable.has(pid)
+      or (latest.reading_for(pid) is some(reading) and @was_there_at_start(reading.id))
     if is_there { none } else { ProcessId { pid, started: @began } }
   })
 }

@@ -20,6 +20,17 @@ pub data Reading {
   // All that was used by the children that it has reaped, and by theirs.
   reaped_time: Duration,
   resident_bytes: Size,
+  thread_count: Size = 1,
+}
+
+// What's found of a process or a thread. It's a zombie from when it begins to exit.
+pub type Finding = running(Reading) | zombie(Reading) | gone | unreadable
+
+pub fn Finding.reading(self) -> read Reading? {
+  match self {
+    :running(reading) | :zombie(reading) => reading
+    :gone | :unreadable => none
+  }
 }
 
 // Processes are read one after another, but each was still running or unreaped, as it's given here,
@@ -28,15 +39,33 @@ pub type Sample {
   pub readonly time: Duration,  // when it began, since the machine booted
   pub readonly running: Map<Pid, Reading> = Map(),
   // The processes that are exiting or have exited, but haven't been reaped by their parents.
-  pub zombies: Map<Pid, Reading> = Map(),
+  pub readonly zombies: Map<Pid, Reading> = Map(),
   // The processes that were listed but couldn't be read, and so may or may not be running.
-  pub unreadable: Set<Pid> = Set(),
+  pub readonly unreadable: Set<Pid> = Set(),
 }
   claim every pid, reading in @running { reading.id.pid == pid }
+  claim every pid, reading in @zombies { reading.id.pid == pid }
+
+  // Each number is in one state.
+  claim every pid, _ in @running { not @zombies.has(pid) and not @unreadable.has(pid) }
+  claim every pid, _ in @zombies { not @unreadable.has(pid) }
 
 pub fn Sample.new(time: Duration) -> Sample { Sample { time } }
 
-pub fn Sample.add_running(edit self, take reading: Reading) { @running[reading.id.pid] = reading }
+// This replaces anything that was found for the number before.
+pub fn Sample.record(edit self, pid: Pid, take finding: Finding) {
+  require if finding.reading() is some(reading) { reading.id.pid == pid }
+
+  if finding is not :running(_) { @running.swap_remove(pid) }
+  if finding is not :zombie(_) { @zombies.swap_remove(pid) }
+  if finding is not :unreadable { @unreadable.swap_remove(pid) }
+  match take finding {
+    :running(reading) => @running[pid] = reading
+    :zombie(reading) => @zombies[pid] = reading
+    :unreadable => @unreadable.add(pid)
+    :gone => {}
+  }
+}
 
 // Leaves out any other processes.
 pub fn Sample.keep_only(edit self, pids: Set<Pid>) {
@@ -45,10 +74,16 @@ pub fn Sample.keep_only(edit self, pids: Set<Pid>) {
   @unreadable.retain(pid => pids.has(pid))
 }
 
+// Unlike `record`, this leaves the other processes in the order in which they were read.
 pub fn Sample.mark_unreadable(edit self, pids: [Pid]) {
   @unreadable.extend(pids)
   @running.retain((pid, _) => not @unreadable.has(pid))
   @zombies.retain((pid, _) => not @unreadable.has(pid))
+}
+
+// Returns the reading of whichever process has this number, whether it's running or a zombie.
+pub fn Sample.reading_for(self, pid: Pid) -> read Reading? {
+  @running.get(pid) else @zombies.get(pid)
 }
 
 // Returns this very process's reading, and never that of another with its number.
@@ -62,8 +97,8 @@ pub fn Sample.find(self, id: ProcessId) -> read Reading? {
 
 // Like `find`, but it finds a zombie too.
 pub fn Sample.find_unreaped(self, id: ProcessId) -> read Reading? {
-  if @zombies.get(id.pid) is some(zombie) and zombie.id == id { return zombie }
-  @find(id)
+  reading = try @reading_for(id.pid)
+  if reading.id == id { reading } else { none }
 }
 
 // Processes are read one after another, so a parent's number may have been reused since its child
