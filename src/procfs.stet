@@ -105,25 +105,48 @@ fn read_process(pid: Pid, page_bytes: Int) -> Finding {
 
 // For a process whose first thread has begun to exit. Returns none if it's unclear whether all
 // have.
-//
-// A listing can miss a thread, so the kernel's count has to match it. The first round shows that
-// the listed ones can start no more, and the second that none had gone by the time they were
-// counted.
 fn read_threads(process: Reading, page_bytes: Int) -> Finding? {
   pid = process.id.pid
   others = try other_thread_folders(pid)
-  var finding = Finding.unreadable, have_all_exited = true
-  for folder in others + others + ["/proc/{pid}"] {
-    finding = read_stat(folder, pid, page_bytes)
-    match finding {
-      :running(thread) =>
-        return :running(Reading { ..process, resident_bytes: thread.resident_bytes })
-      :zombie(thread) if thread.thread_count == others.size + 1 => {}
-      :zombie(_) | :gone | :unreadable => have_all_exited = false
+  listed = others.size + 1
+
+  // Threads that have begun to exit can start no more.
+  first_round = read_round(others, pid, listed, page_bytes)
+  if first_round is :one_runs(thread) { return running_through(process, thread) }
+
+  // So if they're all still there, none had gone by the time that they were counted.
+  second_round = read_round(others, pid, listed, page_bytes)
+  if second_round is :one_runs(thread) { return running_through(process, thread) }
+
+  // This gives the process's last times, unless an exec has made another thread the first.
+  have_others_exited = first_round is :all_exiting and second_round is :all_exiting
+  match read_stat("/proc/{pid}", pid, page_bytes) {
+    :running(thread) => running_through(process, thread)
+    :zombie(last) if have_others_exited and last.thread_count == listed => :zombie(last)
+    :zombie(_) | :gone | :unreadable => none
+  }
+}
+
+// What one read of each thread finds.
+type Round = one_runs(Reading) | all_exiting | unclear
+
+// A listing can miss a thread, so the kernel's count has to match the number that were `listed`.
+fn read_round(folders: [Path], pid: Pid, listed: Int, page_bytes: Int) -> Round {
+  var are_all_exiting = true
+  for folder in folders {
+    match take read_stat(folder, pid, page_bytes) {
+      :running(thread) => return :one_runs(thread)
+      :zombie(thread) if thread.thread_count == listed => {}
+      :zombie(_) | :gone | :unreadable => are_all_exiting = false
     }
   }
 
-  if have_all_exited { finding } else { none }
+  if are_all_exiting { :all_exiting } else { :unclear }
+}
+
+// Only a thread that's running can see the process's memory.
+fn running_through(process: Reading, thread: Reading) -> Finding {
+  :running(Reading { ..process, resident_bytes: thread.resident_bytes })
 }
 
 // Leaves out the first thread, and returns none if they can't be listed. A process that has gone
