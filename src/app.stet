@@ -1,6 +1,7 @@
 // The state of the interface, and what the user can do to it. This module knows nothing about the
 // terminal.
 import ./entry { Entry }
+import ./place { Place }
 import ./rows { Row, is_hidden, reordering_hides_nothing, visible_rows }
 import ./sample { ProcessId, Sample }
 import ./search { Direction, Query }
@@ -12,12 +13,8 @@ pub type App {
   pub readonly tree: Tree,
   // A process and not a row, so that nothing but the user can move it. It outlasts the process.
   pub readonly selected: ProcessId? = none,
-  // Once the selected row has gone, the user's place is just above this process's row, or at the
-  // end of the list if it's none.
-  below_place: ProcessId? = none,
-  // The processes that the place has passed over because they're hidden, from the top down. It goes
-  // back above them if they're shown again.
-  passed_over: List<ProcessId> = [],
+  // It matters only while no row is selected.
+  place: Place = Place.at_end(),
   pub readonly viewport: Viewport = Viewport {},
   // How the list was scrolled before `toggle_exited`, until a sample, a sort or a move. A shorter
   // list may not scroll as far, so toggling back needs this.
@@ -72,7 +69,7 @@ fn App.row_ids(self) -> List<ProcessId> { @rows().map(row => @tree.entries[row.s
 // Returns the first row below the user's place, or the number of rows if there's none.
 fn App.row_below_place(self) -> Size {
   if @selected_row() is some(row) { return row + 1 }
-  id = @below_place else return @rows().size
+  id = @place.next else return @rows().size
   @row_of(id) else panic("nothing can be folded while no row is selected")
 }
 
@@ -85,14 +82,14 @@ fn App.entry_below_place(self) -> Size {
 // Hidden processes are among them, since they may be about to get rows.
 fn App.ids_below_place(self) -> List<ProcessId> {
   below = @tree.entries[@entry_below_place()..].map(entry => entry.id())
-  if @selected_entry() is none { @passed_over + below } else { below }
+  if @selected_entry() is none { @place.passed_over + below } else { below }
 }
 
 pub fn App.add_sample(edit self, latest: Sample) {
   claim @selected == old @selected
 
   // The place passes over no row that's left, even one that was hidden, and never to a newcomer.
-  claim @below_place == (old self).ids_below_place().first_where(id => @row_ids().has(id))
+  claim @place.next == (old self).ids_below_place().first_where(id => @row_ids().has(id))
 
   @samples_tried += 1
   @sample_error = none
@@ -109,7 +106,7 @@ pub fn App.toggle_exited(edit self) {
   claim identical(@tree.costs, (old self).tree.costs)
   claim differ_only_in_folds(@tree.entries, (old self).tree.entries)
 
-  claim @below_place == (old self).ids_below_place().first_where(id => @row_ids().has(id))
+  claim @place.next == (old self).ids_below_place().first_where(id => @row_ids().has(id))
 
   were_below = @ids_below_place()
   scrolled = @viewport
@@ -123,11 +120,7 @@ pub fn App.toggle_exited(edit self) {
 fn App.keep_place(edit self, were_below: [ProcessId]) {
   // A folded row that has come back mustn't swallow the selection.
   if @selected_entry() is some(at) { @tree.unfold_above(at) }
-  shown = Set.of(@row_ids())
-  @below_place = were_below.first_where(id => shown.has(id))
-  passed = were_below[..were_below.find_where(id => shown.has(id)) else were_below.size]
-  watched = Set.of(@tree.entries.map(entry => entry.id()))
-  @passed_over = passed.filter(id => watched.has(id))
+  @place = Place.above(were_below, @row_ids(), @tree.entries.map(entry => entry.id()))
   @follow_selection()
 }
 
@@ -146,21 +139,21 @@ pub fn App.miss_sample(edit self, reason: Str) {
 }
 
 pub fn App.sort(edit self, measure: Measure) {
-  claim @selected == old @selected and @below_place == old @below_place
+  claim @selected == old @selected and @place.next == old @place.next
 
   // If the selected process had a row, it still has one.
   claim if is_shown((old self).tree.entries, @selected, @hides_exited) {
     is_shown(@tree.entries, @selected, @hides_exited)
   }
 
-  @passed_over.clear()  // A sort takes them away from the place.
+  @place = @place.after_sort()
   @tree.sort(measure)
   proof reordering_hides_nothing((old self).tree.entries, @tree.entries, @hides_exited)
   @follow_selection()
 }
 
 pub fn App.start_again(edit self) {
-  claim @selected == old @selected and @below_place == old @below_place
+  claim @selected == old @selected and @place.next == old @place.next
 
   @tree.start_again()
 }
@@ -185,7 +178,7 @@ pub fn App.move_selection(edit self, distance: Int) {
   // Once the selected row has gone, one step selects the row on that side of the place, or the
   // nearest if there's none.
   spec ids = (old self).row_ids()
-  spec below = ids.find_where(id => id == old @below_place) else ids.size
+  spec below = ids.find_where(id => id == old @place.next) else ids.size
   claim if (old self).selected_row() is none and not ids.is_empty() {
     (distance != 1 or @selected == ids[min(below, ids.size - 1)])
       and (distance != -1 or @selected == ids[max(below - 1, 0)])
