@@ -4,10 +4,10 @@ import ./entry { Entry }
 import ./place { Place }
 import ./rows { Row, is_hidden, reordering_hides_nothing, visible_rows }
 import ./sample { ProcessId, Sample }
+import ./scrolling { Scrolling }
 import ./search { Direction, Query }
 import ./tree { Tree, differ_only_in_folds }
 import ./usage { Measure }
-import ./viewport { Viewport }
 
 pub type App {
   pub readonly tree: Tree,
@@ -15,10 +15,7 @@ pub type App {
   pub readonly selected: ProcessId? = none,
   // It matters only while no row is selected.
   place: Place = Place.at_end(),
-  pub readonly viewport: Viewport = Viewport {},
-  // How the list was scrolled before `toggle_exited`, until a sample, a sort or a move. A shorter
-  // list may not scroll as far, so toggling back needs this.
-  viewport_before_toggle: Viewport? = none,
+  pub readonly scrolling: Scrolling = Scrolling.new(),
   pub readonly hides_exited: Bool = false,
   pub search_text: Text = "",
   pub is_typing: Bool = false,
@@ -96,7 +93,7 @@ pub fn App.add_sample(edit self, latest: Sample) {
   (were_shown, were_below) = (@row_ids(), @ids_below_place())
   @tree.update(latest)
   @keep_place(were_below)
-  if @selected_entry() is none { @viewport.hold_still(were_shown, @row_ids()) }
+  @scrolling = @scrolling.after_sample(@selected_row(), were_shown, @row_ids())
 }
 
 pub fn App.toggle_exited(edit self) {
@@ -109,11 +106,9 @@ pub fn App.toggle_exited(edit self) {
   claim @place.next == (old self).ids_below_place().first_where(id => @row_ids().has(id))
 
   were_below = @ids_below_place()
-  scrolled = @viewport
-  @viewport = @viewport_before_toggle else scrolled
   @hides_exited = not @hides_exited
   @keep_place(were_below)
-  @viewport_before_toggle = scrolled
+  @scrolling = @scrolling.after_toggle(@selected_row())
 }
 
 // Finds the user's place again after rows have come or gone.
@@ -121,7 +116,6 @@ fn App.keep_place(edit self, were_below: [ProcessId]) {
   // A folded row that has come back mustn't swallow the selection.
   if @selected_entry() is some(at) { @tree.unfold_above(at) }
   @place = Place.above(were_below, @row_ids(), @tree.entries.map(entry => entry.id()))
-  @follow_selection()
 }
 
 pub fn App.update_commands(edit self, read_command: fn(ProcessId) -> Text?) {
@@ -149,7 +143,7 @@ pub fn App.sort(edit self, measure: Measure) {
   @place = @place.after_sort()
   @tree.sort(measure)
   proof reordering_hides_nothing((old self).tree.entries, @tree.entries, @hides_exited)
-  @follow_selection()
+  @scrolling = @scrolling.after_sort(@selected_row())
 }
 
 pub fn App.start_again(edit self) {
@@ -158,19 +152,13 @@ pub fn App.start_again(edit self) {
   @tree.start_again()
 }
 
-fn App.follow_selection(edit self) {
-  @viewport_before_toggle = none
-  if @selected_row() is some(row) { @viewport.follow(row) }
-}
-
 // Selects this row, or the nearest one that there is.
 pub fn App.select_row(edit self, wanted: Int) {
   shown = @rows()
   if shown.is_empty() { return }
   row = wanted.clamp(0, shown.size - 1)
   @selected = @tree.entries[shown[row].start].id()
-  @viewport.cursor = row
-  @viewport_before_toggle = none
+  @scrolling = @scrolling.after_move(row)
 }
 
 // Moves the selection down by so many rows, or up if the number is negative.
@@ -191,7 +179,7 @@ pub fn App.move_selection(edit self, distance: Int) {
 }
 
 pub fn App.fit_to_height(edit self, height: Size) {
-  @viewport.fit(@rows().size, height, has_selection: @selected_entry() is not none)
+  @scrolling.fit(@rows().size, height, has_selection: @selected_entry() is not none)
 }
 
 pub fn App.toggle_fold(edit self) {

@@ -102,9 +102,8 @@ fn headings(sorted_by: Measure, hides_exited: Bool) {
 fn process_list(app: App, height: Size) {
   shown = app.rows()
   selected = app.selected_row()
-  for at in app.viewport.top..min(app.viewport.top + height, shown.size) {
-    process_line(app, shown[at], at == selected)
-  }
+  top = app.scrolling.top()
+  for at in top..min(top + height, shown.size) { process_line(app, shown[at], at == selected) }
 }
 
 fn process_line(app: App, row: Row, is_selected: Bool) {
