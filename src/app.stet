@@ -42,44 +42,51 @@ spec fn is_shown(entries: [Entry], id: ProcessId?, hides_exited: Bool) -> Bool {
   }
 }
 
-// Returns the row to highlight.
-pub fn App.selected_row(self) -> Size? {
-  claim if result is some(row) { @tree.entries[@rows()[row].start].id() == @selected }
+// The selected process's position among the rows, and among the tree's entries.
+pub data Selection { row: Size, entry: Size }
+
+// Returns the row to highlight, or none if no row is selected.
+pub fn App.selection(self) -> Selection? {
+  claim if result is some(found) {
+    @rows()[found.row].start == found.entry and @tree.entries[found.entry].id() == @selected
+  }
+
   claim (result is none) == @rows().all(row => @tree.entries[row.start].id() != @selected)
   claim (result is not none) == is_shown(@tree.entries, @selected, @hides_exited)
 
-  @row_of(try @selected)
+  @selection_in(@rows())
+}
+
+// The same, for a caller that has just called `rows`.
+pub fn App.selection_in(self, shown: [Row]) -> Selection? {
+  at = try shown.find_where(row => @tree.entries[row.start].id() == @selected)
+  Selection { row: at, entry: shown[at].start }
 }
 
 fn App.row_of(self, id: ProcessId) -> Size? {
   @rows().find_where(row => @tree.entries[row.start].id() == id)
 }
 
-pub fn App.selected_entry(self) -> Size? {
-  @tree.entries.find_where(
-    entry => entry.id() == @selected and not entry.is_left_out(@hides_exited)
-  )
-}
-
 fn App.row_ids(self) -> List<ProcessId> { @rows().map(row => @tree.entries[row.start].id()) }
 
-// Returns the first row below the user's place, or the number of rows if there's none.
+// Returns the first row below the user's place, or the number of rows if there's none. It's for
+// when no row is selected.
 fn App.row_below_place(self) -> Size {
-  if @selected_row() is some(row) { return row + 1 }
   id = @place.next else return @rows().size
   @row_of(id) else panic("nothing can be folded while no row is selected")
 }
 
-// Like `row_below_place`, but it counts the entries that folds hide too.
+// Returns the first entry below the selected one, even if that's in a fold, or else below the
+// place.
 fn App.entry_below_place(self) -> Size {
-  if @selected_entry() is some(at) { return at + 1 }
+  if @selection() is some(selection) { return selection.entry + 1 }
   @rows().get(@row_below_place())?.start else @tree.entries.size
 }
 
 // Hidden processes are among them, since they may be about to get rows.
 fn App.ids_below_place(self) -> List<ProcessId> {
   below = @tree.entries[@entry_below_place()..].map(entry => entry.id())
-  if @selected_entry() is none { @place.passed_over + below } else { below }
+  if @selection() is none { @place.passed_over + below } else { below }
 }
 
 pub fn App.add_sample(edit self, latest: Sample) {
@@ -93,7 +100,7 @@ pub fn App.add_sample(edit self, latest: Sample) {
   (were_shown, were_below) = (@row_ids(), @ids_below_place())
   @tree.update(latest)
   @keep_place(were_below)
-  @scrolling = @scrolling.after_sample(@selected_row(), were_shown, @row_ids())
+  @scrolling = @scrolling.after_sample(@selection()?.row, were_shown, @row_ids())
 }
 
 pub fn App.toggle_exited(edit self) {
@@ -108,13 +115,17 @@ pub fn App.toggle_exited(edit self) {
   were_below = @ids_below_place()
   @hides_exited = not @hides_exited
   @keep_place(were_below)
-  @scrolling = @scrolling.after_toggle(@selected_row())
+  @scrolling = @scrolling.after_toggle(@selection()?.row)
 }
 
 // Finds the user's place again after rows have come or gone.
 fn App.keep_place(edit self, were_below: [ProcessId]) {
   // A folded row that has come back mustn't swallow the selection.
-  if @selected_entry() is some(at) { @tree.unfold_above(at) }
+  if @tree.entries.find_where(entry => entry.id() == @selected) is some(at)
+      and not @tree.entries[at].is_left_out(@hides_exited) {
+    @tree.unfold_above(at)
+  }
+
   @place = Place.above(were_below, @row_ids(), @tree.entries.map(entry => entry.id()))
 }
 
@@ -143,7 +154,7 @@ pub fn App.sort(edit self, measure: Measure) {
   @place = @place.after_sort()
   @tree.sort(measure)
   proof reordering_hides_nothing((old self).tree.entries, @tree.entries, @hides_exited)
-  @scrolling = @scrolling.after_sort(@selected_row())
+  @scrolling = @scrolling.after_sort(@selection()?.row)
 }
 
 pub fn App.start_again(edit self) {
@@ -167,36 +178,37 @@ pub fn App.move_selection(edit self, distance: Int) {
   // nearest if there's none.
   spec ids = (old self).row_ids()
   spec below = ids.find_where(id => id == old @place.next) else ids.size
-  claim if (old self).selected_row() is none and not ids.is_empty() {
+  claim if (old self).selection() is none and not ids.is_empty() {
     (distance != 1 or @selected == ids[min(below, ids.size - 1)])
       and (distance != -1 or @selected == ids[max(below - 1, 0)])
   }
 
-  if @selected_row() is some(row) { return @select_row(row + distance) }
+  if @selection() is some(selection) { return @select_row(selection.row + distance) }
 
   // The place is between two rows, and each of them is one step away.
   @select_row(@row_below_place() + if distance > 0 { distance - 1 } else { distance })
 }
 
 pub fn App.fit_to_height(edit self, height: Size) {
-  @scrolling.fit(@rows().size, height, has_selection: @selected_entry() is not none)
+  shown = @rows()
+  @scrolling.fit(shown.size, height, has_selection: @selection_in(shown) is not none)
 }
 
 pub fn App.toggle_fold(edit self) {
-  at = @selected_entry() else return
+  at = @selection()?.entry else return
   @tree.set_folded(at, not @tree.entries[at].is_folded)
 }
 
 pub fn App.unfold(edit self) {
-  if @selected_entry() is some(at) { @tree.set_folded(at, false) }
+  if @selection() is some(selection) { @tree.set_folded(selection.entry, false) }
 }
 
 // Folds the selected branch, or selects the row that it's under if there's nothing to fold.
 pub fn App.fold_or_go_up(edit self) {
-  at = @selected_entry() else return
-  if @tree.has_children(at) and not @tree.entries[at].is_folded {
-    @tree.set_folded(at, true)
-  } else if @selected_row() is some(row) {
+  Selection { row, entry } = @selection() else return
+  if @tree.has_children(entry) and not @tree.entries[entry].is_folded {
+    @tree.set_folded(entry, true)
+  } else {
     shown = @rows()
     parent = shown[..row].find_last_where(above => above.depth < shown[row].depth) else return
     @select_row(parent)
@@ -212,13 +224,13 @@ pub fn App.clear_search(edit self) { (@search_text, @is_typing) = ("", false) }
 // The selection stays where it is if that's a match.
 pub fn App.accept_search(edit self) {
   @is_typing = false
-  @select_match(@selected_entry() else @entry_below_place(), :forward)
+  @select_match(@selection()?.entry else @entry_below_place(), :forward)
 }
 
 pub fn App.next_match(edit self, direction: Direction) {
   start = match direction {
     :forward => @entry_below_place()
-    :backward => (@selected_entry() else @entry_below_place()) - 1
+    :backward => (@selection()?.entry else @entry_below_place()) - 1
   }
 
   @select_match(start, direction)

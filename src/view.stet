@@ -101,7 +101,7 @@ fn headings(sorted_by: Measure, hides_exited: Bool) {
 
 fn process_list(app: App, height: Size) {
   shown = app.rows()
-  selected = app.selected_row()
+  selected = app.selection_in(shown)?.row
   top = app.scrolling.top()
   for at in top..min(top + height, shown.size) { process_line(app, shown[at], at == selected) }
 }
@@ -169,8 +169,8 @@ fn status_line(app: App) {
     query = app.query()
     count = app.tree.entries.count(entry => query.matches(entry))
     ui.label("{count.with_noun("match", "matches")} for {app.search_text}")
-  } else if app.selected_entry() is some(at) {
-    selected = app.tree.entries[at]
+  } else if app.selection() is some(selection) {
+    selected = app.tree.entries[selection.entry]
     cost = app.tree.costs.find(selected.id()) else panic("every row has a cost")
     ui.label(cost.line(selected.title()))
   } else {
