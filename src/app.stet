@@ -2,7 +2,7 @@
 // terminal.
 import ./entry { Entry }
 import ./place { Place }
-import ./rows { Row, is_hidden, reordering_hides_nothing, visible_rows }
+import ./rows { Row, is_in_fold, reordering_keeps_folds, visible_rows }
 import ./sample { ProcessId, Sample }
 import ./scrolling { Scrolling }
 import ./search { Direction, Query }
@@ -33,11 +33,11 @@ pub fn App.new(take tree: Tree) -> App {
 
 pub fn App.rows(self) -> List<Row> { visible_rows(@tree.entries, @hides_exited) }
 
-// True if the process is in the tree, and neither a fold nor its exit hides it.
+// True if the process is in the tree, and is neither in a fold nor hidden.
 spec fn is_shown(entries: [Entry], id: ProcessId?, hides_exited: Bool) -> Bool {
   any at in 0..entries.size {
     entries[at].id() == id
-      and not is_hidden(entries, at, hides_exited)
+      and not is_in_fold(entries, at, hides_exited)
       and (not hides_exited or entries[at].status is :running | :unreadable)
   }
 }
@@ -122,7 +122,7 @@ pub fn App.toggle_exited(edit self) {
 fn App.keep_place(edit self, were_below: [ProcessId]) {
   // A folded row that has come back mustn't swallow the selection.
   if @tree.entries.find_where(entry => entry.id() == @selected) is some(at)
-      and not @tree.entries[at].is_left_out(@hides_exited) {
+      and not @tree.entries[at].is_hidden(@hides_exited) {
     @tree.unfold_above(at)
   }
 
@@ -153,7 +153,7 @@ pub fn App.sort(edit self, measure: Measure) {
 
   @place = @place.after_sort()
   @tree.sort(measure)
-  proof reordering_hides_nothing((old self).tree.entries, @tree.entries, @hides_exited)
+  proof reordering_keeps_folds((old self).tree.entries, @tree.entries, @hides_exited)
   @scrolling = @scrolling.after_sort(@selection()?.row)
 }
 

@@ -42,10 +42,8 @@ pub fn Entry.id(self) -> ProcessId { @reading.id }
 
 pub fn Entry.is_running(self) -> Bool { @status is :running }
 
-// True if it's kept off the screen because it has exited.
-pub fn Entry.is_left_out(self, hides_exited: Bool) -> Bool {
-  hides_exited and @status is :exited(_)
-}
+// True if it's kept off the screen because it has exited. One that's only in a fold isn't hidden.
+pub fn Entry.is_hidden(self, hides_exited: Bool) -> Bool { hides_exited and @status is :exited(_) }
 
 // How the line with its cost names it.
 pub fn Entry.title(self) -> Text {

@@ -128,12 +128,12 @@ test "an unreadable orphan isn't counted again by the ancestor that adopts it" {
 test "an unreadable orphan isn't counted again if it's adopted past a running ancestor" {
   top = Job { pid: 2, name: "top" }
   middle = Job { ..editor, parent: top.pid }
-  hidden: List<Job> = [top, middle, unreadable(cc)]
+  unread: List<Job> = [top, middle, unreadable(cc)]
   seconds: List<List<Job>> = [
     [top, middle, make, busy_cc],
-    hidden,
-    hidden,
-    hidden,
+    unread,
+    unread,
+    unread,
     [reaping(top, 100), middle],
   ]
   expect missed_percents(seconds).all(second => second.is_empty())
@@ -151,15 +151,15 @@ test "what a process reaped before it could be read isn't put down to one second
 }
 
 test "a child that couldn't be read since the first sample brings no time when it's reaped" {
-  hidden: List<Job> = [make, unreadable(busy_cc)]
+  unread: List<Job> = [make, unreadable(busy_cc)]
   ending: List<List<Job>> = each([[reaping(make, 200)], [make]], [[make], [reaping(make, 200)]])
-  expect missed_percents([hidden, hidden] + ending + [[reaping(make, 40)]])
+  expect missed_percents([unread, unread] + ending + [[reaping(make, 40)]])
     == [[], [], [], [(20, 40)]]
 }
 
 test "that doesn't hide the brief jobs of a parent that started after the first sample" {
-  hidden: List<Job> = [editor, unreadable(Job { ..tests, cpu: 100 })]
-  expect missed_percents([hidden, hidden, [reaping(editor, 200), reaping(make, 40)]])
+  unread: List<Job> = [editor, unreadable(Job { ..tests, cpu: 100 })]
+  expect missed_percents([unread, unread, [reaping(editor, 200), reaping(make, 40)]])
     == [[], [(20, 40)]]
 }
 

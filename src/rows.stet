@@ -7,9 +7,9 @@ import ./usage { Hundredths, Usage }
 // A row stands for the entries in `start..end`. That's one entry, or the whole of a folded branch.
 pub data Row { start: Size, end: Size, depth: Size, usage: Usage, time: Hundredths }
 
-// A process that's left out folds nothing, or the running ones below it would be in no row.
+// A hidden process folds nothing, or the running ones below it would be in no row.
 fn heads_fold(entry: Entry, hides_exited: Bool) -> Bool {
-  entry.is_folded and not entry.is_left_out(hides_exited)
+  entry.is_folded and not entry.is_hidden(hides_exited)
 }
 
 spec fn acts_folded(entry: Entry, hides_exited: Bool) -> Bool {
@@ -45,12 +45,12 @@ pub spec fn has_just_descendants(entries: [Entry], row: Row) -> Bool {
 }
 
 // True if one of the entry's ancestors heads a fold.
-pub spec fn is_hidden(entries: [Entry], at: Int, hides_exited: Bool) -> Bool {
+pub spec fn is_in_fold(entries: [Entry], at: Int, hides_exited: Bool) -> Bool {
   decreases at
 
   entry = entries.get(at) else return false
   parent = entries[..at].find_where(above => above.id() == entry.parent) else return false
-  acts_folded(entries[parent], hides_exited) or is_hidden(entries, parent, hides_exited)
+  acts_folded(entries[parent], hides_exited) or is_in_fold(entries, parent, hides_exited)
 }
 
 pub fn visible_rows(entries: [Entry], hides_exited: Bool) -> List<Row> {
@@ -61,10 +61,10 @@ pub fn visible_rows(entries: [Entry], hides_exited: Bool) -> List<Row> {
 
   claim hides_exited or result == combine_folds(entries, false)
 
-  // A process has a row unless a fold hides it, or it has exited and those are hidden.
+  // A process has a row unless it's in a fold, or it has exited and those are hidden.
   claim every row in result { row.start < row.end <= entries.size }
   claim every at, entry in entries {
-    (is_hidden(entries, at, hides_exited) or (hides_exited and entry.status is :exited(_)))
+    (is_in_fold(entries, at, hides_exited) or (hides_exited and entry.status is :exited(_)))
       != any row in result { row.start == at }
   }
 
@@ -184,13 +184,13 @@ fn without_exited(entries: [Entry], rows: [Row]) -> List<Row> {
 fn combine_folds(entries: [Entry], hides_exited: Bool) -> List<Row> {
   proved require has_no_repeats(entries) and is_outline(entries)
 
-  // A fold hides just its process's descendants, and any other process has a row of its own.
+  // A fold holds just its process's descendants, and any other process has a row of its own.
   claim every row in result {
     not heads_fold(entries[row.start], hides_exited) or has_just_descendants(entries, row)
   }
 
   claim every at in 0..entries.size {
-    is_hidden(entries, at, hides_exited) != any row in result { row.start == at }
+    is_in_fold(entries, at, hides_exited) != any row in result { row.start == at }
   }
 
   // A folded row shows the sum of its branch, and any other row shows its own usage.
@@ -202,7 +202,7 @@ fn combine_folds(entries: [Entry], hides_exited: Bool) -> List<Row> {
   claim result.is_empty() or (result[0].start == 0 and result[result.size - 1].end == entries.size)
   claim every at in 1..result.size { result[at].start == result[at - 1].end }
 
-  // However the tree is folded, no cost is lost or counted twice.
+  // However the tree is folded, no usage or time is lost or counted twice.
   claim result.sum(row => row.usage.cpu) == entries.sum(entry => entry.usage.cpu)
   claim result.sum(row => row.usage.memory) == entries.sum(entry => entry.usage.memory)
   claim result.sum(row => row.time) == entries.sum(entry => entry.time.total)
@@ -220,16 +220,16 @@ fn combine_folds(entries: [Entry], hides_exited: Bool) -> List<Row> {
     invariant rows.sum(row => row.usage.memory) == entries[..start].sum(entry => entry.usage.memory)
     invariant rows.sum(row => row.time) == entries[..start].sum(entry => entry.time.total)
 
-    // So far, just the entries inside folds have no row, and no finished fold hides a later one.
+    // So far, just the entries inside folds have no row, and no finished fold holds a later one.
     invariant every at in 0..start {
-      is_hidden(entries, at, hides_exited) != any row in rows { row.start == at }
+      is_in_fold(entries, at, hides_exited) != any row in rows { row.start == at }
     }
 
     invariant every at in start..entries.size {
       every above in 0..start {
         if entries[above].id() == entries[at].parent {
           not heads_fold(entries[above], hides_exited)
-            and not is_hidden(entries, above, hides_exited)
+            and not is_in_fold(entries, above, hides_exited)
         }
       }
     }
@@ -246,7 +246,7 @@ fn combine_folds(entries: [Entry], hides_exited: Bool) -> List<Row> {
       branch_has_descendants(entries, start, end)
     }
 
-    prove every at in start + 1..end { is_hidden(entries, at, hides_exited) }
+    prove every at in start + 1..end { is_in_fold(entries, at, hides_exited) }
     time = entries[start..end].sum(entry => entry.time.total)
     usage = total_usage(entries[start..end])
     rows.push(Row { start, end, depth: entries[start].depth, usage, time })
@@ -280,7 +280,7 @@ proof fn branch_has_descendants(entries: [Entry], start: Int, end: Int) {
   }
 }
 
-pub proof fn reordering_hides_nothing(before: [Entry], after: [Entry], hides_exited: Bool) {
+pub proof fn reordering_keeps_folds(before: [Entry], after: [Entry], hides_exited: Bool) {
   require has_no_repeats(before) and has_parents_first(before)
   require has_no_repeats(after) and has_parents_first(after)
   require every was in before {
@@ -295,7 +295,7 @@ pub proof fn reordering_hides_nothing(before: [Entry], after: [Entry], hides_exi
   claim every i in 0..before.size {
     every j in 0..after.size {
       if before[i].id() == after[j].id() {
-        is_hidden(before, i, hides_exited) == is_hidden(after, j, hides_exited)
+        is_in_fold(before, i, hides_exited) == is_in_fold(after, j, hides_exited)
       }
     }
   }

@@ -10,7 +10,7 @@ pub fn Query.new(typed: Str, hides_exited: Bool) -> Query {
 
 // It matches a whole process number, or part of a name and command line, in capitals or not.
 pub fn Query.matches(self, entry: Entry) -> Bool {
-  if @folded.is_empty() or entry.is_left_out(@hides_exited) { return false }
+  if @folded.is_empty() or entry.is_hidden(@hides_exited) { return false }
   @folded == "{entry.id().pid}"
     or unicode.fold_simple("{entry.reading.name} {entry.command}").contains(@folded)
 }

@@ -231,7 +231,7 @@ pub fn Tree.set_folded(edit self, at: Size, is_folded: Bool) {
   @entries[at].is_folded = is_folded and @has_children(at)
 }
 
-// Unfolds the branches that hide this entry, and no others.
+// Unfolds the branches that this entry is in, and no others.
 pub fn Tree.unfold_above(edit self, at: Size) {
   claim differ_only_in_folds(@entries, old @entries)
 

@@ -1,4 +1,4 @@
-// What a process costs.
+// The figures on a row, and their units.
 
 // An amount is rounded once, to the last digit that's shown. So a total is exactly the sum of the
 // numbers on the screen.

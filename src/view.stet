@@ -163,7 +163,7 @@ fn status_note(status: Status) -> Text {
 fn status_line(app: App) {
   if app.sample_error is some(reason) {
     ui.label("These readings are old. Can't sample: {reason}", style: Style { color: :red })
-  } else if app.tree.entries.all(entry => entry.is_left_out(app.hides_exited)) {
+  } else if app.tree.entries.all(entry => entry.is_hidden(app.hides_exited)) {
     ui.label("Every watched process has exited.")
   } else if not app.search_text.is_empty() {
     query = app.query()

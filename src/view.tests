@@ -411,23 +411,23 @@ test "a place at the end of the list stays there as rows are added" {
 }
 
 test "a search from the place finds a match in the fold on either side of it" {
-  hidden = List.filled_by(3, i => Job { pid: 201 + i, name: "cc", parent: 101 + 2 * min(i, 1) })
-  var desk = Desk.new(shell_with([1, 2, 3]) + hidden)
+  in_folds = List.filled_by(3, i => Job { pid: 201 + i, name: "cc", parent: 101 + 2 * min(i, 1) })
+  var desk = Desk.new(shell_with([1, 2, 3]) + in_folds)
   desk.press("/cc\r" + left.repeat(2) + down.repeat(2) + left + up)
   expect desk.pids() == [10, 101, 102, 103] and desk.highlighted() == 102
-  desk.wait(6, shell_with([1, 3]) + hidden)
+  desk.wait(6, shell_with([1, 3]) + in_folds)
   (key, pid) = each(("n", 202), ("N", 201))
   desk.press(key)
   expect desk.highlighted() == pid
 }
 
 test "when a folded row goes, the place passes to the rows that it hid" {
-  hidden = [4, 5].map(number => Job { pid: 100 + number, name: "p{number}", parent: 102 })
-  var desk = Desk.new(shell_with([1, 2, 3]) + hidden)
+  in_folds = [4, 5].map(number => Job { pid: 100 + number, name: "p{number}", parent: 102 })
+  var desk = Desk.new(shell_with([1, 2, 3]) + in_folds)
   desk.press(down.repeat(2) + " " + each(up, ""))
   expect desk.pids() == [10, 101, 102, 103]
-  desk.wait(each(0, 2), shell_with([2, 3]) + hidden)
-  desk.wait(6, shell_with([3]) + hidden.map(job => Job { ..job, parent: 1 }))
+  desk.wait(each(0, 2), shell_with([2, 3]) + in_folds)
+  desk.wait(6, shell_with([3]) + in_folds.map(job => Job { ..job, parent: 1 }))
   expect desk.pids() == [10, 104, 105, 103] and desk.highlighted() is none
   (key, pid) = each((down, 104), (up, 10))
   desk.press(key)
