@@ -61,19 +61,10 @@ pub fn Entry.amount(self, measure: Measure) -> Amount {
   }
 }
 
-spec fn Entry.last_usage(self) -> Usage {
-  if @status is :exited(exit) { exit.last_usage } else { @usage }
-}
-
 // `missed` is the time that its children used without a sample seeing it, which counts as its own.
 pub fn Entry.refresh(edit self, latest: Sample, missed: Duration) {
   // An entry is about one process for good, whoever else gets its number.
   claim @id() == (old self).id()
-
-  // A process that isn't in the sample keeps its last readings.
-  claim if latest.find(@id()) is none {
-    @last_usage() == (old self).last_usage() and @status is not :running
-  }
 
   reading = latest.find(@id()) else {
     @time.latest = 0
