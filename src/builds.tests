@@ -1,23 +1,20 @@
 // Watches made-up builds, and reads what they cost.
 import ./desk { Desk, down, end, home }
-import ./helpers { Job, World }
+import ./helpers { Job, World, sh, unreadable }
 import ./tree { Tree }
 
-const sh = Job { pid: 10, name: "sh", mib: 2 }
-const make = Job { pid: 11, name: "make", parent: 10, mib: 3 }
+const ninja = Job { pid: 11, name: "ninja", parent: 10, mib: 3 }
 const a = Job { pid: 12, name: "a", parent: 11, mib: 20 }
 const b = Job { pid: 13, name: "b", parent: 11, mib: 80 }
 
-fn unreadable(job: Job) -> Job { Job { ..job, is_unreadable: true } }
-
-// make is selected, and has just waited for a, and for a job that no sample saw.
+// ninja is selected, and has just waited for a, and for a job that no sample saw.
 fn after_a_has_exited() -> Desk {
-  var desk = Desk.new([sh, make, Job { ..a, mib: 100 }, Job { ..b, mib: 10 }])
-  desk.app.update_commands(id => if id.pid == make.pid { "-j2" } else { none })
+  var desk = Desk.new([sh, ninja, Job { ..a, mib: 100 }, Job { ..b, mib: 10 }])
+  desk.app.update_commands(id => if id.pid == ninja.pid { "-j2" } else { none })
   desk.press(down)
-  desk.wait(1, [sh, Job { ..make, cpu: 20 }, Job { ..a, cpu: 150 }, Job { ..b, cpu: 225 }])
+  desk.wait(1, [sh, Job { ..ninja, cpu: 20 }, Job { ..a, cpu: 150 }, Job { ..b, cpu: 225 }])
   expect desk.times() == "0.00 0.20 1.50 2.25"
-  desk.wait(1, [sh, Job { ..make, reaped: 150 + 30 + 40 }, b])
+  desk.wait(1, [sh, Job { ..ninja, reaped: 150 + 30 + 40 }, b])
   desk
 }
 
@@ -32,7 +29,7 @@ test "an exited row keeps its time and then passes it up, so its fold's total ne
   var desk = after_a_has_exited()
   (seconds, times) =
     each((0, "0.00 0.90 1.50 2.25"), (4, "0.00 0.90 1.50 2.25"), (5, "0.00 2.40 2.25"))
-  desk.wait(seconds, [sh, make, b])
+  desk.wait(seconds, [sh, ninja, b])
   expect desk.times() == times
   desk.press(" ")
   expect desk.times() == "0.00 4.65"
@@ -49,17 +46,17 @@ test "an unreadable row keeps its time, and the rest counts when it's found" {
 }
 
 test "a process that's found late brings no time from before the first sample" {
-  var desk = Desk.new([sh, unreadable(Job { ..make, cpu: 900 }), Job { ..a, cpu: 50_000 }])
-  desk.wait(2, [sh, unreadable(make), Job { ..a, cpu: 10 }, Job { ..b, cpu: 30 }])
-  desk.wait(1, [sh, make, a, b])
+  var desk = Desk.new([sh, unreadable(Job { ..ninja, cpu: 900 }), Job { ..a, cpu: 50_000 }])
+  desk.wait(2, [sh, unreadable(ninja), Job { ..a, cpu: 10 }, Job { ..b, cpu: 30 }])
+  desk.wait(1, [sh, ninja, a, b])
   expect desk.times() == "0.00 0.00 0.20 0.60"
 }
 
 test "a newcomer's time is all its own, whoever had its number at the first sample" {
-  stranger = Job { pid: make.pid, name: "stranger", cpu: 900, is_unreadable: each(false, true) }
+  stranger = Job { pid: ninja.pid, name: "stranger", cpu: 900, is_unreadable: each(false, true) }
   var desk = Desk.new([sh, stranger])
   desk.wait(1, [sh])
-  desk.wait(1, [sh, Job { ..make, cpu: 30, reaped: 5 }])
+  desk.wait(1, [sh, Job { ..ninja, cpu: 30, reaped: 5 }])
   expect desk.times() == "0.00 0.35"
 }
 
@@ -102,13 +99,13 @@ test "t sorts by time at once, exited rows too, and then no row moves by itself"
 
 test "the status line has the selected process's cost, unless a search is on" {
   var desk = after_a_has_exited()
-  desk.wait(each(0, 5), [sh, make, b])
+  desk.wait(each(0, 5), [sh, ninja, b])
   (keys, status) = each(
-    ("", "4.65 s, peak 113.0 MiB: 11 make -j2"),
-    (" ", "4.65 s, peak 113.0 MiB: 11 make -j2"),
+    ("", "4.65 s, peak 113.0 MiB: 11 ninja -j2"),
+    (" ", "4.65 s, peak 113.0 MiB: 11 ninja -j2"),
     (end, "2.25 s, peak 80.0 MiB: 13 b"),
     (home, "4.65 s, peak 115.0 MiB: 10 sh"),
-    ("/make\r", "1 match for make"),
+    ("/ninja\r", "1 match for ninja"),
   )
 
   desk.press(keys)
@@ -118,37 +115,37 @@ test "the status line has the selected process's cost, unless a search is on" {
 test "a cost says that its process has exited, and is cut to one line" {
   var desk = after_a_has_exited()
   desk.wait(1, [sh, b])
-  expect desk.status() == "4.65 s, peak 113.0 MiB: 11 make (exited) -j2"
+  expect desk.status() == "4.65 s, peak 113.0 MiB: 11 ninja (exited) -j2"
   desk.app.update_commands(_ => "x".repeat(200))
   desk.press(home)
   expect desk.status() == "4.65 s, peak 115.0 MiB: 10 sh {"x".repeat(49)}…"
 }
 
 test "a peak counts an unreadable process's last memory, and not an exited one's" {
-  var desk = Desk.new([sh, make, a, b])
-  desk.wait(1, [Job { ..sh, mib: 1000 }, make, unreadable(a)])
+  var desk = Desk.new([sh, ninja, a, b])
+  desk.wait(1, [Job { ..sh, mib: 1000 }, ninja, unreadable(a)])
   expect desk.status() == "0.00 s, peak 1,023.0 MiB: 10 sh"
 }
 
 test "z starts the times and peaks again, and changes nothing else" {
   var desk = after_a_has_exited()
-  desk.wait(5, [sh, make, Job { ..b, cpu: each(0, 7) }])
+  desk.wait(5, [sh, ninja, Job { ..b, cpu: each(0, 7) }])
   desk.press(each("", " "))
   expected = desk.lines()[1..=desk.pids().size].map(row => row[..34] + "0.00" + row[38..])
   desk.press("z")
   expect desk.lines()[1..=desk.pids().size] == expected
-  expect desk.status() == "0.00 s, peak 83.0 MiB: 11 make -j2"
+  expect desk.status() == "0.00 s, peak 83.0 MiB: 11 ninja -j2"
 
-  desk.wait(1, [sh, make, Job { ..b, cpu: 50 }])
-  expect desk.status() == "0.50 s, peak 83.0 MiB: 11 make -j2"
+  desk.wait(1, [sh, ninja, Job { ..b, cpu: 50 }])
+  expect desk.status() == "0.50 s, peak 83.0 MiB: 11 ninja -j2"
 }
 
 test "time from before a z doesn't come back when its process is reaped" {
   var desk = after_a_has_exited()
   desk.press("z")
-  desk.wait(1, [sh, Job { ..make, reaped: 225 + 5 }])
-  desk.wait(5, [sh, make])
-  expect desk.times() == "0.00 0.05" and desk.status() == "0.05 s, peak 83.0 MiB: 11 make -j2"
+  desk.wait(1, [sh, Job { ..ninja, reaped: 225 + 5 }])
+  desk.wait(5, [sh, ninja])
+  expect desk.times() == "0.00 0.05" and desk.status() == "0.05 s, peak 83.0 MiB: 11 ninja -j2"
 }
 
 test "the key help lists t and z, and takes one line of 80 columns even in a search" {
@@ -166,13 +163,13 @@ test "an orphan goes on adding to its parent's cost after that row has gone" {
   desk.wait(1, [sh, Job { ..orphan, cpu: 100, mib: 200 }])
   expect desk.times() == "2.40 3.25"
   expect desk.app.tree.report()
-    == ["5.65 s, peak 202.0 MiB: 10 sh", "  5.65 s, peak 200.0 MiB: 11 make (exited) -j2"]
+    == ["5.65 s, peak 202.0 MiB: 10 sh", "  5.65 s, peak 200.0 MiB: 11 ninja (exited) -j2"]
 
   desk.wait(1, [sh, orphan])
   desk.press("z")
   expect desk.app.tree.report() == ["0.00 s, peak 82.0 MiB: 10 sh"]
   desk.wait(1, [sh, Job { ..orphan, cpu: 10, mib: 1 }])
-  expect desk.app.tree.report()[1] == "  0.10 s, peak 80.0 MiB: 11 make (exited) -j2"
+  expect desk.app.tree.report()[1] == "  0.10 s, peak 80.0 MiB: 11 ninja (exited) -j2"
 }
 
 test "the report has a chosen process once, and its five costliest children, long after they go" {
@@ -197,13 +194,13 @@ test "the report has a chosen process once, and its five costliest children, lon
 
 test "chosen processes are reported in the order given, and count for those above them" {
   var world = World.new()
-  var tree = Tree.new([11, 10], world.next([sh, make]))
-  tree.update(world.next([sh, make, Job { ..b, cpu: 50 }, Job { ..a, cpu: 50 }]))
+  var tree = Tree.new([11, 10], world.next([sh, ninja]))
+  tree.update(world.next([sh, ninja, Job { ..b, cpu: 50 }, Job { ..a, cpu: 50 }]))
   expect tree.report() == [
-    "1.00 s, peak 103.0 MiB: 11 make",
+    "1.00 s, peak 103.0 MiB: 11 ninja",
     "  0.50 s, peak 20.0 MiB: 12 a",
     "  0.50 s, peak 80.0 MiB: 13 b",
     "1.00 s, peak 105.0 MiB: 10 sh",
-    "  1.00 s, peak 103.0 MiB: 11 make",
+    "  1.00 s, peak 103.0 MiB: 11 ninja",
   ]
 }

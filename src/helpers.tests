@@ -1,4 +1,5 @@
-// Made-up processes, for the tests of every module.
+// Made-up processes, and what else the tests of several modules share.
+import sim
 import system
 import unix { Process }
 import ./sample { Pid, ProcessId, Reading, Sample }
@@ -23,6 +24,16 @@ pub const make = Job { pid: 20, name: "make", parent: 10 }
 pub const cc = Job { pid: 30, name: "cc", parent: 20 }
 pub const tests = Job { pid: 40, name: "tests", parent: 10 }
 pub const stranger = Job { pid: 50, name: "stranger" }
+
+// It has the editor's number, so a `Desk` watches either.
+pub const sh = Job { pid: 10, name: "sh", mib: 2 }
+
+pub fn unreadable(job: Job) -> Job { Job { ..job, is_unreadable: true } }
+
+// Returns idle children of the editor or sh.
+pub fn workers(count: Int) -> List<Job> {
+  List.filled_by(count, i => Job { pid: 100 + i, name: "worker", parent: editor.pid })
+}
 
 // A machine whose clock moves on a second with each sample.
 pub type World { latest: Sample = Sample.new(1h) }
@@ -58,6 +69,8 @@ pub fn World.next(edit self, jobs: [Job]) -> Sample {
   next
 }
 
+pub const page_bytes = 4096
+
 // Returns a process's line in /proc/PID/stat. Its times are in hundredths of a second.
 pub fn stat_line(
   pid: Int,
@@ -76,6 +89,12 @@ pub fn stat_line(
     "20 0 {threads} 0 {started} 3133440 {pages} ",
     "18446744073709551615 0 0 0 0 0 0 0 0 0 0 0 0 17 0 0 0 0 0 0\n",
   ])
+}
+
+// Has the simulated clock end each wait just when it's due, with no faults but the test's own.
+pub fn keep_exact_time() {
+  run_as_written()
+  sim.set_max_delay(0s)
 }
 
 pub fn ticks_since_boot() -> Int { Process.read_clock(:since_boot) / 10_000_000 }

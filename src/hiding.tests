@@ -1,17 +1,12 @@
 // Hides the rows of exited processes with x, and shows them again.
 import ./desk { Desk, down, end, home, left, page_down, page_up, right, up }
-import ./helpers { Job, cc, make }
+import ./helpers { Job, cc, make, sh, unreadable, workers }
 
-const sh = Job { pid: 10, name: "sh", mib: 2 }
 const a = Job { pid: 11, name: "a", parent: 10 }
 const b = Job { pid: 12, name: "b", parent: 10, mib: 10 }
 const c = Job { pid: 13, name: "c", parent: 10 }
 const child_of_b = Job { pid: 14, name: "d", parent: 12 }
 const orphan = Job { ..child_of_b, parent: 1 }
-
-fn workers(count: Int) -> List<Job> {
-  List.filled_by(count, i => Job { pid: 100 + i, name: "worker", parent: sh.pid })
-}
 
 fn after_b_has_exited() -> Desk {
   var desk = Desk.new([sh, a, b, c])
@@ -95,7 +90,7 @@ test "a search neither marks nor opens a fold for a hidden process" {
 
 test "an unreadable process is still shown, and a fold still counts a hidden one" {
   var desk = Desk.new([sh, a, b, c])
-  desk.wait(1, [sh, Job { ..a, is_unreadable: true }, c])
+  desk.wait(1, [sh, unreadable(a), c])
   desk.press("x")
   expect desk.pids() == [10, 11, 13] and desk.shows("a (unreadable)")
   desk.press(each(" ", " x"))

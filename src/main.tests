@@ -1,13 +1,12 @@
 // These tests run the real main on a fake terminal and a fake /proc. Time is simulated, so waiting
 // takes no time.
 import random
-import sim
 import sockets { FakeSignals }
 import system { FakeDisk, FakeEnv, FakeLog, FakeStdin, FakeStdout }
 import tasks
 import unix { FakeMachine, FakeProcess, FakeTerminal }
 import extra/tui
-import ./helpers { stat_line }
+import ./helpers { keep_exact_time, page_bytes, stat_line }
 import ./kernel { Habits, Kernel, KernelProc, Linux, chosen, chosen_pid, init }
 
 with Env = FakeEnv { vars: Map(), arguments: ["10"] },
@@ -44,8 +43,7 @@ fn screen_text() -> Text {
 }
 
 test "the first screen has a real figure, a command line and memory in the machine's own pages" {
-  run_as_written()
-  sim.set_max_delay(0s)
+  keep_exact_time()
   Machine.memory_info.page = 16384
   Fs.files["/proc/10/cmdline"] = concat(["editor\0notes.txt\0"])
   Stdin.after(1s, "q")
@@ -110,8 +108,7 @@ fn run_main(trouble: Trouble?) -> u8 {
 
 // Runs `scene` beside main, which it finds halfway between two samples.
 fn while_running(scene: concurrent fn(), trouble: Trouble? = none) {
-  run_as_written()
-  sim.set_max_delay(0s)
+  keep_exact_time()
   (exit_code, _) = tasks.all(
     () => run_main(trouble),
     () => {
@@ -164,8 +161,7 @@ test "a sample that fails is reported, and isn't taken for an exit" {
 // Runs main until a q at this time. Returns the time from the start of each sample to the start of
 // the next, once the screen is up. That leaves out the one that q takes, which has to be at once.
 fn gaps_between_samples(until: Duration, trouble: Trouble? = none) -> List<Duration> {
-  run_as_written()
-  sim.set_max_delay(0s)
+  keep_exact_time()
   Stdin.after(until, "\rq")  // Enter ends a search, in which q would only be a letter.
   quit_at = Clock.monotonic() + until
   expect run_main(trouble) == 0
@@ -262,8 +258,7 @@ test "q and Ctrl-C print the report, with control characters replaced" {
 }
 
 test "the report has the arguments of a process that exited before the first screen" {
-  run_as_written()
-  sim.set_max_delay(0s)
+  keep_exact_time()
   Fs.files["/proc/10/cmdline"] = concat(["editor\0notes.txt\0"])
   Stdin.after(1m, "q")
   _ = tasks.all(main, () => {
@@ -284,8 +279,7 @@ fn write_child(pid: Int, name: Str, ticks: Int, mib: Int = 1) {
 }
 
 test "the report has the end of a build that finished since the latest sample" {
-  run_as_written()
-  sim.set_max_delay(0s)
+  keep_exact_time()
   write_sh()
   (key, expected_code) = each(("q", 0), ("\x03", 130))
   Stdin.after(2200ms, key)
@@ -308,8 +302,7 @@ test "the report has the end of a build that finished since the latest sample" {
 
 // Since the latest sample, a has gone on working and b has started.
 fn quit_during_a_build(last_sample_fails: Bool) {
-  run_as_written()
-  sim.set_max_delay(0s)
+  keep_exact_time()
   write_sh()
   write_child(11, "a", 0, mib: 5)
   Stdin.after(2200ms, "q")
@@ -342,8 +335,7 @@ test "if the last sample fails, the report is as of the one before" {
 }
 
 test "the report has all the time that was used, whenever and however I quit" (seed: u32) {
-  run_as_written()
-  sim.set_max_delay(0s)
+  keep_exact_time()
   write_sh()
   var plan = random.new(seed)
   pauses = List.filled_by(1 + plan.below(12), _ => 1ms * (1 + plan.below(600)))
@@ -388,8 +380,7 @@ fn run_a_job(ticks: Int) {
 }
 
 test "a job that ends during the first sample brings none of its earlier life" {
-  run_as_written()
-  sim.set_max_delay(0s)
+  keep_exact_time()
   Env.arguments = ["{chosen_pid}"]
   with Linux = Kernel.new(0), Fs = KernelProc {} {
     child = Linux.fork(chosen, chosen_pid + each(1, -1))
@@ -408,14 +399,13 @@ test "a job that ends during the first sample brings none of its earlier life" {
 }
 
 test "a stranger that ends during the first sample hides none of the brief jobs that follow" {
-  run_as_written()
-  sim.set_max_delay(0s)
+  keep_exact_time()
   with Linux = Kernel.new(0), Fs = KernelProc {} {
     stranger = Linux.fork(init, chosen_pid + 1)
     Linux.work(stranger, 300)
     Linux.finish_after(stranger, calls: each(0..15))
     (watched, _) = tasks.all(
-      () => start([chosen_pid], 4096),
+      () => start([chosen_pid], page_bytes),
       () => {
         _ = tasks.sleep(250ms)
         run_a_job(20)
@@ -434,24 +424,24 @@ fn expect_no_inflated_time(seed: u32, habits: Habits, starts_calm: Bool) {
     Linux.stir()
     _ = tasks.sleep(1s)
     used_before = Linux.time_used()
-    var app = App.new(start([chosen_pid], 4096))
+    var app = App.new(start([chosen_pid], page_bytes))
     Linux.note_program_started()
     for _ in 0..seed % 3 { Linux.grow() }
-    sample_now(edit app, 4096)
+    sample_now(edit app, page_bytes)
 
     Linux.start_stirring(habits)
     for second in 0..7 {
       if second == 4 { Linux.settle() }
       _ = tasks.sleep(1s)
       Linux.stir()
-      sample_now(edit app, 4096)
+      sample_now(edit app, page_bytes)
       expect chosen_cost(app) <= Linux.time_used() - used_before
     }
 
     // Once things are calm, nothing more is left out.
     cost_before = chosen_cost(app)
     run_a_job(20)
-    sample_now(edit app, 4096)
+    sample_now(edit app, page_bytes)
     expect chosen_cost(app) == cost_before + 20
   }
 }
@@ -459,8 +449,7 @@ fn expect_no_inflated_time(seed: u32, habits: Habits, starts_calm: Bool) {
 test "no time is counted twice or from before the first sample, at whatever point a process ends" (
   seed: u32,
 ) {
-  run_as_written()
-  sim.set_max_delay(0s)
+  keep_exact_time()
   set_time_limit(120s)
   var rng = random.new(seed)
   starts_calm = each(true, false)

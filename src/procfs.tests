@@ -1,11 +1,11 @@
 import system { FakeDisk }
 import unix { FakeProcess }
-import ./helpers { stat_line }
+import ./helpers { page_bytes, stat_line }
 
 with Fs, Disk = FakeDisk.new(), Process = FakeProcess.new()
 
 fn name_in(stat: [u8]) -> Text? {
-  some(:running(reading)) = parse_stat(7, stat, 1h, 4096) else return none
+  some(:running(reading)) = parse_stat(7, stat, 1h, page_bytes) else return none
   reading.name
 }
 
@@ -37,9 +37,9 @@ test "a name that was cut in the middle of a character is still shown" {
 }
 
 test "a zombie has exited, and a process that's being reaped is unreadable" {
-  expect parse_stat(7, stat_line(7, "a", state: "Z"), 1h, 4096)
+  expect parse_stat(7, stat_line(7, "a", state: "Z"), 1h, page_bytes)
     is some(:zombie(Reading { thread_count: 1, .. }))
-  expect parse_stat(7, stat_line(7, "a", state: "X"), 1h, 4096) == :unreadable
+  expect parse_stat(7, stat_line(7, "a", state: "X"), 1h, page_bytes) == :unreadable
 }
 
 test "a process whose first thread has ended has the memory and command line of its others" {
@@ -48,9 +48,9 @@ test "a process whose first thread has ended has the memory and command line of 
   Fs.files["/proc/7/task/7/stat"] = copy Fs.files["/proc/7/stat"]
   Fs.files["/proc/7/task/8/stat"] = stat_line(8, "worker", pages: 100, threads: 2)
   Fs.files["/proc/7/task/8/cmdline"] = concat(["server\0--fast\0"])
-  reading = take_sample(4096).running[7]
-  expect reading.name == "server" and reading.resident_bytes == 100 * 4096
-  expect read_command(reading.id, 4096) == "--fast"
+  reading = take_sample(page_bytes).running[7]
+  expect reading.name == "server" and reading.resident_bytes == 100 * page_bytes
+  expect read_command(reading.id, page_bytes) == "--fast"
 }
 
 // This real line is of a process that had 2 GiB, and was killed 20 ms before.
@@ -59,7 +59,7 @@ test "a process that's freeing its memory has exited, so that 0 isn't its last r
     "20866 (python3) R 20825 17698 1559 0 -1 4195340 526215 0 0 0 22 145 0 0 20 0 1 0 87412 0 0 ",
     "18446744073709551615 0 0 0 0 0 0 0 16781312 2 0 0 0 17 0 0 0 0 0 0 0 0 0 0 0 0 0 9\n",
   ])
-  found = take_sample(4096)
+  found = take_sample(page_bytes)
   expect found.running.is_empty() and found.zombies.keys() == [20866]
 }
 
@@ -85,12 +85,12 @@ test "a process runs, with its real memory and command line, for as long as any 
     write_thread("/proc/7/task/{7 + at}", 7 + at, stage, stages.size, ticks: 10)
   }
 
-  found = take_sample(4096)
+  found = take_sample(page_bytes)
   expect found.running.has(7) == stages.has(:working)
     and found.zombies.has(7) != stages.has(:working)
   reading = found.running.get(7) else return
-  expect (reading.name, reading.cpu_time, reading.resident_bytes) == ("t7", 300ms, 100 * 4096)
-  expect read_command(reading.id, 4096) == "--fast"
+  expect (reading.name, reading.cpu_time, reading.resident_bytes) == ("t7", 300ms, 100 * page_bytes)
+  expect read_command(reading.id, page_bytes) == "--fast"
 }
 
 test "a process isn't taken to have exited unless all of its threads can be read" {
@@ -98,7 +98,7 @@ test "a process isn't taken to have exited unless all of its threads can be read
   write_thread("/proc/7/task/7", 7, :ended, 2, ticks: 0)
   Fs.folders["/proc/7/task/8"] = true  // It ended after it was listed.
   if each(false, true) { Fs.denied.push("/proc/7/task") }
-  expect take_sample(4096).unreadable.keys() == [7]
+  expect take_sample(page_bytes).unreadable.keys() == [7]
 }
 
 test "a process isn't taken to have exited while it has a thread that wasn't listed" {
@@ -108,19 +108,19 @@ test "a process isn't taken to have exited while it has a thread that wasn't lis
     write_thread("/proc/7/task/{id}", id, :ended, listed + 1, ticks: 0)
   }
 
-  found = take_sample(4096)
+  found = take_sample(page_bytes)
   expect found.zombies.is_empty() and found.unreadable.keys() == [7]
 }
 
 test "a number out of range is refused" {
-  expect parse_stat(7, stat_line(7, "a", pages: each(-1, 1 << 55)), 1h, 4096) is none
-  expect parse_stat(7, stat_line(7, "a", ticks: each(-1, Int.max_value())), 1h, 4096) is none
+  expect parse_stat(7, stat_line(7, "a", pages: each(-1, 1 << 55)), 1h, page_bytes) is none
+  expect parse_stat(7, stat_line(7, "a", ticks: each(-1, Int.max_value())), 1h, page_bytes) is none
 }
 
 test "a line that ends before its memory field is refused" {
   line = stat_line(7, "a")
   end = line.find_bytes(" 256 ") else panic("the line has that field")
-  for size in 0..=end { expect parse_stat(7, line[..size], 1h, 4096) is none }
+  for size in 0..=end { expect parse_stat(7, line[..size], 1h, page_bytes) is none }
 }
 
 test "a sample tells running, exited and unreadable processes apart" {
@@ -132,7 +132,7 @@ test "a sample tells running, exited and unreadable processes apart" {
   Fs.files["/proc/5/stat"] = concat(["nonsense"])
   Fs.files["/proc/self/stat"] = stat_line(1, "init")
 
-  found = take_sample(4096)
+  found = take_sample(page_bytes)
   expect found.running.keys() == [1] and found.running[1].parent is none
   expect found.zombies.keys() == [2] and found.unreadable.keys() == [4, 5]
 }
@@ -141,7 +141,7 @@ test "a process that's reaped during a sample is left out of it" {
   Fs.files["/proc/1/stat"] = stat_line(1, "init")
   Fs.read.answer_next(:ok(stat_line(7, "cc", state: each("S", "Z"))))
   Fs.list.answer_next(:ok(["7"]))
-  found = take_sample(4096)
+  found = take_sample(page_bytes)
   expect found.running.is_empty() and found.zombies.is_empty()
 }
 
@@ -149,7 +149,7 @@ test "a zombie that's reaped as its threads are read isn't left as unreadable" {
   Fs.files["/proc/1/stat"] = stat_line(1, "init")
   Fs.read.answer_next(:ok(stat_line(7, "cc", state: "Z")))
   for _ in 0..2 { Fs.list.answer_next(:ok(["7"])) }
-  expect take_sample(4096).unreadable.is_empty()
+  expect take_sample(page_bytes).unreadable.is_empty()
 }
 
 test "a process is read after its ancestors, whatever their numbers" {
@@ -157,7 +157,7 @@ test "a process is read after its ancestors, whatever their numbers" {
     Fs.files["/proc/{pid}/stat"] = stat_line(pid, "job", parent)
   }
 
-  expect take_sample(4096).running.keys() == [1, 100, 8, 7, 9]
+  expect take_sample(page_bytes).running.keys() == [1, 100, 8, 7, 9]
 }
 
 test "a process below an unreadable one doesn't count as read if it ends during the sample" {
@@ -167,14 +167,14 @@ test "a process below an unreadable one doesn't count as read if it ends during 
   for pid in 5..=7 { Fs.read.answer_next(:ok(copy Fs.files["/proc/{pid}/stat"])) }
   (state, started) = each(("Z", 0), ("X", 0), ("S", 1))
   Fs.files["/proc/7/stat"] = stat_line(7, "cc", parent: 6, state: state, started: started)
-  found = take_sample(4096)
+  found = take_sample(page_bytes)
   expect found.running.keys() == [6] and found.unreadable.keys() == [5, 7]
 }
 
 test "one failed read doesn't make a process unreadable" {
   Fs.files["/proc/1/stat"] = stat_line(1, "init")
   Fs.read.answer_next(:failed(:other))
-  expect take_sample(4096).running.has(1)
+  expect take_sample(page_bytes).running.has(1)
 }
 
 test format_command {
@@ -188,12 +188,12 @@ test format_command {
 test "a command line is never taken from a newcomer with the same number" {
   Fs.files["/proc/7/stat"] = stat_line(7, "cc")
   Fs.files["/proc/7/cmdline"] = concat(["cc\0main.c\0"])
-  expect read_command(ProcessId { pid: 7, started: 0s }, 4096) == "main.c"
-  expect read_command(ProcessId { pid: 7, started: 10ms }, 4096) is none
+  expect read_command(ProcessId { pid: 7, started: 0s }, page_bytes) == "main.c"
+  expect read_command(ProcessId { pid: 7, started: 10ms }, page_bytes) is none
 }
 
 test "a process that exits as its command line is read has none" {
   Fs.files["/proc/7/stat"] = stat_line(7, "cc", state: "Z")
   Fs.files["/proc/7/cmdline"] = concat(["cc\0main.c\0"])
-  expect read_command(ProcessId { pid: 7, started: 0s }, 4096) is none
+  expect read_command(ProcessId { pid: 7, started: 0s }, page_bytes) is none
 }

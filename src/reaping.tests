@@ -1,4 +1,4 @@
-import ./helpers { Job, World, cc, editor, make, tests }
+import ./helpers { Job, World, cc, editor, make, tests, unreadable }
 
 // Returns the time that was missed in each second, as a percent for each process number.
 fn missed_percents(seconds: [List<Job>]) -> List<List<(Int, Int)>> {
@@ -86,8 +86,6 @@ test "a zombie's child that was seen isn't counted again" {
   expect missed_percents([[make, cc, assembler], [make, zombie], [reaping(make, 120)]])
     == [[(20, 20)], []]
 }
-
-fn unreadable(job: Job) -> Job { Job { ..job, is_unreadable: true } }
 
 test "a child that became unreadable isn't counted again when it's reaped" {
   seconds: List<List<Job>> = [

@@ -1,11 +1,10 @@
 // Watches a process whose threads start and end between any two calls on /proc. Its parent is idle.
 // The model uses none of the program's code.
 import random
-import sim
 import system { FakeDisk }
 import tasks
 import unix { FakeProcess }
-import ./helpers { path_of, stat_line, ticks_since_boot }
+import ./helpers { keep_exact_time, page_bytes, path_of, stat_line, ticks_since_boot }
 import ./procfs
 import ./tree { Tree }
 
@@ -91,18 +90,17 @@ RelayProc is Fs {
 
 fn sample_after_a_second(edit tree: Tree) {
   _ = tasks.sleep(1s)
-  tree.update(procfs.take_sample(4096))
+  tree.update(procfs.take_sample(page_bytes))
 }
 
 test "a process is called exited only once it has, however fast its threads come and go" (
   seed: u32,
 ) {
   set_time_limit(120s)
-  run_as_written()
-  sim.set_max_delay(0s)
+  keep_exact_time()
   with Threads = Relay { rng: random.new(seed), pace: each(1, 4, 12) }, Fs = RelayProc {} {
     _ = tasks.sleep(10s)
-    first = procfs.take_first_sample(4096)
+    first = procfs.take_first_sample(page_bytes)
     used_before = Threads.ticks_used()
     expect first.running.has(child) or first.unreadable.has(child)
 

@@ -1,10 +1,9 @@
 // Samples processes that work at steady rates, on a machine so busy that a sample can be held up at
 // any point. Each figure has to be the true rate all the same.
-import sim
 import system { FakeDisk }
 import tasks
-import unix { FakeProcess, Process }
-import ./helpers { stat_line }
+import unix { FakeProcess }
+import ./helpers { keep_exact_time, page_bytes, stat_line, ticks_since_boot }
 import ./procfs
 import ./sample { Pid }
 import ./tree { Tree }
@@ -47,21 +46,20 @@ LiveProc is Fs {
 // Waits out any stall, and brings each process's time up to date.
 fn catch_up() {
   _ = tasks.sleep(Load.pass_a_moment())
-  ticks = Process.read_clock(:since_boot) / 10_000_000
+  ticks = ticks_since_boot()
   for pid in pids {
     Fs.write_file("/proc/{pid}/stat", stat_line(pid, "job", ticks: pid * ticks))
   }
 }
 
 test "each figure is the true rate, wherever a sample is held up" {
-  run_as_written()
-  sim.set_max_delay(0s)
+  keep_exact_time()
   load = BusyProc { moments_to_stall: each(1..=30), stall: each(30ms, 700ms, 20s) }
   with Load = load, Fs = LiveProc {} {
-    var tree = Tree.new(pids, procfs.take_sample(4096))
+    var tree = Tree.new(pids, procfs.take_sample(page_bytes))
     for _ in 0..3 {
       _ = tasks.sleep(1s)
-      tree.update(procfs.take_sample(4096))
+      tree.update(procfs.take_sample(page_bytes))
       for entry in tree.entries { expect entry.usage.cpu == 1000 * entry.id().pid }
     }
   }

@@ -1,4 +1,4 @@
-import ./helpers { Job, World, cc, editor, make, stranger, tests }
+import ./helpers { Job, World, cc, editor, make, stranger, tests, unreadable }
 import ./usage { Usage }
 
 // Returns the names in order, with a dot for each level of depth.
@@ -125,7 +125,7 @@ test "a process that can't be read isn't taken to have exited" {
   var world = World.new()
   var tree = Tree.new([10], world.next([editor]))
   busy = Job { ..editor, cpu: 40 }
-  tree.wait(edit world, 10, [Job { ..busy, is_unreadable: true }])
+  tree.wait(edit world, 10, [unreadable(busy)])
   expect tree.outline() == "editor" and tree.entries[0].status is :unreadable
   tree.update(world.next([busy]))
   expect tree.entries[0].status is :running and tree.usage("editor")?.cpu == 400
@@ -185,7 +185,7 @@ test "a spike moves nothing, even if the process becomes unreadable and keeps th
   var tree = Tree.new([10], world.next([editor, tests]))
   tree.wait(edit world, 10, [editor, tests, make, cc])
   tree.wait(edit world, 1, [editor, tests, make, Job { ..cc, cpu: 400 }])
-  tree.wait(edit world, 10, [editor, tests, make, Job { ..cc, is_unreadable: true }])
+  tree.wait(edit world, 10, [editor, tests, make, unreadable(cc)])
   expect tree.outline() == "editor .tests .make ..cc"
 }
 

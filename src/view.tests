@@ -1,10 +1,6 @@
 import ./desk { Desk, down, end, home, left, page_down, page_up, right, up }
-import ./helpers { Job, cc, editor, make, tests }
+import ./helpers { Job, cc, editor, make, tests, unreadable, workers }
 import ./sample { Pid }
-
-fn workers(count: Int) -> List<Job> {
-  List.filled_by(count, i => Job { pid: 100 + i, name: "worker", parent: editor.pid })
-}
 
 test "the screen shows the tree, with the first row selected" {
   var desk = Desk.new([editor, make, cc])
@@ -179,7 +175,7 @@ test "exited processes add nothing to a sort" {
 test "an unreadable process's last readings count, until it's found to have exited" {
   (a, b) = (child(11, "a", cpu: 20, mib: 5), child(12, "b", cpu: 30, mib: 7))
   var desk = Desk.new([builder, a, b])
-  desk.wait(1, [builder, Job { ..b, is_unreadable: true }])
+  desk.wait(1, [builder, unreadable(b)])
   expect desk.shows("30.0        7.0       0.00      b (unreadable)")
   desk.press(left)
   expect desk.lines()[1] == "     10     40.0        9.0       0.10  ▸ make [3 processes, 1 live]"
@@ -191,7 +187,7 @@ test "an unreadable process's last readings count, until it's found to have exit
 test "a sort counts an unreadable process, and not an exited one" {
   (a, b, c) = (child(11, "a", 90, 90), child(12, "b", 60, 60), child(13, "c", 30, 30))
   var desk = Desk.new([editor, a, b, c])
-  desk.wait(1, [editor, Job { ..b, is_unreadable: true }, c])
+  desk.wait(1, [editor, unreadable(b), c])
   expect desk.pids() == [10, 11, 12, 13]
   desk.press(each("c", "m"))
   expect desk.pids() == [10, 12, 13, 11]
