@@ -1,5 +1,5 @@
 // Watches made-up builds, and reads what they cost.
-import ./desk { Desk, down, end, home }
+import ./desk { Desk, ScreenRow, down, end, home }
 import ./helpers { Job, World, sh, unreadable }
 import ./tree { Tree }
 
@@ -73,7 +73,7 @@ test "a job that's killed with its parent during a sample isn't counted again by
   unreaped: List<Job> = each([], [Job { ..runner, is_zombie: true }], [unreadable(runner)])
   desk.wait(1, [Job { ..reaper, reaped: 300 }, shell] + unreaped)
   for _ in 0..8 {
-    expect desk.lines()[1].words().get(1) == "0.0" and desk.status().starts_with("3.00 s")
+    expect desk.rows()[0].cpu == "0.0" and desk.status().starts_with("3.00 s")
     desk.wait(1, [reaper, shell])
   }
 
@@ -131,9 +131,9 @@ test "z starts the times and peaks again, and changes nothing else" {
   var desk = after_a_has_exited()
   desk.wait(5, [sh, ninja, Job { ..b, cpu: each(0, 7) }])
   desk.press(each("", " "))
-  expected = desk.lines()[1..=desk.pids().size].map(row => row[..34] + "0.00" + row[38..])
+  expected = desk.rows().map(row => ScreenRow { ..row, time: "0.00" })
   desk.press("z")
-  expect desk.lines()[1..=desk.pids().size] == expected
+  expect desk.rows() == expected
   expect desk.status() == "0.00 s, peak 83.0 MiB: 11 ninja -j2"
 
   desk.wait(1, [sh, ninja, Job { ..b, cpu: 50 }])

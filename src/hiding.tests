@@ -145,7 +145,7 @@ test "an orphan takes the place of its hidden parent, even a folded one" {
   desk.wait(1, [sh, a, orphan, c])
   before = desk.lines()
   desk.press("x")
-  expect desk.lines()[1..5].map(line => copy line[40..]) == ["▾ sh", "    a", "    d", "    c"]
+  expect desk.rows().map(row => row.branch) == ["▾ sh", "    a", "    d", "    c"]
   desk.press("x")
   expect desk.lines() == before
 }

@@ -6,6 +6,7 @@ import system { FakeDisk, FakeEnv, FakeLog, FakeStdin, FakeStdout }
 import tasks
 import unix { FakeMachine, FakeProcess, FakeTerminal }
 import extra/tui
+import ./desk { ScreenRow, rows_in }
 import ./helpers { keep_exact_time, page_bytes, stat_line }
 import ./kernel { Habits, Kernel, KernelProc, Linux, chosen, chosen_pid, init }
 
@@ -36,11 +37,13 @@ test "it shows the chosen process, q quits, and the terminal is put back" {
   expect Stdout.out.contains("editor") and not Stdout.out.contains("init")
 }
 
-fn screen_text() -> Text {
+fn screen() -> tui.Frame {
   var pane = tui.Pane.new(80, 24, 0)
   _ = pane.push(Stdout.out)
-  pane.frame(0).text()
+  pane.frame(0)
 }
+
+fn screen_rows() -> List<ScreenRow> { rows_in(screen()) }
 
 test "the first screen has a real figure, a command line and memory in the machine's own pages" {
   keep_exact_time()
@@ -55,7 +58,7 @@ test "the first screen has a real figure, a command line and memory in the machi
   })
 }
 
-fn screen_shows(text: Str) -> Bool { screen_text().contains(text) }
+fn screen_shows(text: Str) -> Bool { screen().text().contains(text) }
 
 // The sample that starts at this time is slow, and may then fail.
 data Trouble { at: Duration, delay: Duration, is_failing: Bool = false }
@@ -203,7 +206,7 @@ test "a process that keeps one processor busy shows 100% through a slow sample" 
       for step in 1..=120 {
         _ = tasks.sleep(50ms)
         Fs.write_file("/proc/10/stat", stat_line(10, "editor", ticks: 5 * step))
-        if step > 30 { expect screen_text().lines()[1].words().get(1) == "100.0" }
+        if step > 30 { expect screen_rows()[0].cpu == "100.0" }
       }
     },
     Trouble { at: 5500ms, delay: 700ms },
@@ -224,7 +227,7 @@ fn expect_after_work(offset: Duration, length: Duration, top: Str, trouble: Trou
 
     // Nothing would move it back, since idle rows are tied.
     _ = tasks.sleep(6s)
-    expect screen_text().lines()[2].contains(top)
+    expect screen_rows()[1].branch.contains(top)
   }, trouble)
 }
 
@@ -389,7 +392,8 @@ test "a job that ends during the first sample brings none of its earlier life" {
     Stdin.after(7s, "q")
     _ = tasks.all(main, () => {
       _ = tasks.sleep(1s)
-      expect screen_text().lines()[1].words().list()[..4] == ["{chosen_pid}", "0.0", "1.0", "0.00"]
+      top = screen_rows()[0]
+      expect (top.pid, top.cpu, top.memory, top.time) == (chosen_pid, "0.0", "1.0", "0.00")
       _ = tasks.sleep(5s)
       run_a_job(20)
     })

@@ -1,8 +1,7 @@
 // Plays random lives of processes and random keys, and checks the rules in NOTES.md against the
 // text on the screen. The model is written from those rules, and uses none of the program's code.
 import random
-import extra/term_ui as ui
-import ./desk { Desk, down, end, home, left, page_down, page_up, right, up }
+import ./desk { Desk, ScreenRow, down, end, home, left, page_down, page_up, right, up }
 import ./helpers { Job, editor }
 
 // A process is known by its position in `Model.lives`, which is also its name.
@@ -158,19 +157,20 @@ fn Model.covered(self, line: Line) -> List<Int> {
   if line.is_folded { @branch(line.life) } else { [line.life] }
 }
 
-fn parse_line(text: Str) -> Line? {
-  [_, cpu, memory, time, ..] = text.words().list() else return none
-  usage = (try cpu.replace(".", "").to_int(), try memory.replace(".", "").to_int())
-  tree_part = text[40..].replace("▸", " ").replace("▾", " ")
-  label = tree_part.trim_start()
-  name = try label.words().first()
+// Returns a figure in units of its last digit.
+fn digits_of(figure: Str) -> Int { figure.replace(".", "").to_int() else panic("it's a figure") }
+
+fn Line.new(row: ScreenRow) -> Line {
+  unmarked = row.branch.replace("▸", " ").replace("▾", " ")
+  label = unmarked.trim_start()
+  name = label.cut(' ').0
   Line {
-    life: try name.to_int(),
-    usage,
-    time: try time.replace(".", "").to_int(),
-    depth: (tree_part.size - label.size) / 2 - 1,
-    is_folded: text.contains("▸"),
-    notes: label[name.size..].trim_end(),
+    life: name.to_int() else panic("a life's name is its number"),
+    usage: (digits_of(row.cpu), digits_of(row.memory)),
+    time: digits_of(row.time),
+    depth: (unmarked.size - label.size) / 2 - 1,
+    is_folded: row.branch.contains("▸"),
+    notes: label[name.size..],
   }
 }
 
@@ -179,15 +179,10 @@ data Screen { lines: List<Line>, selected: Int?, status: Text }
 fn Screen.row_of(self, life: Int?) -> Size? { @lines.find_where(line => line.life == life) }
 
 fn read_screen(edit desk: Desk) -> Screen {
-  frame = desk.frame()
-  texts = frame.text().lines().map(text => copy text)
-  highlighted = ui.highlighted_text(frame)
-  selected =
-    texts.first_where(text => not highlighted.is_blank() and text.trim() == highlighted.trim())
   Screen {
-    lines: texts.filter_map(text => parse_line(text)),
-    selected: if selected is some(text) { parse_line(text)?.life } else { none },
-    status: texts[texts.size - 2].trim_end(),
+    lines: desk.rows().map(row => Line.new(row)),
+    selected: desk.highlighted_row().map(row => Line.new(row).life),
+    status: desk.status(),
   }
 }
 
@@ -409,7 +404,7 @@ test "while no row is selected, new rows never scroll the list" (seed: u32) {
 // The spike lasts up to three samples. It may be the whole life of a new process.
 test "one brief spike never reorders the list" (seed: u32) {
   var rng = random.new(seed)
-  var jobs: List<Job> = [editor]
+  var jobs: List<Job> = [Job { ..editor, name: "10" }]
   for pid in 11..17 {
     parent = 10 + rng.below(pid - 10)
     jobs.push(Job { pid, name: "{pid}", parent, cpu: 5 * rng.below(3), mib: 5 * rng.below(3) })

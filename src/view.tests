@@ -197,12 +197,7 @@ test "a row is dimmed only if nothing that it stands for is running" {
   var desk = Desk.new([editor, make, cc, tests])
   desk.press(down + " " + home)
   desk.wait(1, [editor, cc])
-  dimmed = desk.frame().runs().filter_map(runs => {
-    run = try runs.first()
-    if run.style.dim { (try run.text.words().first()).to_int() } else { none }
-  })
-
-  expect dimmed == [40]
+  expect desk.dimmed() == [40]
 }
 
 test "a fold inside another is counted once, and is kept" {
