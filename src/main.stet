@@ -102,7 +102,7 @@ fn print_report(watched: Tree) {
   io.write_stdout(lines.join("")) catch e { Log.line("steady: can't print the report: {e}") }
 }
 
-fn main() -> u8 {
+pub fn main() -> u8 {
   options = cli.read<Options>("steady") catch e { return cli.report(e) }
   ending = run(options.pids) catch failure { return io.report(1, "steady: {failure.message}") }
   match ending {

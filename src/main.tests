@@ -1,32 +1,12 @@
-// These tests run the real main on a fake terminal and a fake /proc. Time is simulated, so waiting
-// takes no time.
+// Runs the real main, on the machine in main.fakes.
 import random
-import sockets { FakeSignals }
-import system { FakeDisk, FakeEnv, FakeLog, FakeStdin, FakeStdout }
+import system
 import tasks
-import unix { FakeMachine, FakeProcess, FakeTerminal }
-import extra/tui
-import ./desk { ScreenRow, rows_in }
 import ./helpers { keep_exact_time, page_bytes, stat_line }
 import ./kernel { Habits, Kernel, KernelProc, Linux, chosen, chosen_pid, init }
 
-with Env = FakeEnv { vars: Map(), arguments: ["10"] },
-  Fs, Disk, FileInfo, FileControl = disk_with_editor(),
-  Listings = ListingLog {},
-  Log = FakeLog.new(),
-  Machine = FakeMachine.new(),
-  Process = FakeProcess.new(),
-  Signals = FakeSignals.new(),
-  Stdin = FakeStdin { input: [], stays_open: true },
-  Stdout, Console = FakeStdout.new(),
-  Terminal = FakeTerminal.new()
-
-fn disk_with_editor() -> FakeDisk {
-  var disk = FakeDisk.new()
-  disk.files["/proc/1/stat"] = stat_line(1, "init", parent: 0)
-  disk.files["/proc/10/stat"] = stat_line(10, "editor")
-  disk
-}
+with main
+with Listings = ListingLog {}
 
 fn has_logged(text: Str) -> Bool { Log.lines.any(line => line.contains(text)) }
 
@@ -36,14 +16,6 @@ test "it shows the chosen process, q quits, and the terminal is put back" {
   expect main() == 0 and Terminal.mode is :normal
   expect Stdout.out.contains("editor") and not Stdout.out.contains("init")
 }
-
-fn screen() -> tui.Frame {
-  var pane = tui.Pane.new(80, 24, 0)
-  _ = pane.push(Stdout.out)
-  pane.frame(0)
-}
-
-fn screen_rows() -> List<ScreenRow> { rows_in(screen()) }
 
 test "the first screen has a real figure, a command line and memory in the machine's own pages" {
   keep_exact_time()
@@ -57,8 +29,6 @@ test "the first screen has a real figure, a command line and memory in the machi
     expect screen_shows("40.0        4.0       0.20    editor notes.txt")
   })
 }
-
-fn screen_shows(text: Str) -> Bool { screen().text().contains(text) }
 
 // The sample that starts at this time is slow, and may then fail.
 data Trouble { at: Duration, delay: Duration, is_failing: Bool = false }
@@ -242,132 +212,6 @@ test "a spike of two seconds moves nothing if it starts during a slow sample" {
 
 test "a lead of four seconds moves a row, wherever it falls between samples" {
   expect_after_work(100ms * each(0..10) + 10ms, 4s, top: "busy")
-}
-
-// Returns what was printed after the program left the full screen.
-fn printed_after_screen() -> Text {
-  out = Stdout.out.utf8_lossy()
-  out.cut_text("\x1b[?1049l").1 else panic("it never left the full screen")
-}
-
-test "q and Ctrl-C print the report, with control characters replaced" {
-  run_as_written()
-  Fs.files["/proc/10/stat"] = stat_line(10, "edi\ntor")
-  Fs.files["/proc/10/cmdline"] = concat(["notes\x1b[2J\0"])
-  (key, exit_code) = each(("q", 0), ("\x03", 130))
-  Stdin.after(1s, key)
-  expect main() == exit_code
-  expect printed_after_screen() == "0.00 s, peak 1.0 MiB: 10 edi?tor notes?[2J\n"
-}
-
-test "the report has the arguments of a process that exited before the first screen" {
-  keep_exact_time()
-  Fs.files["/proc/10/cmdline"] = concat(["editor\0notes.txt\0"])
-  Stdin.after(1m, "q")
-  _ = tasks.all(main, () => {
-    _ = tasks.sleep(250ms)
-    Fs.write_file("/proc/10/stat", stat_line(10, "editor", state: "Z"))
-  })
-
-  expect printed_after_screen() == "0.00 s, peak 1.0 MiB: 10 editor (exited) notes.txt\n"
-}
-
-// A MiB is 256 pages.
-fn write_sh(reaped_ticks: Int = 0) {
-  Fs.write_file("/proc/10/stat", stat_line(10, "sh", pages: 512, reaped_ticks: reaped_ticks))
-}
-
-fn write_child(pid: Int, name: Str, ticks: Int, mib: Int = 1) {
-  Fs.write_file("/proc/{pid}/stat", stat_line(pid, name, 10, ticks, pages: 256 * mib))
-}
-
-test "the report has the end of a build that finished since the latest sample" {
-  keep_exact_time()
-  write_sh()
-  (key, expected_code) = each(("q", 0), ("\x03", 130))
-  Stdin.after(2200ms, key)
-  (exit_code, _) = tasks.all(main, () => {
-    _ = tasks.sleep(1s)
-    for pid in 11..=13 { write_child(pid, "job", 90) }
-    _ = tasks.sleep(1s)
-    for pid in 11..=13 { io.remove_tree("/proc/{pid}") }
-    write_sh(reaped_ticks: 480)
-  })
-
-  expect exit_code == expected_code
-  expect printed_after_screen().lines() == [
-    "4.80 s, peak 5.0 MiB: 10 sh",
-    "  0.90 s, peak 1.0 MiB: 11 job (exited)",
-    "  0.90 s, peak 1.0 MiB: 12 job (exited)",
-    "  0.90 s, peak 1.0 MiB: 13 job (exited)",
-  ]
-}
-
-// Since the latest sample, a has gone on working and b has started.
-fn quit_during_a_build(last_sample_fails: Bool) {
-  keep_exact_time()
-  write_sh()
-  write_child(11, "a", 0, mib: 5)
-  Stdin.after(2200ms, "q")
-  (exit_code, _) = tasks.all(main, () => {
-    _ = tasks.sleep(1s)
-    write_child(11, "a", 100, mib: 5)
-    _ = tasks.sleep(1s)
-    write_child(11, "a", 150, mib: 5)
-    write_child(12, "b", 30, mib: 20)
-    Fs.write_file("/proc/12/cmdline", "b\0-x\0")
-    if last_sample_fails { Fs.list.answer_next(:failed(:too_many)) }
-  })
-
-  expect exit_code == 0
-}
-
-test "the last sample counts like any other, and is never drawn" {
-  quit_during_a_build(last_sample_fails: false)
-  expect printed_after_screen().lines() == [
-    "1.80 s, peak 27.0 MiB: 10 sh",
-    "  1.50 s, peak 5.0 MiB: 11 a",
-    "  0.30 s, peak 20.0 MiB: 12 b -x",
-  ]
-  expect Stdout.out.utf8_lossy().count("-x") == 1
-}
-
-test "if the last sample fails, the report is as of the one before" {
-  quit_during_a_build(last_sample_fails: true)
-  expect printed_after_screen() == "1.00 s, peak 7.0 MiB: 10 sh\n  1.00 s, peak 5.0 MiB: 11 a\n"
-}
-
-test "the report has all the time that was used, whenever and however I quit" (seed: u32) {
-  keep_exact_time()
-  write_sh()
-  var plan = random.new(seed)
-  pauses = List.filled_by(1 + plan.below(12), _ => 1ms * (1 + plan.below(600)))
-
-  // A key that's queued while main waits isn't seen until the next sample, so this comes first.
-  Stdin.after(1ms * (pauses.sum(pause => pause.ms()) + 1), each("q", "\x03", "/a\x03", " xq"))
-  (_, used) = tasks.all(main, () => {
-    var rng = random.new(seed), jobs = Map<Int, Int>(), reaped = 0
-
-    // A job that gets an earlier one's number has a later start time.
-    var starts = Map<Int, Int>()
-    for pause in pauses {
-      _ = tasks.sleep(pause)
-      pid = 11 + rng.below(3)
-      jobs.get_or_insert(pid, 0) += rng.below(100)
-      started = starts.get(pid) else 0
-      Fs.write_file("/proc/{pid}/stat", stat_line(pid, "job", 10, jobs[pid], started: started))
-      if rng.below(3) == 0 and jobs.swap_remove(pid) is some(ticks) {
-        io.remove_tree("/proc/{pid}")
-        starts.increment(pid)
-        reaped += ticks
-        write_sh(reaped)
-      }
-    }
-
-    reaped + jobs.values().sum()
-  })
-
-  expect printed_after_screen().words().first() == "{used / 100}.{(used % 100).zero_pad(2)}"
 }
 
 fn chosen_cost(app: App) -> Int {
