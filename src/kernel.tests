@@ -1,5 +1,8 @@
 // A model of Linux's processes, and a /proc that shows them. They can fork, work, exit and be
 // reaped between any two calls on /proc. The model uses none of the program's code.
+//
+// It's for races inside a sample, which the ready-made samples of accounting.tests can't show. But
+// it can't say how much time the readings leave unclear, so it gives only an upper limit.
 import random
 import system
 import tasks
@@ -37,7 +40,7 @@ pub const chosen = 1
 pub const chosen_pid = 15
 
 // What may happen at random, beside exits and reaping.
-pub data Habits { works: Bool = false, forks: Bool = false, hides: Bool = false }
+pub data Habits { works: Bool = false, forks: Bool = false, denies_reads: Bool = false }
 
 pub type Kernel {
   rng: random.Rng,
@@ -162,7 +165,7 @@ pub fn Kernel.stir(edit self) {
     match @rng.below(6) {
       0 => if habits.forks { @grow() }
       1 => if habits.works and @tasks[at].stage is :running { @work(at, @rng.below(50)) }
-      2 => if habits.hides and at != chosen {
+      2 => if habits.denies_reads and at != chosen {
         @tasks[at].is_unreadable = not @tasks[at].is_unreadable
       }
       else => if at != chosen {

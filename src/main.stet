@@ -30,7 +30,7 @@ const time_to_stop = 5s
 type Failure { message: LogLine }
 
 // Processor use is the difference between two samples, so the first screen waits for a second one.
-fn start(pids: [Pid], page_bytes: Int) -> Tree {
+pub fn start(pids: [Pid], page_bytes: Int) -> Tree {
   first = procfs.take_first_sample(page_bytes) catch e { fail cannot_sample(e) }
   var watched = Tree.new(pids, first) catch tree.ChoiceError(problem) {
     fail Failure {
@@ -63,7 +63,7 @@ fn sample_when_due(edit app: App, edit last_took: Duration, page_bytes: Int) {
   }
 }
 
-fn sample_now(edit app: App, page_bytes: Int) {
+pub fn sample_now(edit app: App, page_bytes: Int) {
   latest = procfs.take_sample(page_bytes) catch e { return app.miss_sample("{e}") }
   app.add_sample(latest)
   app.update_commands(id => procfs.read_command(id, page_bytes))

@@ -64,14 +64,14 @@ test "a process that's freeing its memory has exited, so that 0 isn't its last r
 }
 
 // What /proc shows of a thread at each stage of its life.
-table Stage | state: Str | flags: Int | has_memory: Bool {
-  working   | "S"        | 0x400000   | true
-  exiting   | "R"        | 0x400004   | true
-  freeing   | "R"        | 0x400004   | false
-  ended     | "Z"        | 0x400004   | false
+table ThreadStage | state: Str | flags: Int | has_memory: Bool {
+  working         | "S"        | 0x400000   | true
+  exiting         | "R"        | 0x400004   | true
+  freeing         | "R"        | 0x400004   | false
+  ended           | "Z"        | 0x400004   | false
 }
 
-fn write_thread(folder: Str, id: Int, stage: Stage, threads: Int, ticks: Int) {
+fn write_thread(folder: Str, id: Int, stage: ThreadStage, threads: Int, ticks: Int) {
   pages = if stage.has_memory { 100 } else { 0 }
   Fs.files["{folder}/stat"] =
     stat_line(id, "t{id}", 1, ticks, pages, stage.state, threads, stage.flags)
@@ -79,7 +79,7 @@ fn write_thread(folder: Str, id: Int, stage: Stage, threads: Int, ticks: Int) {
 }
 
 test "a process runs, with its real memory and command line, for as long as any thread works" {
-  stages = List.filled_by(each(1..=3), _ => each(Stage.all))
+  stages = List.filled_by(each(1..=3), _ => each(ThreadStage.all))
   write_thread("/proc/7", 7, stages[0], stages.size, ticks: 30)
   for at, stage in stages {
     write_thread("/proc/7/task/{7 + at}", 7 + at, stage, stages.size, ticks: 10)
