@@ -3,7 +3,6 @@ import io
 import random
 import tasks
 import ./helpers { keep_exact_time, stat_line }
-
 import ./main { printed_after_screen }
 
 with main
