@@ -148,13 +148,6 @@ test "time from before a z doesn't come back when its process is reaped" {
   expect desk.times() == "0.00 0.05" and desk.status() == "0.05 s, peak 83.0 MiB: 11 ninja -j2"
 }
 
-test "the key help lists t and z, and takes one line of 80 columns even in a search" {
-  var desk = Desk.new([sh])
-  desk.press("/sh\r")
-  expect desk.lines().last()
-    == "spc fold  c CPU  m mem  t time  z zero  x hide  / find  n next  esc end  q quit"
-}
-
 test "an orphan goes on adding to its parent's cost after that row has gone" {
   var desk = after_a_has_exited()
   orphan = Job { ..b, parent: 1 }

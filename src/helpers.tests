@@ -30,10 +30,13 @@ pub const sh = Job { pid: 10, name: "sh", mib: 2 }
 
 pub fn unreadable(job: Job) -> Job { Job { ..job, is_unreadable: true } }
 
-// Returns idle children of the editor or sh.
-pub fn workers(count: Int) -> List<Job> {
-  List.filled_by(count, i => Job { pid: 100 + i, name: "worker", parent: editor.pid })
+// Returns a child of the editor or sh.
+pub fn child(pid: Pid, name: Str, cpu: Size = 0, mib: Size = 1) -> Job {
+  Job { pid, name, parent: editor.pid, cpu, mib }
 }
+
+// Returns idle children of the editor or sh.
+pub fn workers(count: Int) -> List<Job> { List.filled_by(count, i => child(100 + i, "worker")) }
 
 // A machine whose clock moves on a second with each sample.
 pub type World { latest: Sample = Sample.new(1h) }
