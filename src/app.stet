@@ -189,8 +189,7 @@ pub fn App.move_selection(edit self, distance: Int) {
   @select_row(@row_below_place() + if distance > 0 { distance - 1 } else { distance })
 }
 
-pub fn App.fit_to_height(edit self, height: Size) {
-  shown = @rows()
+pub fn App.fit_to_height(edit self, shown: [Row], height: Size) {
   @scrolling.fit(shown.size, height, has_selection: @selection_in(shown) is not none)
 }
 

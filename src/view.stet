@@ -15,8 +15,9 @@ pub fn show(edit app: App) {
   headings(app.tree.sorted_by, app.hides_exited)
   ui.with_size((_, height) => {
     move_keys(edit app, height)
-    app.fit_to_height(height)
-    process_list(app, height)
+    shown = app.rows()
+    app.fit_to_height(shown, height)
+    process_list(app, shown, height)
   })
 
   status_line(app)
@@ -99,8 +100,7 @@ fn headings(sorted_by: Measure, hides_exited: Bool) {
   ui.label("{titles}  PROCESS{note}", style: Style { bold: true, underline: true })
 }
 
-fn process_list(app: App, height: Size) {
-  shown = app.rows()
+fn process_list(app: App, shown: [Row], height: Size) {
   selected = app.selection_in(shown)?.row
   top = app.scrolling.top()
   for at in top..min(top + height, shown.size) { process_line(app, shown[at], at == selected) }
