@@ -33,7 +33,7 @@ const time_end = 38
 const gap_end = 40
 
 // Returns none for a line that isn't a process's.
-pub fn parse_row(line: Str) -> ScreenRow? {
+fn parse_row(line: Str) -> ScreenRow? {
   figures = try line.slice(0, gap_end)
   pid = try figures[..pid_end].trim_start().to_int()
   if not figures[time_end..].is_blank() { return none }
@@ -54,6 +54,15 @@ pub fn rows_in(frame: tui.Frame) -> List<ScreenRow> {
     parse_row(line) else panic("this isn't a process's line: {line}")
   })
 }
+
+pub fn highlighted_in(frame: tui.Frame) -> ScreenRow? {
+  (text, highlighted) = (frame.text(), ui.highlighted_text(frame))
+  if highlighted.is_blank() { return none }
+  line = text.lines().first_where(line => line.trim() == highlighted.trim())
+  parse_row(line else panic("the highlight isn't one whole line: {highlighted}"))
+}
+
+pub fn status_in(frame: tui.Frame) -> Text { frame.text().lines().last_items(2)[0].trim_end() }
 
 // The program on a screen, as it watches the editor.
 pub type Desk { world: World, pub app: App, pub session: ui.Session }
@@ -85,22 +94,14 @@ pub fn Desk.shows(edit self, text: Str) -> Bool { @frame().text().contains(text)
 
 pub fn Desk.rows(edit self) -> List<ScreenRow> { rows_in(@frame()) }
 
-pub fn Desk.highlighted_row(edit self) -> ScreenRow? {
-  frame = @frame()
-  (text, highlighted) = (frame.text(), ui.highlighted_text(frame))
-  if highlighted.is_blank() { return none }
-  line = text.lines().first_where(line => line.trim() == highlighted.trim())
-  parse_row(line else panic("the highlight isn't one whole line: {highlighted}"))
-}
-
 // Returns the number of the highlighted process.
-pub fn Desk.highlighted(edit self) -> Int? { @highlighted_row()?.pid }
+pub fn Desk.highlighted(edit self) -> Int? { highlighted_in(@frame())?.pid }
 
 pub fn Desk.pids(edit self) -> List<Int> { @rows().map(row => row.pid) }
 
 pub fn Desk.times(edit self) -> Text { @rows().map(row => row.time).join(" ") }
 
-pub fn Desk.status(edit self) -> Text { @lines().last_items(2)[0] }
+pub fn Desk.status(edit self) -> Text { status_in(@frame()) }
 
 // Returns the numbers on the rows that are marked as matches.
 pub fn Desk.marked(edit self) -> List<Int> { @pids_in_style(style => style.color is :yellow) }

@@ -1,7 +1,10 @@
 // Plays random lives of processes and random keys, and checks the rules in NOTES.md against the
 // text on the screen. The model is written from those rules, and uses none of the program's code.
 import random
-import ./desk { Desk, ScreenRow, down, end, home, left, page_down, page_up, right, up }
+import ./desk {
+  Desk, ScreenRow, down, end, highlighted_in, home, left, page_down, page_up, right, rows_in,
+  status_in, up,
+}
 import ./helpers { Job, editor }
 
 // A process is known by its position in `Model.lives`, which is also its name.
@@ -179,10 +182,11 @@ data Screen { lines: List<Line>, selected: Int?, status: Text }
 fn Screen.row_of(self, life: Int?) -> Size? { @lines.find_where(line => line.life == life) }
 
 fn read_screen(edit desk: Desk) -> Screen {
+  frame = desk.frame()
   Screen {
-    lines: desk.rows().map(row => Line.new(row)),
-    selected: desk.highlighted_row().map(row => Line.new(row).life),
-    status: desk.status(),
+    lines: rows_in(frame).map(row => Line.new(row)),
+    selected: highlighted_in(frame).map(row => Line.new(row).life),
+    status: status_in(frame),
   }
 }
 
