@@ -35,6 +35,7 @@
 - A thread's number is refused as not running, and so is a zombie's.
 - A process counts as exited once all of its threads have begun to exit, so its last reading is from
   before it freed its memory.
+- An exited row shows 0.0 for CPU and memory, and has its last readings after its name.
 - An orphan stays in its branch. When its parent's row goes, it takes that row's place.
 - A process that can no longer be read is marked on its row, though not in its cost, and keeps its
   place. So is a departed one whose number passes straight to a process that can't be read. Its last
@@ -49,18 +50,26 @@
 ### Order
 - The first screen is sorted by CPU, and a newcomer starts below its siblings.
 - A lead counts only if it's over a twentieth, and over 2 points of CPU or 1 MiB.
-- A departed row keeps its place while others trade around it, until I sort.
+- A departed or unreadable row keeps its place while others trade around it, until I sort. As they
+  trade, they may cross it and whatever runs below it.
 
 ### Time
+- When a row goes, its time passes to its nearest ancestor that still has one. With no such ancestor,
+  the time leaves the columns, and stays in the costs.
 - It's unclear who reaped an orphan, a parent and child that go together just as a sample is taken,
-  and any process while it can't be read. An orphan's time can also put an ancestor's brief jobs on
+  and any process while it can't be read. Each ancestor can then lose up to that process's time, of
+  what no sample saw, over the next two samples or in each one while it's unreadable. So can the parent
+  of a job that ends during the first sample. An orphan's time can also put an ancestor's brief jobs on
   the row that adopted it.
+- If a process from before the first sample goes without ever being read, or before its parent is
+  known, anything older may have reaped it. Those processes lose all the time that no sample saw for
+  two samples, or more if they're exiting too.
 - A child that started after the first sample and could never be read is counted all at once, on its
   parent's row, when it's reaped.
 - A process that's found late brings the time that it has itself used since the first sample, even
-  if some of that was before a `z`.
+  if some of that was before a `z`. If the first sample couldn't read it, its time counts from its
+  first reading.
 - If the kernel's count for a process slips back, its time stands still until the count catches up.
-- When a row with no ancestor goes, its time leaves the columns, and stays in the costs.
 - A chosen process that's a child of another has its own line in the report, and can also be among
   that one's five.
 
@@ -74,17 +83,20 @@
 ### My place and the scrolling
 - Once the list is scrolled, the selected row keeps its line on the screen as others come and go. The
   exception is that when rows go, the list scrolls back as far as fills the screen.
-- When the selected row goes, my place is just above the row that followed it on the last screen. It
-  stays with that process through samples and sorts. If that row goes too, it passes to the next one
-  below that's left. With none, it's the end of the list, and stays there as rows are added. A
-  folded row that goes counts as if it had been unfolded.
+- When the selected row goes or is hidden, nothing is selected until I move. My place is just above
+  the row that followed it on the last screen, and stays with that process. If no row below it is left,
+  it's the end of the list, and stays there as rows are added. A folded row that goes counts as if it
+  had been unfolded.
 - ↑, ↓ and the page keys count their rows from that place, and stop at the ends of the list. `n` and
   Enter find the first match after it, and `N` the last before it. They wrap.
 
 ### Hiding exited rows
+- While exited rows are hidden, the heading says so, and the list closes up as if they had gone. Their
+  children take their places, and their time is on the nearest ancestor that's shown. Folds still
+  count them, but a search ignores them, even inside a fold.
 - `x` hides an exited process even if it's folded. It comes back with its fold, unless a process
   below it was selected at a sample, in a search or when I pressed `x`.
+- Until a hidden row goes, its children are still sorted and ranked together, as its branch.
 - A selected row that's hidden is still selected if it's shown again before I move. If my place
   passed over hidden rows, it goes back above them when they're shown, unless I've sorted.
 - A row whose children are all hidden keeps its `▾`, and can be folded.
-- While exited rows are hidden, a search also ignores the exited processes inside a fold.

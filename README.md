@@ -1,24 +1,49 @@
 # steady
 
-A live terminal tree of chosen processes and their descendants, for Linux. Folded branches show
-combined usage, and rows stay put long enough to read. When you quit, it prints what each process cost.
+steady shows what a build, an editor or any other Linux process costs in processor time and memory.
+It draws a live tree of the processes that you choose and their descendants, and its rows stay put
+long enough to read. When you quit, it prints what each process cost.
+
+## Watch a build
+Run these lines in a terminal, from this folder. They build steady, and then watch this project's
+tests being compiled and run, which takes about a minute.
 
     stet build
-    tmp/main $$             # this shell, and whatever it starts
-    tmp/main $$ $PPID       # any number of processes
+    sh -c 'sleep 1; stet test --fresh; sleep 2' > tmp/build.log 2>&1 &
+    tmp/main $!
+
+To watch your own build, put its command in place of `stet test --fresh`. The two sleeps let steady
+see its start and its end. You can also give `tmp/main` the numbers of any running processes.
 
 ```text
     PID   ↓CPU %    MEM MiB     TIME s    PROCESS
-   3826      1.0      412.9       0.31  ▾ editor notes.txt
-   3831    298.0      904.4      47.03    ▸ make [28 processes, 7 live] -j3
-   3829      0.0       21.7       0.42    ▾ pytest -x
-   3833      0.0        0.0       1.90        python3 (exited, was 64.0% 299.1 MiB) worker.py
+  18527      0.0        1.4       0.00  ▾ sh -c sleep 1; stet test --fresh; sle…
+  18530      0.0        0.0       0.00      sleep (exited, was 0.0% 1.6 MiB) 1
+  18531      1.0       16.1       0.04    ▾ stet test --fresh
+  18533    396.8      241.6      13.59        exe --job-from-stet check src/mai…
+13.63 s, peak 259.1 MiB: 18527 sh -c sleep 1; stet test --fresh; sleep 2
+```
+
+The figures come from a sample of /proc each second. `CPU %` is 100 for one busy processor, and
+`MEM MiB` is resident memory. `TIME s` adds up processor seconds from the first sample. A row's CPU and
+time include the children that were too brief for a sample to see.
+
+The line below the list gives the selected process's *cost*. That covers the process and everything
+that has ever been below it, including orphans and what they start. It has their processor time, and
+the most memory that they held together in one sample.
+
+When the screen says `Every watched process has exited.`, press `q`. The report gives the cost of
+each process that you chose, and of the five of its children whose costs have the most time.
+
+```text
+191.42 s, peak 453.4 MiB: 18527 sh (exited) -c sleep 1; stet test --fresh; sleep 2
+  189.59 s, peak 452.0 MiB: 18531 stet (exited) test --fresh
 ```
 
 | Key | What it does |
 |-|-|
 | ↑ ↓ or k j, Page Up, Page Down, Home, End | Moves the selection |
-| Space | Folds or unfolds the selected branch |
+| Space | Folds or unfolds the selected branch. A folded row shows the branch's totals |
 | ← → or h l | Folds (or goes to the parent), and unfolds |
 | c, m, t | Sorts by processor use, memory or time, at once |
 | z | Sets every time to 0.00, and every peak to what those processes hold now |
@@ -27,164 +52,108 @@ combined usage, and rows stay put long enough to read. When you quit, it prints 
 | n, N, Esc | Goes to the next or previous match, or clears the search |
 | q, Ctrl-C | Takes one last sample, quits and prints the report |
 
-It waits a second between samples of /proc. A folded row shows the sum of its own process and all
-that it hides. Siblings are ranked by what their whole branches use, and one passes another only
-after a clear lead in four samples in a row. A departed process lingers for five seconds, with its
-last readings after its name. It uses nothing, so its CPU and memory show 0.0, and it adds only its
-time to a fold or a sort. While sorted by time, rows never trade places by themselves.
-
-While exited rows are hidden, the heading says so, and the list closes up as if they had gone. Their
-children take their places, and their time is on the nearest ancestor that's shown. A search ignores
-them, but folds and costs still count them, and their five seconds run as usual.
-
-When the selected row goes or is hidden, nothing is selected until you move. Your place is kept, and the arrows,
-the page keys and a search carry on from there.
-
-100% is one processor. A row's CPU includes what the children that it waited for used without a
-sample seeing it, so a build of many brief jobs shows its cost. Memory is resident memory, so a page
-that several processes share counts for each of them.
-
-`TIME s` adds up the processor seconds that a row's CPU % has counted since the first sample. When a
-row goes, its time passes to its nearest ancestor that still has one.
-
-A process's *cost* covers it and everything that has ever been below it, orphans included. It has
-their time, and the most memory that they held together in one sample. The status line gives the
-selected process's. The report gives each chosen process's, and those of its five children whose
-costs have the most time, running or gone:
-
-```text
-47.12 s, peak 139.2 MiB: 5480 bash
-  47.03 s, peak 135.4 MiB: 5494 make (exited) -s -j3
-```
-
-It exits with 0 after q, 130 after Ctrl-C, 1 if it can't start and 2 for a wrong command line.
-NOTES.md has the finer rules.
+Siblings are ranked by what their whole branches use, and one passes another only after a clear lead
+in four samples in a row. An exited process keeps its row for five seconds. steady exits with 0 after
+`q`, 130 after Ctrl-C, 1 if it can't start and 2 for a wrong command line. NOTES.md has the finer rules.
 
 ## Limits
-- **Rows can stay out of order until you sort.** A row never passes a running sibling that it hasn't
-  beaten. So a busy row can wait below an idle one, if a neighbor between them keeps spiking, and
-  rows that rise from 0% to 38% in steps of 2 stay upside down. `c` or `m` puts them in order.
-- **Standard output has to be the terminal.** So `steady PID > costs.txt` is refused, and the report
-  has to be copied from the terminal.
-- **Time that may have been counted already is left out,** so a cost can be too low, with no warning.
-  What's lost is time that no sample saw, such as that of brief jobs. If it's unclear who reaped a
-  process, as when it goes with its parent, each ancestor can lose up to that process's time over
-  the next two samples. They can lose that much in every sample while it's unreadable.
-- **So is time that may be from before the first sample.**
-  - If a job ends during the first sample, its parent can lose up to the job's time in the same way.
-  - A process that couldn't be read then counts its time from its first reading.
-  - If one goes without ever being read, or before its parent is known, anything older may have
-    reaped it. Those processes lose all such time for two samples, or more if they're exiting too.
-    With `hidepid=1`, that happens whenever another user's process from before the start exits.
-- **A process is unreadable for a sample that can't settle whether it has exited.** That happens if
-  its first thread has ended and the others come and go too fast, or if it's caught as it ends. Its
-  row is marked, and keeps its last figures. A start on it says `can't read process`, and may work if
-  you try again. Threads of 100 µs caused that in none of 400 starts, and ones that did no work in 44.
-- **An unreadable process is known only by its number.** If one has never been read, and its number is
-  still listed and unreadable after it's reaped, its earlier time can count for its parent.
-- **A peak between samples is missed.**
-- **What a job uses after its last sample counts for the parent that waited for it.** So the last
-  second of a build can be in your shell's cost, and not in make's.
-- **A process that /proc stops listing is taken to have exited,** as `hidepid=2` makes happen when one
-  changes its user. If it's reaped later, or shows again after its row has gone, its earlier time
-  can count again.
-- **The screen may wait for a command line,** as `ps` does. Linux holds that read while the process's
-  memory map is locked. The figures stop and the keys don't respond until it's done, which took five
-  seconds for a process that was mapping 8 GiB.
-- **It sees only what /proc shows each second,** so it misses two kinds of work, with no warning. A
-  daemon that leaves its branch before any sample sees it there never gets a row, and adds nothing
-  to a total. The brief children of a parent that ignores SIGCHLD get no rows, and their time isn't
-  added to the parent's, so a busy branch can look idle.
+You're likely to meet these.
+- Standard input and standard output both have to be the terminal. So `steady PID > costs.txt` is
+  refused, and you have to copy the report from the terminal.
+- What a job uses after its last sample counts for the parent that waited for it. So the last second
+  of a build can be in the shell's cost, and not in make's.
+- An orphan's time after its last sample is in no cost, unless a watched process waits for it.
+- A peak between samples is missed, and a page that several processes share counts for each of them.
+- A command line's first word is dropped if it ends in `/NAME`, where NAME is the process's name. So
+  neither a program's path nor the title `nginx: master process /usr/sbin/nginx` is shown or found.
+- Rows can stay out of order until you sort, because a row never passes a running sibling that it
+  hasn't clearly beaten. A busy row can wait below a neighbor that keeps spiking.
+- A burst of just over two seconds can lead in four samples, and move a row.
+- Rows that only look like siblings while `x` hides a parent aren't ranked against each other.
+- With `NO_COLOR`, a search marks no row.
+- A daemon that leaves its branch before a sample sees it is never counted. Nor are the brief children
+  of a parent that ignores SIGCHLD, so a busy branch can look idle.
+
+These are rare.
+- A cost can be too low, with no warning. Time that no sample saw is left out if it may have been
+  counted already, or may be from before the first sample. That happens when it's unclear who waited
+  for a process, and with `hidepid=1` whenever another user's process from before the start exits.
+- The screen and the keys wait while Linux holds up the read of a command line, as `ps` does. That
+  took five seconds for a process that was mapping 8 GiB.
+- A process is marked as unreadable if a sample can't settle whether it has exited, as when its first
+  thread has ended and the others come and go very fast. A start on it says `can't read process`, and
+  may work if you try again.
+- A process that /proc stops listing, as it can with `hidepid=2`, is taken to have exited. Its earlier
+  time can then count again.
+- If a process was never readable, and its number is still listed and unreadable after it's reaped,
+  its earlier time can count for its parent.
 
 ## What's proved
-The proofs start at a sample and end at the list of rows. Reading /proc and drawing the screen are
-only tested, as is that the command passes each sample and key along.
+`stet prove` proves these for every input. The proofs start at a sample and end at the list of rows.
 
-Here, siblings are processes with the same parent, even one that `x` hides. So rows that only look like
-siblings while it's hidden can be out of order after a sort, or pass each other without a lead.
-
-- **Who's in the tree.** It starts with the chosen processes and their descendants. Each sample adds
-  every new descendant that it can trace through readable parents, and no other process. None is
-  there twice, and no sort, fold or sample drops one that's running or unreadable.
-- **Its shape.** The order and the indentation always match the parents. A newcomer goes under the
-  parent that the sample gives, and a process keeps its parent for as long as that has a row. Where
-  an orphan goes then, and that a chosen process goes under a chosen ancestor, are only tested. So
-  are the rows' order and indentation while exited ones are hidden.
-- **Totals.** A fold hides exactly its process's descendants, and its CPU, memory and time are exactly
-  the sums over that branch. However the tree is folded, each process is counted in exactly one row
-  while exited ones are shown. An exited process adds no CPU or memory to a total or a sort.
-- **Hiding.** While exited processes are hidden, none has a row. Every other process has one, unless
-  a fold that's shown hides it. The rows still add up to the whole tree's CPU and memory, and to its
-  time, or to less if a row with no ancestor is hidden. `x` changes no cost, nor which process is
-  selected, nor any process's readings or when it's due to go. Which ancestor shows a hidden row's
-  time, and that `x` twice restores the screen, are only tested.
-- **Time.** A sample lowers no row's time. The rows' sum grows by exactly the time that the sample
-  found, unless a row with no ancestor goes and takes its time away. Finding that time, with none of it
-  counted twice or from before the first sample, is only tested. So is which ancestor gets a departed
-  row's time.
-- **Costs.** Every row has one, and a sample lowers no cost's time or peak. A sample adds the time of
-  the processes that a cost covers, and raises the peak to their memory if that's more. `z` sets each
-  time to 0 and each peak to that memory. That arithmetic is proved, but that each sample and each `z`
-  apply it just once is only tested. So are which processes a cost covers, and the report.
-- **Starting again.** `z` sets every row's time to 0. It leaves the rows' order, folds, CPU and memory
-  alone, and the selection and your place too.
-- **The selection.** Neither a sort nor a sample changes which process is selected. The row picked
-  for the highlight has that process's number and start time, so it's never a newcomer's. One is
-  picked whenever the process is in the tree and neither a fold nor `x` hides it, and a sort can't
-  hide it. That a sample can't put it in a fold is only tested.
-- **Your place.** A sort leaves it with the same process. After a sample or `x`, it's just above the
-  first row that was below it and is still shown. Once the selected row has gone, ↓ selects the row below
-  your place and ↑ the row above, or the nearest if there's none. Working out which rows were below it,
-  the page keys and searching from it are only tested. That no fold hides it is checked each time it's
-  used.
-- **Memory.** After each sample, a running process's memory is that of its own latest reading.
-- **Reused numbers.** A newcomer starts unfolded, with no lead in the ranking, and its cost starts from
-  nothing. The old process's row never takes its readings. That each one's command line, CPU figure and
-  time are its own is only tested.
-- **Spikes.** Unless you sort, a running process passes a running sibling only if its branch was ahead
-  in each of the last four samples. As they trade, they may cross a departed or unreadable row, and
-  whatever runs below that. If nobody has such a lead, or the list is sorted by time, no siblings change
-  order. Adding up a branch's running processes is proved. That the sum uses the latest figures in the
-  sorted column, that samples are a second apart and that a sustained lead does move a row are only
-  tested.
-- **Sorts.** A sort puts siblings in order of their branches' totals, and leaves ties as they were.
-  It changes no process's parent, fold or readings, and starts the four samples again.
-- **Departures.** A departed process keeps its last readings, unchanged. It stays until the first
-  sample that's at least five seconds after the one that found it gone, and then it goes.
+- **The tree** starts with the chosen processes and their descendants. Each sample adds every new
+  descendant that it can trace through readable parents, and no other process. None is there twice,
+  and none is dropped while it's running or unreadable. A newcomer goes under its parent, and stays
+  there while that has a row. While exited rows are shown, the order and indentation match the parents.
+- **A fold** holds exactly its process's descendants, and shows exactly the sums over that branch. The
+  rows add up to the whole tree's CPU and memory, to which an exited process adds nothing. They add up
+  to its time too, unless `x` hides a row with no ancestor.
+- **`x`** takes away the row of each exited process, and every other has a row unless it's in a fold.
+  It changes no cost, no readings and no process's time to go, nor which process is selected.
+- **A sample** lowers no row's time, and no cost's time or peak. The rows' times grow by exactly what
+  it found, unless a row with no ancestor goes. Each running process shows its own latest memory.
+- **Every row has a cost.** Charging a sample to it adds the time of the processes that it covers, and
+  raises the peak to their memory if that's more. Starting it again sets the time to 0 and the peak to
+  that memory.
+- **`z`** sets every row's time to 0, and leaves the order, folds, CPU, memory, selection and your
+  place alone.
+- **The selection** stays with the same process through every sort and sample. Its row is picked by
+  number and start time, and is found whenever the process is neither in a fold nor hidden.
+- **Your place** is kept once the selected row has gone. A sort leaves it with the same process, and a
+  sample or `x` puts it above the first row that was below it and is still shown. ↓ and ↑ then select
+  the row on that side of it, or the nearest if there's none.
+- **A newcomer with a reused number** starts unfolded, with no lead and a cost of nothing. The old
+  process's row never takes its readings.
+- **A running process** passes a running sibling, unless you sort, only if its branch was ahead in each
+  of the last four samples. If none has such a lead, or the list is sorted by time, no siblings change
+  order.
+- **A sort** puts siblings in order of their branches' totals, and leaves ties as they were. It changes
+  no parent, fold or reading, and starts the four samples again.
+- **An exited process** keeps its last readings, and goes at the first sample that's at least five
+  seconds after the one that found it gone.
 
 ## What's only tested
-Everything else is, including the CPU figures, the size of a clear lead, searching and the other
-keys. Indexes and arithmetic that aren't proved safe are checked at run time.
+Everything else is only tested, by `stet test --scripts`. That includes:
+- reading /proc, passing each sample and key along, drawing the screen, searching and the report
+- the CPU figures, and finding each process's time with none counted twice or from before the start
+- which processes a cost covers, and that each sample and each `z` reach the costs just once
+- where an orphan goes, and a chosen process that's below another
+- which ancestor gets the time of a row that goes or is hidden
+- the rows' order and indentation while exited ones are hidden, and that `x` twice restores the screen
+- which rows were below your place, the page keys, and that a sample can't put the selection in a fold
+- that a newcomer's command line, CPU figure and time are its own
+- that samples are a second apart, that leads go by the latest figures in the sorted column, and that a
+  clear lead does move a row
 
-| Test | What it checks |
-|-|-|
-| src/rules.tests | The screen against a model, over random keys and random lives of processes whose numbers are often reused. That includes each row's time and notes, the status line, and where each key goes once the selected row has gone, with exited rows shown and hidden. New rows never scroll a list with no selected row |
-| src/accounting.tests | The CPU figures and times against a model of the kernel, with nested jobs, zombies, orphans, unreadable processes, and exits and reaping during a sample. They never add up to more than was used, and add up to exactly that while it's clear who reaped each process |
-| src/costs.tests | The report against a model that forgets no process, and that the costs that are kept don't grow in number as processes come and go |
-| src/builds.tests | Examples of times, costs, `t`, `z` and the report |
-| src/hiding.tests | Examples of `x`, with searches, folds, orphans, the selection and scrolling |
-| src/timing.tests | Each CPU figure is the true rate, wherever a busy machine holds a sample up once |
-| src/procfs.tests | A process's state, memory and command line at every stage of its threads' exits |
-| src/threads.tests | A process whose threads start and end between any two reads is called exited only once it has, and its parent stays idle |
-| src/main.tests | The whole program on a simulated clock. Samples stay a second apart through keys, resizing and slow or failed samples. A spike of two seconds moves nothing, and a lead of four does. The report has all the time up to the moment of quitting |
-| src/main.tests, with src/kernel.tests | A cost never passes what was used since the first sample began, while processes exit, are adopted and are reaped between any two reads of /proc |
-| test/real_build.py | A real build's figures add up to within 5% of the kernel's count, and its time and report to within 0.02 s |
-| test/reused_number.py | The real kernel gives a watched number to a newcomer. It's skipped if `pid_max` is over 131,072 |
-| test/thread_relay.py | A real process whose threads each start the next and end is never called exited. It's skipped if there's no C compiler |
-| test/real_processes.py, test/many_processes.py | The built program on real processes, and on 1,200 of them |
+Indexes and arithmetic that aren't proved safe are checked as the program runs, and so is the rule
+that your place is never in a fold.
 
-Processes that /proc refuses to show are tested only on fakes.
+The tests in src/ give examples, and compare random runs with models of the screen (rules.tests), the
+report (costs.tests) and the kernel (accounting.tests, kernel.tests and threads.tests). The scripts in
+test/ watch real processes. One checks a real build's time against the kernel's count, to within 0.02 s.
+The one on threads needs a C compiler, and the one on reused numbers is skipped if `pid_max` is over
+131,072. Processes that /proc refuses to show are tested only on fakes.
 
-Watching 10,000 processes took 22 to 35% of a processor and 23 MiB, and `q` took under a second. It
-stayed at 5 MiB while 12,000 came and went, 300 at a time.
+Watching 10,000 processes took about a quarter of a processor and 25 MiB.
 
 ## The code
 | In src/ | What it has |
 |-|-|
 | procfs, sample | Reading /proc, and what one sample holds |
-| usage, reaping, tally | The units, the processor time that samples miss, and a row's time |
+| reaping, roster, debt | The time that samples miss, who may have reaped it, and what's already counted |
+| usage, tally, costs | The units, a row's time, and each process's cost and the report |
 | tree, entry, membership, outline | The watched processes, who joins and leaves, and their shape |
-| costs | Each process's cost, and the report |
 | ranking, order | Sorting, and when rows trade places. proofs/ranking has the lemmas |
-| rows, search, viewport | Folded totals, hiding exited rows, matching and scrolling |
-| app, view, main | The interface's state, the screen and its keys, and the command |
+| rows, search | Folded totals, hiding exited rows, and matching |
+| app, place, scrolling, viewport | The interface's state, your place, and which rows are on the screen |
+| view, main | The screen and its keys, and the command |
