@@ -37,10 +37,10 @@
   before it freed its memory.
 - An exited row shows 0.0 for CPU and memory, and has its last readings after its name.
 - An orphan stays in its branch. When its parent's row goes, it takes that row's place.
-- A process that can no longer be read is marked on its row, though not in its cost, and keeps its
-  place. So is a departed one whose number passes straight to a process that can't be read. Its last
-  readings count in a fold's totals and in a sort that I ask for, but never move a row by themselves.
-  A fold's note doesn't count it as live.
+- A process that can no longer be read is marked on its row, though not in its cost. So is a departed
+  one whose number passes straight to a process that can't be read. Its last readings count in a fold's
+  totals and in a sort that I ask for, but never move a row by themselves. A fold's note doesn't count
+  it as live.
 - A new process below one that can't be read isn't found until that one can be.
 - Each sample starts a second after the last one ended, however long that took. If a whole sample
   fails, the screen keeps its readings, and the status line says so until the next good one.
@@ -96,7 +96,6 @@
   count them, but a search ignores them, even inside a fold.
 - `x` hides an exited process even if it's folded. It comes back with its fold, unless a process
   below it was selected at a sample, in a search or when I pressed `x`.
-- Until a hidden row goes, its children are still sorted and ranked together, as its branch.
 - A selected row that's hidden is still selected if it's shown again before I move. If my place
   passed over hidden rows, it goes back above them when they're shown, unless I've sorted.
 - A row whose children are all hidden keeps its `▾`, and can be folded.

@@ -69,7 +69,8 @@ You're likely to meet these.
 - Rows can stay out of order until you sort, because a row never passes a running sibling that it
   hasn't clearly beaten. A busy row can wait below a neighbor that keeps spiking.
 - A burst of just over two seconds can lead in four samples, and move a row.
-- Rows that only look like siblings while `x` hides a parent aren't ranked against each other.
+- While `x` hides a parent, its children are still sorted and ranked together, as its branch. So rows
+  that only look like siblings can be out of order, or pass each other without a lead.
 - With `NO_COLOR`, a search marks no row.
 - A daemon that leaves its branch before a sample sees it is never counted. Nor are the brief children
   of a parent that ignores SIGCHLD, so a busy branch can look idle.
