@@ -27,7 +27,6 @@ start_job(1.5)
 os.waitid(os.P_ALL, 0, os.WEXITED | os.WNOWAIT)
 time.sleep(2.5)
 os.wait()
-time.sleep(3)
 print(sum(os.times()[:4]) - before, flush=True)
 sys.stdin.read()"""
 
@@ -45,8 +44,14 @@ with Screen(builder.pid) as screen:
     builder.stdin.flush()
 
     # Each figure counts for as long as it's on the screen, so the sum holds on a busy machine too.
-    shown, since = 0, time.monotonic()
-    while not select.select([builder.stdout], [], [], 0)[0]:
+    shown = 0
+    since = last_building = time.monotonic()
+
+    # Printing can cost the builder a tick. So watch on until samples have seen that, or the one
+    # that's taken for the report would find more than the screen has.
+    while since < last_building + 3:
+        if not select.select([builder.stdout], [], [], 0)[0]:
+            last_building = since
         figure = processors_in_use(screen.lines())
         screen.read_frame()
         now = time.monotonic()
