@@ -73,13 +73,15 @@ pub fn Tree.new(chosen: [Pid], first: Sample) -> Tree {
     not (first.parent_of(first.running[id.pid]) is some(parent) and everyone.has(parent))
   })
 
-  // The search for the claims below is much shorter with this.
+  // The search for the claims below is much shorter with these steps.
   prove every id in roots.keys() { first.find(id) is not none and chosen.has(id.pid) }
+  prove every pid in chosen { roots.keys().has(first.running[pid].id) }
   var entries = List<Entry>()
   admit(edit entries, tops, first, first, first.time, Times())
 
   // This finds nobody new, unless reused numbers made a chosen process look like its own ancestor.
   admit(edit entries, roots.keys(), first, first, first.time, Times())
+  prove every pid in chosen { has_id(entries, first.running[pid].id) }
   arrange(edit entries, group_by_parent(entries))
   Tree {
     costs: Costs(roots.keys(), entries),
